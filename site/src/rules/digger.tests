@@ -1,0 +1,79 @@
+import ./pose { Facing, Lever, parked }
+import ./scales
+import ./shape { are_apart }
+import ./solid { first_collision }
+
+const level_arm = Pose { drive: 300, boom: 0, stick: -90 * 4, bucket: -90 * 4 }
+
+test "the arm's pins are where its angles put them" {
+  arm = Arm(level_arm)
+  expect arm.stick.origin == Point { x: 4650, y: 1200 }
+  expect arm.bucket.origin == Point { x: 4650, y: -900 }
+  expect in_yard(level_arm, arm.stick.origin) == Point { x: 7650, y: 2100 }
+  expect in_yard(level_arm.turned(), arm.stick.origin) == Point { x: -1650, y: 2100 }
+}
+
+test "the tracks keep to the floor all the way aboard, and never sink into it" {
+  floor = rig.yard_solids + [Solid { part: :ramp, shape: rig.ramp_shape }]
+  var last_height = 0
+  for drive in Lever.drive.least..=Lever.drive.most {
+    pose = Pose { ..parked, drive }
+    tracks = solids(pose)[0]
+    expect first_collision(floor + [tracks]) is none
+    expect floor.any(solid => not are_apart(solid.shape, tracks.shape.moved(0, -70)))
+    expect (base(pose).origin.y - last_height).abs() <= 6
+    last_height = base(pose).origin.y
+  }
+}
+
+test "the trailer takes the digger's 8,000 kg as the tracks roll on" {
+  weights =
+    [-460, -150, 0, 150, 590].map(drive => scales.total_kg(masses(Pose { ..parked, drive })))
+  expect weights == [0, 0, 4000, 8000, 8000]
+}
+
+// The overlap test would treat a dent in a shape as filled in.
+fn is_convex(shape: Shape) -> Bool {
+  shape.edges().all(((from, to)) => {
+    shape.corners.all(at => (to.x - from.x) * (at.y - from.y) >= (to.y - from.y) * (at.x - from.x))
+  })
+}
+
+test "every piece of the digger and the rig is convex" {
+  for solid in solids(level_arm) + rig.yard_solids { expect is_convex(solid.shape) }
+}
+
+test "one notch moves no corner further than half the thickness of a ram" (
+  pose: Pose,
+  lever: Lever,
+) {
+  next = pose.moved(lever, pose.setting(lever) + 1) else return
+  after = solids(next)
+  for i, before in solids(pose) {
+    for j, from in before.shape.corners {
+      to = after[i].shape.corners[j]
+      expect F64(to.x - from.x).hypot(F64(to.y - from.y)) < F64(ram_thickness / 2)
+    }
+  }
+}
+
+// Whether both shapes reach into one square millimeter.
+fn both_cover(a: Shape, b: Shape, x: Int, y: Int) -> Bool {
+  probe = box(x, y, x + 1, y + 1)
+  not are_apart(a, probe) and not are_apart(b, probe)
+}
+
+test "pieces that share a pin overlap only at their hinge, however far it's bent" {
+  (joint, pin) = each((Lever.stick, Pin.stick), (Lever.bucket, Pin.bucket))
+  pose = level_arm.moved(joint, each(joint.least, joint.most)) else panic("it's within the limits")
+  arm = Arm(pose)
+  hinge = in_yard(pose, if pin == :stick { arm.stick.origin } else { arm.bucket.origin })
+  [a, b, ..] = solids(pose).filter(solid => solid.pin == pin) else panic("a hinge has two leaves")
+  for x in a.shape.left..a.shape.right by 20 {
+    for y in a.shape.bottom..a.shape.top by 20 {
+      if both_cover(a.shape, b.shape, x, y) {
+        expect F64(x - hinge.x).hypot(F64(y - hinge.y)) < 450.0
+      }
+    }
+  }
+}
