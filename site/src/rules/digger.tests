@@ -77,3 +77,7 @@ test "pieces that share a pin overlap only at their hinge, however far it's bent
     }
   }
 }
+
+test "the joints' limits stop the arm before it touches the rest of the digger" (pose: Pose) {
+  expect first_collision(solids(pose)) is none
+}

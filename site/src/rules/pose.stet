@@ -24,9 +24,9 @@ pub data Pose { drive: Int, boom: Int, stick: Int, bucket: Int, facing: Facing =
 
 pub const parked = Pose {
   drive: Lever.drive.least,
-  boom: 40 * notches_per_degree,
-  stick: -95 * notches_per_degree,
-  bucket: -50 * notches_per_degree,
+  boom: 45 * notches_per_degree,
+  stick: -90 * notches_per_degree,
+  bucket: -65 * notches_per_degree,
 }
 
 pub fn Pose.setting(self, lever: Lever) -> Int {

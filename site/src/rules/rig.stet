@@ -12,6 +12,7 @@ pub data Shelf { left: Int, right: Int, height: Int }
 
 pub const deck = Shelf { left: 0, right: 7400, height: 900 }
 pub const neck = Shelf { left: 7400, right: 9400, height: 1500 }
+pub const shelves = [deck, neck]
 
 pub const ramp_length = 3000
 pub const front_x = 12100

@@ -1,0 +1,164 @@
+// The digger and its tools, as they've been arranged so far.
+import ./digger
+import ./pose { Lever, Pose, parked }
+import ./rig
+import ./scales { AxleWeights, Mass }
+import ./shape { Shape, polygon }
+import ./solid { Collision, Part, Solid, are_all_clear, collide, first_collision }
+import ./tools { Spot, Tool }
+
+// Tools are offered spots this many millimeters apart.
+const spot_spacing = 50
+
+// A tool that has no spot is still lying in the yard.
+pub type Load { pub readonly pose: Pose, pub readonly spots: Map<Tool, Spot> }
+  // No part is inside another.
+  claim are_all_clear(all_solids(@pose, @spots))
+
+  // No tool hangs in the air, or over an edge.
+  claim every tool, spot in @spots { is_supported(tool, spot) }
+
+pub type Refusal = at_limit(Lever) | blocked(Collision) | on_ramp | unsupported
+
+pub fn Load.new() -> Load {
+  spots = Map<Tool, Spot>()
+  if first_collision(all_solids(parked, spots)) is not none { panic("the digger is parked badly") }
+  Load { pose: parked, spots }
+}
+
+fn cargo_solids(pose: Pose, spots: Map<Tool, Spot>) -> List<Solid> {
+  var solids = List<Solid>()
+  for tool, spot in spots { solids.append(tool_solids(tool, spot)) }
+  solids + digger.solids(pose)
+}
+
+fn tool_solids(tool: Tool, spot: Spot) -> List<Solid> {
+  tool.shapes(spot).map(shape => Solid { part: :tool(tool), shape })
+}
+
+// The ramp is put away as soon as the tracks have left it.
+fn all_solids(pose: Pose, spots: Map<Tool, Spot>) -> List<Solid> {
+  var solids = rig.yard_solids
+  if not digger.is_aboard(pose) { solids.push(Solid { part: :ramp, shape: rig.ramp_shape }) }
+  solids + cargo_solids(pose, spots)
+}
+
+fn is_supported(tool: Tool, spot: Spot) -> Bool {
+  right = spot.x + tool.width(spot.is_upright)
+  rig.shelves.any(shelf => spot.y == shelf.height and shelf.left <= spot.x and right <= shelf.right)
+}
+
+// The digger and the tools that are aboard.
+pub fn Load.cargo(self) -> List<Solid> { cargo_solids(@pose, @spots) }
+
+// Moves one lever by one notch. That's the only way to move it, so nothing can jump an obstacle.
+pub fn Load.nudge(edit self, lever: Lever, is_up: Bool) -> Refusal? {
+  claim if result is not none { identical(self, old self) }
+  claim if result is none {
+    some(@pose) == (old @pose).moved(lever, (old @pose).setting(lever) + if is_up { 1 } else { -1 })
+  }
+
+  claim identical(@spots, old @spots)
+
+  setting = @pose.setting(lever) + if is_up { 1 } else { -1 }
+  pose = @pose.moved(lever, setting) else return :at_limit(lever)
+  if first_collision(all_solids(pose, @spots)) is some(collision) { return :blocked(collision) }
+  @pose = pose
+  none
+}
+
+// Swings the body and the arm round to face the other way, if nothing is in their path.
+pub fn Load.turn(edit self) -> Refusal? {
+  claim if result is none { @pose == (old @pose).turned() } else { identical(self, old self) }
+  claim identical(@spots, old @spots)
+
+  if not digger.is_level(@pose) { return :on_ramp }
+  pose = @pose.turned()
+  if @collision_in_swing() is some(collision) { return :blocked(collision) }
+  if first_collision(all_solids(pose, @spots)) is some(collision) { return :blocked(collision) }
+  @pose = pose
+  none
+}
+
+fn Load.collision_in_swing(self) -> Collision? {
+  solids = all_solids(@pose, @spots)
+  still = solids.filter(solid => not swings(solid.part))
+  for mover in solids.filter(solid => swings(solid.part)) {
+    for shape in swept_across(mover.shape, @pose.x()) {
+      if still.first_where(other => collide(Solid { ..mover, shape }, other)) is some(other) {
+        return Collision { mover: mover.part, obstacle: other.part }
+      }
+    }
+  }
+
+  none
+}
+
+fn swings(part: Part) -> Bool { part is :body | :boom | :stick | :bucket }
+
+// Seen from the side, a swing slides each edge across to its mirror image.
+fn swept_across(shape: Shape, middle: Int) -> List<Shape> {
+  shape.edges().map(((from, to)) => {
+    (from_reach, to_reach) = ((from.x - middle).abs(), (to.x - middle).abs())
+    polygon([
+      (middle - from_reach, from.y), (middle + from_reach, from.y),
+      (middle + to_reach, to.y), (middle - to_reach, to.y),
+    ])
+  })
+}
+
+// Tools are lifted in from the side of the trailer, so they need no clear path to their spot.
+pub fn Load.stow(edit self, tool: Tool, spot: Spot) -> Refusal? {
+  claim if result is none { @spots.get(tool) == spot } else { identical(self, old self) }
+  claim @pose == old @pose
+
+  if not is_supported(tool, spot) { return :unsupported }
+  var spots = @spots
+  spots[tool] = spot
+  if first_collision(all_solids(@pose, spots)) is some(collision) { return :blocked(collision) }
+  @spots = spots
+  none
+}
+
+pub fn Load.unload(edit self, tool: Tool) {
+  var spots = @spots
+  _ = spots.swap_remove(tool)
+  if first_collision(all_solids(@pose, spots)) is not none { panic("unloading only makes room") }
+  @spots = spots
+}
+
+// Every spot where a tool would fit, from the tail of the trailer forward.
+pub fn Load.free_spots(self, tool: Tool, is_upright: Bool) -> List<Spot> {
+  solids = all_solids(@pose, @spots)
+  var spots = List<Spot>()
+  for shelf in rig.shelves {
+    for x in shelf.left..=shelf.right - tool.width(is_upright) by spot_spacing {
+      spots.push(Spot { x, y: shelf.height, is_upright })
+    }
+  }
+
+  spots.filter(spot => {
+    not tool_solids(tool, spot).any(piece => solids.any(other => collide(piece, other)))
+  })
+}
+
+// The trailer, and everything that it carries.
+pub fn Load.towed_masses(self) -> List<Mass> {
+  tool_masses = @spots.map((tool, spot) => Mass { kg: tool.kg, x: tool.middle(spot).x })
+  [rig.trailer_mass] + digger.masses(@pose) + tool_masses
+}
+
+pub fn Load.total_kg(self) -> Int { rig.truck_mass.kg + scales.total_kg(@towed_masses()) }
+
+pub fn Load.axle_weights(self) -> AxleWeights {
+  claim result.trailer + result.drive + result.front == @total_kg()
+
+  scales.weigh(rig.truck_mass, @towed_masses())
+}
+
+// The height of the highest point, on a flat road. The truck's own cab counts too.
+pub fn Load.height(self) -> Int {
+  var height = rig.cab_shape.top
+  for solid in @cargo() { height = max(height, solid.shape.top) }
+  height
+}

@@ -1,0 +1,103 @@
+import ./helpers { aboard_at, bend, work }
+import ./scales { Axle }
+
+fn blocked(mover: Part, obstacle: Part) -> Refusal? { :blocked(Collision { mover, obstacle }) }
+
+fn bucket_of(load: Load) -> Shape { load.cargo().filter(solid => solid.part == :bucket)[0].shape }
+
+test "the digger drives aboard, until its arm meets the truck" {
+  var load = Load()
+  expect work(edit load, :drive, 590) == blocked(:bucket, :truck)
+  expect 9990 < bucket_of(load).right <= 10_000
+}
+
+test "a joint stops at its limit" {
+  var load = Load()
+  expect bend(edit load, :boom, 90) == :at_limit(:boom)
+  expect load.pose.degrees(:boom) == 60.0
+}
+
+test "the bucket stops on the deck, and doesn't go through it" {
+  var load = aboard_at(150)
+  expect bend(edit load, :boom, -10) == blocked(:bucket, :trailer)
+  expect 900 <= bucket_of(load).bottom < 930
+}
+
+test "a tool on the deck stops the tracks" {
+  var load = Load()
+  expect load.stow(:breaker, Spot { x: 4000, y: 900 }) is none
+  expect work(edit load, :drive, 400) == blocked(:tracks, :tool(:breaker))
+  expect load.pose.drive == 250
+  load.unload(:breaker)
+  expect work(edit load, :drive, 400) is none
+}
+
+test "a tool needs a free spot with the trailer under all of it" {
+  var load = aboard_at(200)
+  expect load.stow(:drill, Spot { x: 3000, y: 900 }) == blocked(:tracks, :tool(:drill))
+  expect load.stow(:drill, Spot { x: 4000, y: 1000 }) == :unsupported
+  expect load.stow(:drill, Spot { x: 7550, y: 1500 }) == :unsupported
+  expect load.stow(:drill, Spot { x: 7500, y: 1500 }) is none
+}
+
+test "a tool that's too long for a gap fits it upright" {
+  load = aboard_at(210)
+  expect load.free_spots(:breaker, false).all(spot => spot.x >= 3500)
+  expect load.free_spots(:breaker, true).filter(spot => spot.x < 3000).map(spot => spot.x)
+    == [0, 50]
+}
+
+test "the digger can't turn on the ramp, or swing its arm through a tool" {
+  var on_ramp = aboard_at(-100)
+  expect on_ramp.turn() == :on_ramp
+
+  var load = aboard_at(300)
+  expect load.stow(:drill, Spot { x: 500, y: 900, is_upright: true }) is none
+  expect load.turn() == blocked(:bucket, :tool(:drill))
+  load.unload(:drill)
+  expect load.turn() is none
+  expect load.pose.facing == :backward
+}
+
+test "the empty rig's axles carry what was worked out by hand" {
+  // The trailer puts 3000 × 3040 / 7600 = 1200 kg on the kingpin. The front axle takes
+  // (5200 × 1700 + 1200 × 200) / 2600 = 3492.3 kg.
+  expect Load().axle_weights() == AxleWeights { trailer: 1800, drive: 2908, front: 3492 }
+  expect Load().total_kg() == 8200
+}
+
+test "stretching the arm lowers the load, and moves weight the way that it points" {
+  before = aboard_at(200)
+  var after = copy before
+  expect bend(edit after, :stick, -50) is none
+  expect bend(edit after, :boom, 25) is none
+  expect after.height() < before.height() - 500
+  expect after.axle_weights().trailer < before.axle_weights().trailer - 250
+  expect after.total_kg() == 16_200 and before.total_kg() == 16_200
+}
+
+type Move =
+  | pull(Lever, is_up: Bool, notches: u8)
+  | turn
+  | stow(Tool, Bool, choice: u8)
+  | unload(Tool)
+
+test "whatever is done, every free spot is usable and no axle leaves the ground" (
+  moves: List<Move>,
+) {
+  set_time_limit(120s)
+  var load = aboard_at(150)
+  for move in moves[..min(moves.size, 8)] {
+    match move {
+      :pull(lever, is_up, notches) => for _ in 0..notches { _ = load.nudge(lever, is_up) }
+      :turn => _ = load.turn()
+      :stow(tool, is_upright, choice) => {
+        spots = load.free_spots(tool, is_upright)
+        if not spots.is_empty() { expect load.stow(tool, spots[choice % spots.size]) is none }
+      }
+      :unload(tool) => load.unload(tool)
+    }
+
+    expect Axle.all.all(axle => load.axle_weights().on(axle) > 0)
+  }
+}
