@@ -10,6 +10,12 @@ pub fn Frame.along(from: Point, to: Point) -> Frame {
   Frame { origin: from, degrees: F64(to.y - from.y).atan2(F64(to.x - from.x)).to_degrees() }
 }
 
+// The frame that turns a part by an angle, and brings one of its points to a target.
+pub fn Frame.pivoted(local: Point, target: Point, degrees: F64) -> Frame {
+  turned = Frame { origin: Point { x: 0, y: 0 }, degrees }.point(local)
+  Frame { origin: Point { x: target.x - turned.x, y: target.y - turned.y }, degrees }
+}
+
 // Where a point of the part ends up, to the nearest millimeter.
 pub fn Frame.point(self, local: Point) -> Point {
   angle = @degrees.to_radians()

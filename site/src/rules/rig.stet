@@ -16,6 +16,7 @@ pub const shelves = [deck, neck]
 
 pub const ramp_length = 3000
 pub const front_x = 12100
+pub const kingpin_height = 1270
 
 pub table wheel_radius(axle: Axle) -> Int {
   :trailer => 360

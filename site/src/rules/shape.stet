@@ -92,3 +92,14 @@ fn dividing_direction(a: Shape, b: Shape) -> Point? {
 
   none
 }
+
+// Roughly where two shapes have just met, which is at a corner of one of them.
+pub fn meeting_point(a: Shape, b: Shape) -> Point {
+  a.corners.first_where(corner => b.reaches(corner))
+    else b.corners.first_where(corner => a.reaches(corner))
+    else Point { x: max(a.left, b.left), y: max(a.bottom, b.bottom) }
+}
+
+fn Shape.reaches(self, point: Point) -> Bool {
+  not are_apart(self, box(point.x - 1, point.y - 1, point.x + 1, point.y + 1))
+}

@@ -1,0 +1,83 @@
+// The road, what stands along it, and how the truck and the trailer ride over it. It's measured in
+// the yard's own millimeters, so the trip begins with the trailer's tail at x = 0.
+import ./frame { Frame }
+import ./rig
+import ./scales { Axle, AxleWeights, kingpin_x }
+import ./shape { Point, Shape, box, polygon }
+
+pub type Hazard = bridge(clearance: Int) | hump(height: Int) | weighbridge
+
+// `x` is the middle of a bridge or a hump, and the barrier of a weighbridge.
+pub data Obstacle { x: Int, hazard: Hazard }
+
+// `length` is how far the truck has to drive.
+pub data Route { obstacles: List<Obstacle>, limits: AxleWeights, length: Int }
+
+pub const bridge_half_width = 1700
+pub const bridge_thickness = 2000
+
+pub const hump_half_width = 1900
+const hump_half_top = 400
+
+// No load reaches further behind the front of the truck than this.
+const longest_rig = 20_000
+
+// What a load mustn't touch. A hump includes the road before it, since the tail of the trailer dips
+// toward that as the truck climbs.
+pub fn Obstacle.shapes(self) -> List<Shape> {
+  match @hazard {
+    :bridge(clearance) => [
+      box(@x - bridge_half_width, clearance, @x + bridge_half_width, clearance + bridge_thickness),
+    ]
+    :hump(height) => [mound(height).moved(@x, 0), box(@x - longest_rig, -1000, @x, 0)]
+    :weighbridge => []
+  }
+}
+
+pub fn mound(height: Int) -> Shape {
+  polygon([
+    (-hump_half_width, 0),
+    (hump_half_width, 0),
+    (hump_half_top, height),
+    (-hump_half_top, height),
+  ])
+}
+
+// How far this obstacle raises the road at x.
+pub fn Obstacle.rise(self, x: Int) -> Int {
+  :hump(height) = @hazard else return 0
+  slope_width = hump_half_width - hump_half_top
+  height * (hump_half_width - (x - @x).abs()).clamp(0, slope_width) / slope_width
+}
+
+pub fn Route.road_height(self, x: Int) -> Int {
+  @obstacles.map(obstacle => obstacle.rise(x)).max() else 0
+}
+
+pub fn Route.lowest_bridge(self) -> Int? {
+  @obstacles
+    .filter_map(obstacle => if obstacle.hazard is :bridge(clearance) { clearance } else { none })
+    .min()
+}
+
+// Where the truck and the trailer are on the road.
+pub data Ride { truck: Frame, trailer: Frame }
+
+// Each wheel stays on the road, and the trailer stays on the kingpin.
+pub fn Route.ride(self, distance: Int) -> Ride {
+  truck = Frame.pivoted(
+    Point { x: Axle.drive.x, y: 0 },
+    @under(:drive, distance),
+    Frame.along(@under(:drive, distance), @under(:front, distance)).degrees,
+  )
+
+  kingpin = Point { x: kingpin_x, y: rig.kingpin_height }
+  hitch = truck.point(kingpin)
+  below_hitch = Point { x: hitch.x, y: hitch.y - kingpin.y }
+  lean = Frame.along(@under(:trailer, distance), below_hitch).degrees
+  Ride { truck, trailer: Frame.pivoted(kingpin, hitch, lean) }
+}
+
+fn Route.under(self, axle: Axle, distance: Int) -> Point {
+  Point { x: axle.x + distance, y: @road_height(axle.x + distance) }
+}

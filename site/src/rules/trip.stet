@@ -1,0 +1,129 @@
+// Drives a load along a route a step at a time, until it arrives or something stops it.
+import ./load { Load }
+import ./rig
+import ./route { Obstacle, Ride, Route }
+import ./scales { Axle }
+import ./shape { Point, Shape, are_apart, meeting_point }
+import ./solid { Part, Solid }
+
+// The outline is checked this many millimeters apart, all along the road.
+pub const step_length = 20
+
+// A hump can tip the truck so far that its cab leans into the load.
+pub type Cause = too_heavy(Axle) | struck(Part, at: Point) | bumped_cab(Part, at: Point)
+
+pub data Mishap { obstacle: Obstacle, cause: Cause }
+
+pub type Trip {
+  pub readonly load: Load,
+  pub readonly route: Route,
+  pub readonly steps: Size = 0,
+  pub readonly mishap: Mishap? = none,
+}
+  // Nothing went wrong at any step so far, so no obstacle has been missed.
+  claim every step in 1..=@steps { mishap_at(@load, @route, step) is none }
+
+  // A trip only stops for what would go wrong at its very next step.
+  claim if @mishap is not none { @mishap == mishap_at(@load, @route, @steps + 1) }
+
+pub fn Trip.new(take load: Load, take route: Route) -> Trip { Trip { load, route } }
+
+pub fn Trip.distance(self) -> Int { @steps * step_length }
+
+pub fn Trip.has_arrived(self) -> Bool { @distance() >= @route.length }
+
+pub fn Trip.is_over(self) -> Bool { @has_arrived() or @mishap is not none }
+
+pub fn Trip.advance(edit self) {
+  claim identical(@load, old @load) and identical(@route, old @route)
+  claim if (old self).is_over() { identical(self, old self) }
+  claim if not (old self).is_over() {
+    @steps == old @steps + if @mishap is none { 1 } else { 0 }
+  }
+
+  if @is_over() { return }
+  mishap = mishap_at(@load, @route, @steps + 1)
+  if mishap is none { @steps += 1 } else { @mishap = mishap }
+}
+
+// The trailer with its cargo, and the truck, where they are on the road. The wheels are left out,
+// since they roll over the humps.
+data Outline { towed: List<Solid>, truck: List<Solid> }
+
+fn outline_at(load: Load, route: Route, step: Int) -> Outline {
+  Ride { truck, trailer } = route.ride(step * step_length)
+  Outline {
+    towed: (load.cargo() + rig.trailer_solids).map(solid => Solid {
+      ..solid,
+      shape: trailer.shape(solid.shape),
+    }),
+    truck: rig.truck_solids.map(solid => Solid { ..solid, shape: truck.shape(solid.shape) }),
+  }
+}
+
+spec fn clears(outline: Outline, obstacle: Obstacle) -> Bool {
+  every shape in obstacle.shapes() {
+    (every solid in outline.towed { are_apart(solid.shape, shape) })
+      and (every solid in outline.truck { are_apart(solid.shape, shape) })
+  }
+}
+
+fn mishap_at(load: Load, route: Route, step: Int) -> Mishap? {
+  spec outline_now = outline_at(load, route, step)
+  claim if result is none {
+    every obstacle in route.obstacles { clears(outline_now, obstacle) }
+  }
+
+  claim if result is some(mishap) and mishap.cause is :struck(_, _) {
+    route.obstacles.has(mishap.obstacle) and not clears(outline_now, mishap.obstacle)
+  }
+
+  // No overloaded axle gets past a weighbridge.
+  claim if result is none and route.obstacles.any(obstacle => is_weighing(obstacle, step)) {
+    load.axle_weights().overloaded(route.limits) is none
+  }
+
+  outline = outline_at(load, route, step)
+  for obstacle in route.obstacles {
+    if strike(outline, obstacle) is some(cause) { return Mishap { obstacle, cause } }
+    if is_weighing(obstacle, step) and load.axle_weights().overloaded(route.limits) is some(axle) {
+      return Mishap { obstacle, cause: :too_heavy(axle) }
+    }
+  }
+
+  hump = try route.obstacles.first_where(obstacle => is_tipping(obstacle, step))
+  (part, at) = try first_touch(outline.towed, outline.truck.map(solid => solid.shape))
+  Mishap { obstacle: hump, cause: :bumped_cab(part, at) }
+}
+
+fn strike(outline: Outline, obstacle: Obstacle) -> Cause? {
+  claim (result is none) == clears(outline, obstacle)
+
+  shapes = obstacle.shapes()
+  if first_touch(outline.towed, shapes) is some((part, at)) { return :struck(part, at) }
+  (part, at) = try first_touch(outline.truck, shapes)
+  :struck(part, at)
+}
+
+fn first_touch(solids: [Solid], shapes: [Shape]) -> (Part, Point)? {
+  claim (result is none) == every shape in shapes {
+    every solid in solids { are_apart(solid.shape, shape) }
+  }
+
+  for shape in shapes {
+    if solids.first_where(solid => not are_apart(solid.shape, shape)) is some(solid) {
+      return (solid.part, meeting_point(solid.shape, shape))
+    }
+  }
+
+  none
+}
+
+// Whether the truck's nose has come to this obstacle's barrier, or gone past it.
+fn is_weighing(obstacle: Obstacle, step: Int) -> Bool {
+  obstacle.hazard == :weighbridge and rig.front_x + step * step_length > obstacle.x - 400
+}
+
+fn is_tipping(obstacle: Obstacle, step: Int) -> Bool {
+  Axle.all.any(axle => obstacle.rise(axle.x + step * step_length) > 0)
+}
