@@ -1,0 +1,82 @@
+// The six deliveries, from the easiest to the hardest.
+import ./digger
+import ./load { Load }
+import ./route { Hazard, Obstacle, Route }
+import ./scales { AxleWeights }
+import ./tools { Tool }
+
+pub table Job | place: Str | task: Str {
+  farm        | "Farm"     | "The ducks need a new pond."
+  beach       | "Beach"    | "It's time to dig the biggest sandcastle ever."
+  school      | "School"   | "The school is getting a playground, down a very bumpy road."
+  quarry      | "Quarry"   | "There are rocks to break. The trailer has a worn tire, so go easy on it!"
+  mountain    | "Mountain" | "Snow has blocked the pass. Watch out for the hump under the bridge!"
+  dinosaur    | "Dino dig" | "Someone found bones! Bring everything, but mind the truck's tired springs."
+}
+
+pub table Job.hint(self) -> Str {
+  :farm     => "Curl the bucket and the stick in first. Then the boom can come right down."
+  :beach    => "Drive the digger a little at a time, and watch the weight move from wheel to wheel."
+  :school   => "A tool that's too long for a gap may fit if you stand it up."
+  :quarry   => "Turn the digger round and back it up to the step. Put the tools on the step."
+  :mountain => "A hump lifts whatever is over the wheels. Keep tall things in the middle."
+  :dinosaur => "Park at the very back, facing the truck. There are gaps under the curled arm."
+}
+
+pub fn Job.number(self) -> Int { Int(self) + 1 }
+
+pub fn Job.next(self) -> Job? { Job.all.get(Int(self) + 1) }
+
+pub fn Job.tools(self) -> List<Tool> {
+  match self {
+    :farm => [:small_bucket]
+    :beach => [:big_bucket, :small_bucket]
+    :school => [:big_bucket, :small_bucket, :drill]
+    :quarry => [:big_bucket, :breaker]
+    :mountain => [:big_bucket, :breaker, :drill]
+    :dinosaur => [:big_bucket, :small_bucket, :breaker, :drill]
+  }
+}
+
+pub fn Job.route(self) -> Route {
+  match self {
+    :farm => road(9000, 8000, [(28, :weighbridge), (46, :bridge(4200))])
+    :beach => road(7400, 7400, [
+      (28, :bridge(4400)), (44, :weighbridge), (60, :hump(250)), (78, :bridge(3800)),
+    ])
+    :school => road(7500, 6800, [
+      (28, :weighbridge), (44, :hump(300)), (60, :bridge(3400)), (76, :hump(400)),
+    ])
+    :quarry => road(6300, 7900, [
+      (28, :bridge(3700)), (46, :hump(300)), (64, :weighbridge), (80, :bridge(3400)),
+    ])
+    :mountain => road(7800, 7000, [
+      (28, :weighbridge), (44, :bridge(3600)), (68, :hump(400)), (68, :bridge(3500)),
+    ])
+    :dinosaur => road(9500, 5800, [
+      (28, :hump(400)), (44, :weighbridge), (60, :bridge(3200)), (84, :hump(300)),
+      (84, :bridge(3500)),
+    ])
+  }
+}
+
+// Each hazard comes with its distance in meters. The road goes on until the whole rig is past them.
+fn road(trailer_limit: Int, drive_limit: Int, hazards: [(Int, Hazard)]) -> Route {
+  obstacles = hazards.map(((meters, hazard)) => Obstacle { x: meters * 1000, hazard })
+  Route {
+    obstacles,
+    limits: AxleWeights { trailer: trailer_limit, drive: drive_limit, front: 4500 },
+    length: (obstacles.last()?.x else 0) + 10_000,
+  }
+}
+
+pub type Missing = digger | tool(Tool)
+
+// The truck won't leave without the whole load, though it's happy to leave with a bad one.
+pub fn Job.missing_from(self, load: Load) -> Missing? {
+  claim (result is none)
+    == (digger.is_aboard(load.pose) and every tool in @tools() { load.spots.has(tool) })
+
+  if not digger.is_aboard(load.pose) { return :digger }
+  @tools().first_where(tool => not load.spots.has(tool)).map(tool => Missing.tool(tool))
+}
