@@ -1,0 +1,31 @@
+// The side view, of the yard or of the road.
+import ../rules/digger
+import ../rules/job { Job }
+import ../rules/load { Load }
+import ./excavator { Excavator }
+import ./scenery { Scenery }
+import ./truck { Ramp, Trailer, Truck }
+
+// The picture always shows these heights, and as much of the road as its width has room for.
+const top = 6400
+const height = 8300
+
+pub view Scene(job: Job, load: Load) {
+  live left = -7000
+
+  <svg
+    id="scene"
+    viewBox="0 0 48000 {height}"
+    preserveAspectRatio="xMinYMid slice"
+    role="img"
+    aria-label="The truck and the digger, seen from the side"
+  >
+    <g transform="translate({-@left} {top}) scale(1 -1)">
+      <Scenery job={job} left={@left}/>
+      <Ramp is_out={not digger.is_aboard(load.pose)}/>
+      <Truck rolled={0}/>
+      <Trailer rolled={0}/>
+      <Excavator pose={load.pose}/>
+    </g>
+  </svg>
+}
