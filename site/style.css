@@ -18,3 +18,31 @@
 }
 
 #scene text { font-weight: 800; text-anchor: middle; }
+
+.for-drive { --lever: #1f9d55; }
+.for-boom { --lever: #8b5cf6; }
+.for-stick { --lever: #0f8fd8; }
+.for-bucket { --lever: #ec4899; }
+
+.panels {
+  display: grid;
+  grid-template-columns: 1.25fr 1fr 1fr;
+  gap: 0.75rem;
+  max-width: 90rem;
+  margin: 0 auto;
+  padding: 0 0.75rem 0.75rem;
+}
+
+.panel {
+  display: grid;
+  align-content: start;
+  gap: 0.3rem;
+  min-width: 0;
+  padding: 0.5rem 0.9rem 0.7rem;
+  border: 1px solid var(--border);
+  border-radius: 16px;
+  background: var(--card);
+}
+
+.panel > header { display: flex; align-items: center; justify-content: space-between; min-height: 2rem; }
+.panel h2 { margin: 0; font-size: 1.05rem; font-weight: 800; }

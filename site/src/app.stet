@@ -1,9 +1,13 @@
+import ./game
+import ./panels/coach { Coach }
+import ./panels/levers { Levers }
 import ./picture/scene { Scene }
-import ./rules/load { Load }
 
 view Page() {
   <main>
-    <header><h1>"Load the Excavator"</h1></header>
-    <div class="stage"><Scene job={:farm} load={Load()}/></div>
+    <header class="top"><h1>"Load the Excavator"</h1></header>
+    <div class="stage"><Scene job={game.job} load={game.load}/></div>
+    <Coach/>
+    <div class="panels"><Levers/></div>
   </main>
 }

@@ -1,0 +1,20 @@
+// One line that says what just happened, or what to do next.
+import ../game
+import ../rules/digger
+import ../words
+
+pub view Coach() {
+  <div class="coach"><p role="status">{advice()}</p></div>
+}
+
+fn advice() -> Text {
+  match game.notice {
+    some(:refused(refusal)) => words.explain(refusal)
+    some(:cannot_swing(refusal)) => words.explain_swing(refusal)
+    none => if digger.is_aboard(game.load.pose) {
+      "It's aboard."
+    } else {
+      "{game.job.task} Drive the digger up the ramp."
+    }
+  }
+}

@@ -1,0 +1,94 @@
+// A slider and two buttons for each lever, and the button that turns the digger round.
+import icons { Icon }
+import ../game
+import ../rules/pose { Lever, notches_per_degree }
+
+pub view Levers() {
+  <section class="panel" aria-label="Digger">
+    <header>
+      <h2>"Digger"</h2>
+      <button class="small" on.click={game.turn()}>
+        <Icon name={icons.refresh_ccw}/>"Turn round"
+      </button>
+    </header>
+    for lever in Lever.all { <LeverRow lever={lever}/> }
+  </section>
+}
+
+// What one press of a button or an arrow key moves: five centimeters, or one degree.
+table small_move(lever: Lever) -> Int {
+  :drive => 5
+  else   => notches_per_degree
+}
+
+table direction(lever: Lever, is_up: Bool) -> Str {
+  :drive | false => "left"
+  :drive | true  => "right"
+  :boom  | false => "down"
+  :boom  | true  => "up"
+  _      | false => "in"
+  _      | true  => "out"
+}
+
+fn spoken(lever: Lever) -> Text {
+  pose = game.load.pose
+  if lever != :drive { return "{pose.degrees(lever).to_fixed(0)} degrees" }
+  "{pose.drive} centimeters along the trailer"
+}
+
+view LeverRow(lever: Lever) {
+  <div class="lever for-{lever.name}">
+    <span class="name" aria-hidden="true">{lever.label}</span>
+    <HoldButton lever={lever} is_up={false}/>
+    <input
+      type="range"
+      aria-label={lever.label}
+      aria-valuetext={spoken(lever)}
+      min={lever.least}
+      max={lever.most}
+      step={small_move(lever)}
+      value={game.aim_of(lever)}
+      on.input={game.aim(lever, value)}
+    />
+    <HoldButton lever={lever} is_up={true}/>
+  </div>
+}
+
+// A press moves the lever a little, and holding it keeps the lever going.
+view HoldButton(lever: Lever, is_up: Bool) {
+  var is_held = false
+  live sign = if is_up { 1 } else { -1 }
+
+  fn tap() {
+    game.aim(lever, game.aim_of(lever) + @sign * small_move(lever))
+  }
+
+  action hold() {
+    restart if running
+
+    tap()
+    await sleep(300ms)
+    @is_held = true
+    game.aim(lever, (if is_up { lever.most } else { lever.least }) + @sign)
+  }
+
+  fn release() {
+    hold.stop()
+    if @is_held { game.halt(lever) }
+    @is_held = false
+  }
+
+  // A click from the keyboard comes with no pointer events, and has a count of 0.
+  <button
+    class="small"
+    aria-label="{lever.label} {direction(lever, is_up)}"
+    on.pointerdown={if event.button == 0 { hold() }}
+    on.pointerup={release()}
+    on.pointerleave={release()}
+    on.pointercancel={release()}
+    on.contextmenu={event.prevent_default()}
+    on.click={if event.click_count == 0 { tap() }}
+  >
+    {direction(lever, is_up)}
+  </button>
+}

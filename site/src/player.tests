@@ -1,0 +1,25 @@
+// What a player does and sees, for the page's tests.
+import test_tabs { BrowserTab, css, open_tab, role, wait }
+
+// Ten frames a second is enough to move everything at its full speed.
+pub fn open_game() -> BrowserTab {
+  tab = open_tab("/")
+  tab.set_frame_rate(10)
+  tab
+}
+
+pub fn advice(tab: BrowserTab) -> Text { tab.texts(css(".coach p")).join("") }
+
+pub fn drive_to(tab: BrowserTab, centimeters: Int) {
+  tab.type("Drive", "{centimeters}")
+  wait(5s)
+}
+
+pub fn bend(tab: BrowserTab, joint: Str, degrees: Int) {
+  tab.type(joint, "{degrees * 4}")
+  wait(4s)
+}
+
+pub fn transform_of(tab: BrowserTab, selector: Str) -> Text {
+  tab.attribute(css(selector), "transform") else panic("it isn't placed by a transform")
+}
