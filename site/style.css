@@ -46,3 +46,8 @@
 
 .panel > header { display: flex; align-items: center; justify-content: space-between; min-height: 2rem; }
 .panel h2 { margin: 0; font-size: 1.05rem; font-weight: 800; }
+
+.for-big_bucket { --tool: #f58634; }
+.for-small_bucket { --tool: #2fb8a6; }
+.for-breaker { --tool: #b06ad9; }
+.for-drill { --tool: #8cc63f; }

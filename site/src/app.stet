@@ -1,6 +1,7 @@
 import ./game
 import ./panels/coach { Coach }
 import ./panels/levers { Levers }
+import ./panels/toolbox { Toolbox }
 import ./picture/scene { Scene }
 
 view Page() {
@@ -8,6 +9,6 @@ view Page() {
     <header class="top"><h1>"Load the Excavator"</h1></header>
     <div class="stage"><Scene job={game.job} load={game.load}/></div>
     <Coach/>
-    <div class="panels"><Levers/></div>
+    <div class="panels"><Levers/><Toolbox/></div>
   </main>
 }

@@ -2,9 +2,10 @@
 import ./rules/job { Job }
 import ./rules/load { Load, Refusal }
 import ./rules/pose { Lever }
+import ./rules/tools { Spot, Tool }
 
 // Something to tell the player, until they next change the load.
-pub type Notice = refused(Refusal) | cannot_swing(Refusal)
+pub type Notice = refused(Refusal) | cannot_swing(Refusal) | no_room(Tool)
 
 pub var job = Job.farm
 pub var load = Load()
@@ -61,4 +62,19 @@ fn work(lever: Lever, most_notches: Int) {
 
 pub fn turn() {
   @notice = @load.turn().map(refusal => Notice.cannot_swing(refusal))
+}
+
+// Puts a tool in the spot that was found for it, if there was one.
+pub fn stow(tool: Tool, found: Spot?) {
+  spot = found else {
+    @notice = :no_room(tool)
+    return
+  }
+
+  @notice = @load.stow(tool, spot).map(refusal => Notice.refused(refusal))
+}
+
+pub fn unload(tool: Tool) {
+  @load.unload(tool)
+  @notice = none
 }

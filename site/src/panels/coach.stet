@@ -11,6 +11,7 @@ fn advice() -> Text {
   match game.notice {
     some(:refused(refusal)) => words.explain(refusal)
     some(:cannot_swing(refusal)) => words.explain_swing(refusal)
+    some(:no_room(tool)) => "There's no room for {words.name_of(:tool(tool))} there."
     none => if digger.is_aboard(game.load.pose) {
       "It's aboard."
     } else {

@@ -2,6 +2,8 @@
 import ../rules/digger
 import ../rules/job { Job }
 import ../rules/load { Load }
+import ../rules/placing
+import ./attachment { Attachment }
 import ./excavator { Excavator }
 import ./scenery { Scenery }
 import ./truck { Ramp, Trailer, Truck }
@@ -26,6 +28,9 @@ pub view Scene(job: Job, load: Load) {
       <Truck rolled={0}/>
       <Trailer rolled={0}/>
       <Excavator pose={load.pose}/>
+      for tool in job.tools() {
+        <Attachment tool={tool} spot={placing.spot_of(load, tool)}/>
+      }
     </g>
   </svg>
 }

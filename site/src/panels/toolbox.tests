@@ -1,0 +1,40 @@
+import test_tabs
+import ../player { advice, drive_to, open_game, transform_of }
+
+with test_tabs
+
+const drawn_bucket = "#scene .for-small_bucket"
+
+test "a tool is loaded, slid, stood up and unloaded, and is drawn where it's put" {
+  tab = open_game()
+  expect tab.is_visible("0 of 1 aboard") and tab.is_disabled("Slide the small bucket left")
+  tab.click("Load the small bucket")
+  expect tab.is_visible("1 of 1 aboard")
+  expect transform_of(tab, drawn_bucket) == "translate(8450 1500) rotate(0.000)"
+  tab.click("Slide the small bucket left")
+  expect transform_of(tab, drawn_bucket) == "translate(8350 1500) rotate(0.000)"
+
+  // Upright, it's 620 wide from 8500, and is drawn from its bottom right corner.
+  tab.click("Stand the small bucket up")
+  expect transform_of(tab, drawn_bucket) == "translate(9120 1500) rotate(90.000)"
+  expect tab.is_visible("Lay the small bucket down")
+  tab.click("Unload the small bucket")
+  expect transform_of(tab, drawn_bucket) == "translate(2700 -1750) rotate(0.000)"
+  expect tab.is_visible("0 of 1 aboard")
+}
+
+test "a tool won't slide off the end of the trailer" {
+  tab = open_game()
+  tab.click("Load the small bucket")
+  tab.click("Slide the small bucket right")
+  expect advice(tab) == "There's no room for the small bucket there."
+  expect transform_of(tab, drawn_bucket) == "translate(8450 1500) rotate(0.000)"
+}
+
+test "the arm can't be driven through a tool" {
+  tab = open_game()
+  tab.click("Load the small bucket")
+  tab.click("Stand the small bucket up")
+  drive_to(tab, 590)
+  expect advice(tab) == "Bump! That would push the bucket into the small bucket."
+}

@@ -1,0 +1,39 @@
+import ./helpers { aboard_at, curl }
+
+// The tracks stand from 600 to 3600.
+fn with_breaker_at(spot: Spot) -> Load {
+  var load = aboard_at(210)
+  expect load.stow(:breaker, spot) is none
+  load
+}
+
+test "the first spot is lying at the front of the step" {
+  expect first_spot(Load(), :drill) == Spot { x: 7500, y: 1500 }
+}
+
+test "a tool slides ten centimeters, and hops over what's in its way" {
+  load = with_breaker_at(Spot { x: 3600, y: 900, is_upright: true })
+  expect next_spot(load, :breaker, true)?.x == 3700
+  expect next_spot(load, :breaker, false)?.x == 50
+}
+
+test "a tool slides the last five centimeters to the end, and no further" {
+  expect next_spot(with_breaker_at(Spot { x: 50, y: 900, is_upright: true }), :breaker, false)?.x
+    == 0
+  expect next_spot(with_breaker_at(Spot { x: 0, y: 900, is_upright: true }), :breaker, false)
+    is none
+}
+
+test "a tool is tipped where it stands, unless there's no room nearby" {
+  expect tipped_spot(with_breaker_at(Spot { x: 4000, y: 900 }), :breaker)
+    == Spot { x: 4600, y: 900, is_upright: true }
+  expect tipped_spot(with_breaker_at(Spot { x: 0, y: 900, is_upright: true }), :breaker) is none
+}
+
+test "a dropped tool lands below, stands up in a narrow gap, and misses if it's far off" {
+  var load = aboard_at(210)
+  curl(edit load, 6)
+  expect landing(load, :breaker, 8500, false) == Spot { x: 7650, y: 1500 }
+  expect landing(load, :breaker, 300, false) == Spot { x: 50, y: 900, is_upright: true }
+  expect landing(load, :breaker, -2000, false) is none
+}
