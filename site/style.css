@@ -6,6 +6,8 @@
   --radius: 12px;
   --font-sans: ui-rounded, "SF Pro Rounded", "Nunito", "Varela Round", system-ui, sans-serif;
   --ink: #2b2622;
+  --good: light-dark(#17803f, #4ade80);
+  --bad: light-dark(#d3271a, #ff7b6e);
 }
 
 /* The picture takes the height that the controls leave, but always shows 20 m of the yard. */

@@ -1,5 +1,6 @@
 import ./game
 import ./panels/coach { Coach }
+import ./panels/gauges { Gauges }
 import ./panels/levers { Levers }
 import ./panels/toolbox { Toolbox }
 import ./picture/scene { Scene }
@@ -9,6 +10,6 @@ view Page() {
     <header class="top"><h1>"Load the Excavator"</h1></header>
     <div class="stage"><Scene job={game.job} load={game.load}/></div>
     <Coach/>
-    <div class="panels"><Levers/><Toolbox/></div>
+    <div class="panels"><Levers/><Toolbox/><Gauges/></div>
   </main>
 }

@@ -8,6 +8,7 @@ import ./rules/tools { Spot, Tool }
 pub type Notice = refused(Refusal) | cannot_swing(Refusal) | no_room(Tool)
 
 pub var job = Job.farm
+pub live route = @job.route()
 pub var load = Load()
 pub var notice: Notice? = none
 

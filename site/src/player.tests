@@ -23,3 +23,9 @@ pub fn bend(tab: BrowserTab, joint: Str, degrees: Int) {
 pub fn transform_of(tab: BrowserTab, selector: Str) -> Text {
   tab.attribute(css(selector), "transform") else panic("it isn't placed by a transform")
 }
+
+pub fn curl_arm(tab: BrowserTab, boom: Int) {
+  bend(tab, "Bucket", -120)
+  bend(tab, "Stick", -150)
+  bend(tab, "Boom", boom)
+}

@@ -1,6 +1,5 @@
 // One line that says what just happened, or what to do next.
 import ../game
-import ../rules/digger
 import ../words
 
 pub view Coach() {
@@ -12,10 +11,6 @@ fn advice() -> Text {
     some(:refused(refusal)) => words.explain(refusal)
     some(:cannot_swing(refusal)) => words.explain_swing(refusal)
     some(:no_room(tool)) => "There's no room for {words.name_of(:tool(tool))} there."
-    none => if digger.is_aboard(game.load.pose) {
-      "It's aboard."
-    } else {
-      "{game.job.task} Drive the digger up the ramp."
-    }
+    none => words.next_step(game.job, game.load)
   }
 }

@@ -5,6 +5,7 @@ import ../rules/load { Load }
 import ../rules/placing
 import ./attachment { Attachment }
 import ./excavator { Excavator }
+import ./markings { BridgeLine, WheelScales }
 import ./scenery { Scenery }
 import ./truck { Ramp, Trailer, Truck }
 
@@ -25,6 +26,10 @@ pub view Scene(job: Job, load: Load) {
     <g transform="translate({-@left} {top}) scale(1 -1)">
       <Scenery job={job} left={@left}/>
       <Ramp is_out={not digger.is_aboard(load.pose)}/>
+      <WheelScales weights={load.axle_weights()} limits={job.route().limits}/>
+      if job.route().lowest_bridge() is some(lowest) {
+        <BridgeLine clearance={lowest} is_over={load.height() > lowest}/>
+      }
       <Truck rolled={0}/>
       <Trailer rolled={0}/>
       <Excavator pose={load.pose}/>

@@ -1,0 +1,59 @@
+// The load's height and what each axle carries, beside the most that the route allows.
+import icons { Icon }
+import ../game
+import ../rules/scales { Axle }
+import ../words { kilograms, meters }
+
+// A bar has reached its limit when it's this full, which leaves room to show going over.
+const percent_at_limit = 80
+
+pub view Gauges() {
+  live weights = game.load.axle_weights()
+  live height = game.load.height()
+
+  <section class="panel" aria-label="Scales">
+    <header>
+      <h2>"Scales"</h2>
+      <span class="muted">
+        "Total " <strong class="total">{kilograms(game.load.total_kg())}</strong>
+      </span>
+    </header>
+    if game.route.lowest_bridge() is some(lowest) {
+      <Gauge
+        label="Height"
+        amount={@height}
+        limit={lowest}
+        amount_text={meters(@height)}
+        limit_text={meters(lowest)}
+      />
+    }
+    for axle in Axle.all {
+      (amount, limit) = (@weights.on(axle), game.route.limits.on(axle))
+      <Gauge
+        label={axle.label}
+        amount={amount}
+        limit={limit}
+        amount_text={kilograms(amount)}
+        limit_text={limit.with_commas()}
+      />
+    }
+  </section>
+}
+
+view Gauge(label: Str, amount: Int, limit: Int, amount_text: Str, limit_text: Str) {
+  live is_over = amount > limit
+
+  <div class="gauge" class.over={@is_over}>
+    <span class="name">{label}</span>
+    <span class="reading">
+      <strong>{amount_text}</strong><small class="muted">" of {limit_text}"</small>
+    </span>
+    <span class="verdict" role="img" aria-label={if @is_over { "Too much" } else { "Fine" }}>
+      <Icon name={if @is_over { icons.triangle_alert } else { icons.check }}/>
+    </span>
+    <span class="bar" aria-hidden="true">
+      <span class="fill" style.width="{min(100, amount * percent_at_limit / limit)}%"></span>
+      <span class="mark" style.left="{percent_at_limit}%"></span>
+    </span>
+  </div>
+}

@@ -1,0 +1,65 @@
+import test_tabs { BrowserTab, css, wait }
+import ../player { advice, curl_arm, drive_to, open_game }
+
+with test_tabs
+
+fn readings(tab: BrowserTab) -> List<Text> { tab.texts(css(".gauge .reading")) }
+
+fn kg_shown(text: Str) -> Int {
+  text.replace(",", "").replace(" kg", "").to_int() else panic("a weight is a whole number")
+}
+
+test "the empty rig's weights are in the panel, and under the right wheels" {
+  tab = open_game()
+  expect readings(tab)[1..] == ["1,800 kg of 9,000", "2,908 kg of 8,000", "3,492 kg of 4,500"]
+  expect tab.texts(css(".total")) == ["8,200 kg"]
+  expect tab.texts(css(".scale")) == ["1,800 kg", "2,908 kg", "3,492 kg"]
+  expect tab.attribute(css(".scale", text: "1,800 kg"), "transform") == "translate(1300 0)"
+}
+
+test "a tool adds its weight where it's put" {
+  tab = open_game()
+  tab.click("Load the small bucket")
+
+  // Its 350 kg is at 8925, so the kingpin takes 350 × 7625 / 7600 = 351.2 kg, which makes 1551. The
+  // front axle takes (5200 × 1700 + 1551 × 200) / 2600 = 3519.3 kg.
+  expect tab.texts(css(".scale")) == ["1,799 kg", "3,232 kg", "3,519 kg"]
+  expect tab.texts(css(".total")) == ["8,550 kg"]
+}
+
+test "the axles add up to the total at every frame, all the way up the ramp" {
+  tab = open_game()
+  tab.type("Drive", "400")
+  tab.type("Stick", "-600")
+  for _ in 0..40 {
+    wait(100ms)
+    total = kg_shown(tab.texts(css(".total"))[0])
+    expect tab.texts(css(".gauge strong"))[1..].sum(text => kg_shown(text)) == total
+    expect tab.texts(css(".scale")).sum(text => kg_shown(text)) == total
+  }
+
+  expect tab.texts(css(".total")) == ["16,200 kg"]
+}
+
+test "the advice and the warnings follow the load, one problem at a time" {
+  tab = open_game()
+  expect advice(tab) == "The ducks need a new pond. Drive the digger up the ramp."
+  drive_to(tab, 300)
+  expect advice(tab) == "Now find a place on the trailer for the small bucket."
+  tab.click("Load the small bucket")
+  expect advice(tab).starts_with("It's too tall for the lowest bridge.")
+  expect tab.texts(css(".gauge.over .name")) == ["Height"]
+  expect tab.texts(css(".bridge-line.over")) == ["Lowest bridge 4.20 m"]
+
+  tab.click("Turn round")
+  curl_arm(tab, 6)
+  drive_to(tab, 200)
+  expect readings(tab)[0] == "3.15 m of 4.20 m"  // That's the deck's 0.90 and the cab's 2.25.
+  expect advice(tab) == "The trailer axle has too much to carry. Move some weight toward the truck."
+  expect tab.texts(css(".gauge.over .name")) == ["Trailer axle"]
+  expect tab.attribute(css(".scale.over"), "transform") == "translate(1300 0)"
+
+  drive_to(tab, 500)
+  expect advice(tab).starts_with("That looks good from here.")
+  expect tab.count(css(".over")) == 0
+}

@@ -1,0 +1,30 @@
+// The measurements that are drawn over the yard.
+import ../rules/rig
+import ../rules/scales { Axle, AxleWeights }
+import ../words { kilograms, meters }
+import ./svg { Label }
+
+// A scale under each wheel.
+pub view WheelScales(weights: AxleWeights, limits: AxleWeights) {
+  for axle in Axle.all {
+    <g
+      class="scale"
+      class.over={weights.on(axle) > limits.on(axle)}
+      transform="translate({axle.x} 0)"
+    >
+      <path class="tone" d="M -520 0 H 520 L 640 -130 H -640 Z"/>
+      <rect class="tone" x="-950" y="-720" width="1900" height="540" rx="160"/>
+      <Label x={0} y={-570} size={330}>{kilograms(weights.on(axle))}</Label>
+    </g>
+  }
+}
+
+pub view BridgeLine(clearance: Int, is_over: Bool) {
+  <g class="bridge-line" class.over={is_over}>
+    <path d="M -40000 {clearance} H {rig.front_x}"/>
+    <rect class="tone" x={rig.front_x - 3500} y={clearance} width="3900" height="480" rx="160"/>
+    <Label x={rig.front_x - 1550} y={clearance + 140} size={280}>
+      "Lowest bridge {meters(clearance)}"
+    </Label>
+  </g>
+}
