@@ -10,11 +10,10 @@
   --bad: light-dark(#d3271a, #ff7b6e);
 }
 
-/* The picture takes the height that the controls leave, but always shows 20 m of the yard. */
+/* The picture's height follows from its viewBox, which picture/camera.stet fits to the window. */
 #scene {
   display: block;
   width: 100%;
-  height: min(max(100dvh - 320px, 300px), 41vw);
   touch-action: none;
   user-select: none;
 }
@@ -33,6 +32,8 @@
   max-width: 90rem;
   margin: 0 auto;
   padding: 0 0.75rem 0.75rem;
+  border: 0;
+  min-width: 0;
 }
 
 .panel {
@@ -53,3 +54,45 @@
 .for-small_bucket { --tool: #2fb8a6; }
 .for-breaker { --tool: #b06ad9; }
 .for-drill { --tool: #8cc63f; }
+
+/* Each job has its own landscape. */
+#scene {
+  --bank: color-mix(in srgb, var(--verge) 85%, #333);
+  --sky-top: #6cc3f2;
+  --sky-bottom: #dff4fd;
+  --sun: #ffe680;
+  --cloud: white;
+  --far: #b5dfc0;
+  --near: #97d18a;
+  --leaves: #6fb56e;
+  --verge: #7fc363;
+  --yard: #d6d0c4;
+}
+
+#scene.at-beach { --sky-top: #45b8ee; --far: #6fcbe3; --near: #f6e5b4; --leaves: #58b778; --verge: #f0d795; }
+#scene.at-school { --sky-top: #8fbdf5; --far: #c5d6c4; --near: #c9d68b; --leaves: #eba55a; --verge: #a9c465; }
+
+#scene.at-quarry {
+  --sky-top: #f7ab72;
+  --sky-bottom: #ffedcb;
+  --sun: #fff6d6;
+  --cloud: #ffe9d2;
+  --far: #e5b797;
+  --near: #d6a47c;
+  --leaves: #b98a6a;
+  --verge: #c99b68;
+}
+
+#scene.at-mountain { --sky-top: #86b4e0; --far: #a9bfdb; --near: #e6eff8; --leaves: #6aa396; --verge: #f7fbff; }
+
+#scene.at-dinosaur {
+  --sky-top: #2b3577;
+  --sky-bottom: #b58cc2;
+  --sun: #fff8dd;
+  --cloud: #ffffff1f;
+  --far: #8571b0;
+  --near: #7a659c;
+  --leaves: #63528a;
+  --verge: #8b7396;
+  --yard: #b3abb8;
+}

@@ -8,8 +8,10 @@ import ./picture/scene { Scene }
 view Page() {
   <main>
     <header class="top"><h1>"Load the Excavator"</h1></header>
-    <div class="stage"><Scene job={game.job} load={game.load}/></div>
+    <div class="stage"><Scene/></div>
     <Coach/>
-    <div class="panels"><Levers/><Toolbox/><Gauges/></div>
+    <fieldset class="panels" aria-label="Controls" disabled={game.trip is not none}>
+      <Levers/><Toolbox/><Gauges/>
+    </fieldset>
   </main>
 }

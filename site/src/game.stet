@@ -1,16 +1,39 @@
 // The state of the game. Every change to the load goes through the rules.
-import ./rules/job { Job }
+import ./frames
+import ./rules/job { Job, Missing }
 import ./rules/load { Load, Refusal }
 import ./rules/pose { Lever }
+import ./rules/solid { Part }
 import ./rules/tools { Spot, Tool }
+import ./rules/trip { Mishap, Trip }
 
 // Something to tell the player, until they next change the load.
-pub type Notice = refused(Refusal) | cannot_swing(Refusal) | no_room(Tool)
+pub type Notice =
+  | refused(Refusal)
+  | cannot_swing(Refusal)
+  | no_room(Tool)
+  | missing(Missing)
+  | lesson(Mishap)
 
 pub var job = Job.farm
 pub live route = @job.route()
 pub var load = Load()
 pub var notice: Notice? = none
+
+// There's a trip from when the truck sets off until it's back in the yard.
+pub var trip: Trip? = none
+pub live is_driving = @trip is some(trip) and not trip.is_over()
+pub live distance = @trip?.distance() else 0
+
+// The parts to show in red.
+pub live culprits: List<Part> = match (@trip?.mishap, @notice) {
+  (some(mishap), _) | (_, some(:lesson(mishap))) => match mishap.cause {
+    :struck(part, _) | :bumped_cab(part, _) => [part]
+    :too_heavy(_) => []
+  }
+  (_, some(:refused(:blocked(hit)) | :cannot_swing(:blocked(hit)))) => [hit.mover, hit.obstacle]
+  else => []
+}
 
 // The setting that each moving lever is heading for.
 pub var goals = Map<Lever, Int>()
@@ -25,6 +48,7 @@ pub fn aim_of(lever: Lever) -> Int { @goals.get(lever) else @load.pose.setting(l
 
 // A goal may be one notch past the limit, so that pushing on it gets an answer.
 pub fn aim(lever: Lever, setting: Int) {
+  if @trip is not none { return }
   @goals[lever] = setting.clamp(lever.least - 1, lever.most + 1)
 }
 
@@ -35,10 +59,7 @@ task run_hydraulics {
 
   var last_frame = await Window.next_frame()
   loop {
-    now = await Window.next_frame()
-
-    // A hidden tab gets no frames, so a long gap counts as a short one.
-    seconds = min(now - last_frame, 100.0) / 1000.0
+    (now, seconds) = await frames.next(last_frame)
     last_frame = now
     for lever in @goals.keys() {
       work(lever, (seconds * notches_per_second(lever)).ceil().to_int_clamped(1, 100))
@@ -78,4 +99,38 @@ pub fn stow(tool: Tool, found: Spot?) {
 pub fn unload(tool: Tool) {
   @load.unload(tool)
   @notice = none
+}
+
+pub fn set_off() {
+  @notice = @job.missing_from(@load).map(missing => Notice.missing(missing))
+  if @notice is not none { return }
+  @goals.clear()
+  @trip = Trip(@load, @route)
+}
+
+// The load comes back just as it left, along with what went wrong.
+pub fn return_to_yard() {
+  @notice = (@trip?.mishap).map(mishap => Notice.lesson(mishap))
+  @trip = none
+}
+
+task drive {
+  run while @is_driving
+
+  var last_frame = await Window.next_frame()
+  var odometer = 0.0
+  loop {
+    (now, seconds) = await frames.next(last_frame)
+    last_frame = now
+    odometer += seconds * speed_at(@distance)
+    if edit @trip is some(trip) {
+      while not trip.is_over() and F64(trip.distance()) < odometer { trip.advance() }
+    }
+  }
+}
+
+// The truck pulls away and draws up gently. Its speed is in millimeters a second.
+fn speed_at(position: Int) -> F64 {
+  to_nearest_end = min(position, @route.length - position)
+  F64(min(7500, 1500 + to_nearest_end))
 }

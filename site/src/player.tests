@@ -29,3 +29,15 @@ pub fn curl_arm(tab: BrowserTab, boom: Int) {
   bend(tab, "Stick", -150)
   bend(tab, "Boom", boom)
 }
+
+// Drives aboard, loads the tool and curls the arm, which is all that the first job needs.
+pub fn load_for_farm(tab: BrowserTab) {
+  drive_to(tab, 300)
+  tab.click("Load the small bucket")
+  curl_arm(tab, 6)
+}
+
+pub fn make_trip(tab: BrowserTab) {
+  tab.click("Go!")
+  wait(20s)
+}

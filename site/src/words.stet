@@ -1,8 +1,9 @@
 // What the page says, in words that a child can follow.
-import ./rules/job { Job }
+import ./rules/job { Job, Missing }
 import ./rules/load { Load, Refusal }
 import ./rules/scales { Axle }
 import ./rules/solid { Part }
+import ./rules/trip { Mishap, Trip }
 
 // A height is rounded up, so a load that's too tall never shows the same number as the bridge.
 pub fn meters(millimeters: Int) -> Text {
@@ -65,4 +66,45 @@ pub fn next_step(job: Job, load: Load) -> Text {
 fn rebalance(axle: Axle) -> Text {
   way = if axle == :trailer { "toward" } else { "away from" }
   "The {axle.label.lower_ascii()} has too much to carry. Move some weight {way} the truck."
+}
+
+pub fn explain_wait(missing: Missing) -> Text {
+  match missing {
+    :digger => "Wait! The digger has to be all the way on the trailer."
+    :tool(tool) => "Wait! Don't forget {name_of(:tool(tool))}."
+  }
+}
+
+pub fn report(job: Job, trip: Trip) -> Text {
+  if trip.has_arrived() {
+    return "You made it! Everything got there without a scratch."
+  }
+
+  mishap = trip.mishap else return "Here we go! Next stop: {job.place}."
+  match (mishap.cause, mishap.obstacle.hazard) {
+    (:too_heavy(axle), _) => {
+      excess = trip.load.axle_weights().on(axle) - trip.route.limits.on(axle)
+      "Stop! The {axle.label.lower_ascii()} has {kilograms(excess)} too much on it."
+    }
+    (:struck(part, _), :bridge(clearance)) =>
+      "Bonk! The {meters(clearance)} bridge caught {name_of(part)}."
+    (:struck(part, _), _) => "Scrape! The hump caught {name_of(part)}."
+    (:bumped_cab(part, _), _) => "Clunk! The hump tipped the truck into {name_of(part)}."
+  }
+}
+
+// What to try, back in the yard.
+pub fn lesson(mishap: Mishap, load: Load) -> Text {
+  match (mishap.cause, mishap.obstacle.hazard) {
+    (:too_heavy(axle), _) => rebalance(axle)
+    (:struck(part, _), :bridge(clearance)) => if load.height() <= clearance {
+      "A hump lifted {name_of(part)} into the bridge. Get it lower, or further from the wheels."
+    } else {
+      "Get {name_of(part)} lower. It has to fit under {meters(clearance)}."
+    }
+    (:struck(part, _), _) =>
+      "The tail dips on a hump. Lift {name_of(part)}, or bring it onto the trailer."
+    (:bumped_cab(part, _), _) =>
+      "The cab rocks on a hump. Leave more room between it and {name_of(part)}."
+  }
 }

@@ -1,16 +1,39 @@
-// One line that says what just happened, or what to do next.
+// One line that says what just happened or what to do next, and the buttons that go with it.
+import icons { Icon }
 import ../game
 import ../words
 
+type Mood = calm | worried | happy
+
+live mood = match game.trip {
+  some(trip) if trip.has_arrived() => Mood.happy
+  some(trip) => if trip.mishap is none { Mood.calm } else { Mood.worried }
+  none => if game.notice is none { Mood.calm } else { Mood.worried }
+}
+
 pub view Coach() {
-  <div class="coach"><p role="status">{advice()}</p></div>
+  <div class="coach {@mood.name}">
+    <p role="status">{advice()}</p>
+    <div class="buttons">
+      if game.trip is none {
+        <button class="go" on.click={game.set_off()}><Icon name={icons.truck}/>"Go!"</button>
+      } else {
+        <button on.click={game.return_to_yard()}>
+          <Icon name={icons.undo_2}/>"Back to the yard"
+        </button>
+      }
+    </div>
+  </div>
 }
 
 fn advice() -> Text {
-  match game.notice {
-    some(:refused(refusal)) => words.explain(refusal)
-    some(:cannot_swing(refusal)) => words.explain_swing(refusal)
-    some(:no_room(tool)) => "There's no room for {words.name_of(:tool(tool))} there."
-    none => words.next_step(game.job, game.load)
+  if game.trip is some(trip) { return words.report(game.job, trip) }
+  notice = game.notice else return words.next_step(game.job, game.load)
+  match notice {
+    :refused(refusal) => words.explain(refusal)
+    :cannot_swing(refusal) => words.explain_swing(refusal)
+    :no_room(tool) => "There's no room for {words.name_of(:tool(tool))} there."
+    :missing(missing) => words.explain_wait(missing)
+    :lesson(mishap) => words.lesson(mishap, game.load)
   }
 }

@@ -2,3 +2,15 @@
 .over { --tone: #d3271a; }
 .tone { fill: var(--tone); }
 .bridge-line path { stroke: var(--tone); stroke-width: 40; stroke-dasharray: 220 150; }
+
+.culprits { fill: #ff2a14; stroke: #ff2a14; stroke-width: 90; stroke-linejoin: round; opacity: 0.5; pointer-events: none; }
+.crash path { fill: #fff04d; stroke: #d3271a; stroke-width: 40; stroke-linejoin: round; }
+
+@media (prefers-reduced-motion: no-preference) {
+  .crash path { animation: spark 400ms ease-out; }
+}
+
+@keyframes spark {
+  from { transform: scale(0.1); }
+  60% { transform: scale(1.5); }
+}

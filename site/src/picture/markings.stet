@@ -1,8 +1,10 @@
-// The measurements that are drawn over the yard.
+// The measurements and warnings that are drawn over the machines.
 import ../rules/rig
 import ../rules/scales { Axle, AxleWeights }
+import ../rules/solid { Solid }
+import ../rules/trip { Mishap }
 import ../words { kilograms, meters }
-import ./svg { Label }
+import ./svg { Label, points }
 
 // A scale under each wheel.
 pub view WheelScales(weights: AxleWeights, limits: AxleWeights) {
@@ -27,4 +29,22 @@ pub view BridgeLine(clearance: Int, is_over: Bool) {
       "Lowest bridge {meters(clearance)}"
     </Label>
   </g>
+}
+
+// A red glow over the parts that are in trouble.
+pub view Culprits(solids: [Solid]) {
+  <g class="culprits">
+    for i, solid in solids key i { <polygon points={points(solid.shape)}/> }
+  </g>
+}
+
+// Sparks where the load hit something.
+pub view Crash(mishap: Mishap) {
+  if mishap.cause is :struck(_, at) | :bumped_cab(_, at) {
+    <g class="crash" transform="translate({at.x} {at.y})">
+      for degrees in 0..360 by 45 {
+        <g transform="rotate({degrees + 15})"><path d="M 230 0 L 560 -100 L 760 0 L 560 100 Z"/></g>
+      }
+    </g>
+  }
 }

@@ -1,41 +1,65 @@
 // The side view, of the yard or of the road.
+import ../game
 import ../rules/digger
-import ../rules/job { Job }
-import ../rules/load { Load }
 import ../rules/placing
+import ../rules/rig
 import ./attachment { Attachment }
+import ./camera
 import ./excavator { Excavator }
-import ./markings { BridgeLine, WheelScales }
+import ./markings { BridgeLine, Crash, Culprits, WheelScales }
+import ./roadworks { Roadworks }
 import ./scenery { Scenery }
+import ./svg { placed }
 import ./truck { Ramp, Trailer, Truck }
 
-// The picture always shows these heights, and as much of the road as its width has room for.
-const top = 6400
-const height = 8300
+live weights = game.load.axle_weights()
+live mishap = game.trip?.mishap
 
-pub view Scene(job: Job, load: Load) {
-  live left = -7000
-
+pub view Scene() {
   <svg
     id="scene"
-    viewBox="0 0 48000 {height}"
-    preserveAspectRatio="xMinYMid slice"
+    class="at-{game.job.name}"
+    viewBox="0 0 {camera.width} {camera.height}"
     role="img"
     aria-label="The truck and the digger, seen from the side"
   >
-    <g transform="translate({-@left} {top}) scale(1 -1)">
-      <Scenery job={job} left={@left}/>
-      <Ramp is_out={not digger.is_aboard(load.pose)}/>
-      <WheelScales weights={load.axle_weights()} limits={job.route().limits}/>
-      if job.route().lowest_bridge() is some(lowest) {
-        <BridgeLine clearance={lowest} is_over={load.height() > lowest}/>
-      }
-      <Truck rolled={0}/>
-      <Trailer rolled={0}/>
-      <Excavator pose={load.pose}/>
-      for tool in job.tools() {
-        <Attachment tool={tool} spot={placing.spot_of(load, tool)}/>
-      }
+    <g class.jolted={@mishap is not none}>
+      <g class="world" transform="translate({-camera.left} {camera.top}) scale(1 -1)">
+        <Scenery job={game.job} left={camera.left}/>
+        <Roadworks
+          obstacles={game.route.obstacles}
+          nose={game.distance + rig.front_x}
+          is_overloaded={@weights.overloaded(game.route.limits) is not none}
+        />
+        if game.trip is none { <Yard/> }
+        <Rig/>
+        if @mishap is some(mishap) { <Crash mishap={mishap}/> }
+      </g>
     </g>
   </svg>
+}
+
+view Yard() {
+  <WheelScales weights={@weights} limits={game.route.limits}/>
+  if game.route.lowest_bridge() is some(lowest) {
+    <BridgeLine clearance={lowest} is_over={game.load.height() > lowest}/>
+  }
+  <Ramp is_out={not digger.is_aboard(game.load.pose)}/>
+}
+
+view Rig() {
+  live ride = game.route.ride(game.distance)
+
+  <g class="tractor" transform={placed(@ride.truck)}><Truck rolled={game.distance}/></g>
+  <g class="towed" transform={placed(@ride.trailer)}>
+    <Trailer rolled={game.distance}/>
+    <Excavator pose={game.load.pose}/>
+    for tool in game.job.tools() {
+      <Attachment tool={tool} spot={placing.spot_of(game.load, tool)}/>
+    }
+    <Culprits solids={game.load.cargo().filter(solid => game.culprits.has(solid.part))}/>
+    if @mishap?.cause is some(:too_heavy(_)) {
+      <WheelScales weights={@weights} limits={game.route.limits}/>
+    }
+  </g>
 }

@@ -1,43 +1,3 @@
-.scenery {
-  --sky-top: #6cc3f2;
-  --sky-bottom: #dff4fd;
-  --sun: #ffe680;
-  --cloud: white;
-  --far: #b5dfc0;
-  --near: #97d18a;
-  --leaves: #6fb56e;
-  --verge: #7fc363;
-  --yard: #d6d0c4;
-}
-
-.beach { --sky-top: #45b8ee; --far: #6fcbe3; --near: #f6e5b4; --leaves: #58b778; --verge: #f0d795; }
-.school { --sky-top: #8fbdf5; --far: #c5d6c4; --near: #c9d68b; --leaves: #eba55a; --verge: #a9c465; }
-
-.quarry {
-  --sky-top: #f7ab72;
-  --sky-bottom: #ffedcb;
-  --sun: #fff6d6;
-  --cloud: #ffe9d2;
-  --far: #e5b797;
-  --near: #d6a47c;
-  --leaves: #b98a6a;
-  --verge: #c99b68;
-}
-
-.mountain { --sky-top: #86b4e0; --far: #a9bfdb; --near: #e6eff8; --leaves: #6aa396; --verge: #f7fbff; }
-
-.dinosaur {
-  --sky-top: #2b3577;
-  --sky-bottom: #b58cc2;
-  --sun: #fff8dd;
-  --cloud: #ffffff1f;
-  --far: #8571b0;
-  --near: #7a659c;
-  --leaves: #63528a;
-  --verge: #8b7396;
-  --yard: #b3abb8;
-}
-
 .sky-top { stop-color: var(--sky-top); }
 .sky-bottom { stop-color: var(--sky-bottom); }
 .sun { fill: var(--sun); }

@@ -1,10 +1,10 @@
-// The sky, the hills and the road. Their colors come from the job's class, in scenery.css.
+// The sky, the hills and the road. Their colors come from the job's class, in style.css.
 import ../rules/job { Job }
 
 // The far layers repeat at this width, and the near ones at a fraction of it.
 const tile = 24_000
 
-const yard_end = 16_000
+const yard_end = 13_600
 
 // `left` is where the picture's left edge is along the road.
 pub view Scenery(job: Job, left: Int) {

@@ -1,0 +1,42 @@
+.coach {
+  --tone: #ffc21a;
+  display: flex;
+  align-items: center;
+  gap: 0.5rem 0.75rem;
+  max-width: 90rem;
+  margin: 0 auto;
+  padding: 0.6rem 0.75rem;
+}
+
+.worried { --tone: #f0503c; }
+.happy { --tone: #2fbf64; }
+
+p {
+  flex: 1;
+  display: flex;
+  align-items: center;
+  min-height: 3rem;
+  margin: 0;
+  padding: 0.2rem 1rem;
+  border: 2px solid var(--tone);
+  border-radius: 16px;
+  background: color-mix(in srgb, var(--tone) 14%, var(--card));
+  font-size: 1.1rem;
+  font-weight: 700;
+  line-height: 1.2;
+}
+
+.buttons { display: flex; gap: 0.5rem; }
+button { height: 3rem; border-radius: 16px; font-weight: 700; }
+
+.go {
+  min-width: 11rem;
+  border: 0;
+  background: #17803f;
+  box-shadow: inset 0 -4px #0004;
+  color: white;
+  font-size: 1.25rem;
+  font-weight: 800;
+}
+
+.go:hover { background: #126b34; }

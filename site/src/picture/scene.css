@@ -1,0 +1,11 @@
+.jolted { animation: jolt 350ms; }
+
+@keyframes jolt {
+  20% { transform: translate(-120px, 0); }
+  45% { transform: translate(0, 0); }
+  70% { transform: translate(-50px, 0); }
+}
+
+@media (prefers-reduced-motion: reduce) {
+  .jolted { animation: none; }
+}
