@@ -20,6 +20,13 @@
 
 #scene text { font-weight: 800; text-anchor: middle; }
 
+/* The digger's body and its knobs swing round together. */
+.swinging.backward { transform: scaleX(-1); }
+
+@media (prefers-reduced-motion: no-preference) {
+  .swinging { transition: transform 450ms ease-in-out; }
+}
+
 .for-drive { --lever: #1f9d55; }
 .for-boom { --lever: #8b5cf6; }
 .for-stick { --lever: #0f8fd8; }
@@ -27,7 +34,7 @@
 
 .panels {
   display: grid;
-  grid-template-columns: 1.25fr 1fr 1fr;
+  grid-template-columns: repeat(auto-fit, minmax(min(100%, 22rem), 1fr));
   gap: 0.75rem;
   max-width: 90rem;
   margin: 0 auto;

@@ -10,7 +10,7 @@ view Page() {
     <header class="top"><h1>"Load the Excavator"</h1></header>
     <div class="stage"><Scene/></div>
     <Coach/>
-    <fieldset class="panels" aria-label="Controls" disabled={game.trip is not none}>
+    <fieldset class="panels" aria-label="Controls" disabled={game.is_on_road}>
       <Levers/><Toolbox/><Gauges/>
     </fieldset>
   </main>

@@ -22,6 +22,7 @@ pub var notice: Notice? = none
 
 // There's a trip from when the truck sets off until it's back in the yard.
 pub var trip: Trip? = none
+pub live is_on_road = @trip is not none
 pub live is_driving = @trip is some(trip) and not trip.is_over()
 pub live distance = @trip?.distance() else 0
 
@@ -48,7 +49,7 @@ pub fn aim_of(lever: Lever) -> Int { @goals.get(lever) else @load.pose.setting(l
 
 // A goal may be one notch past the limit, so that pushing on it gets an answer.
 pub fn aim(lever: Lever, setting: Int) {
-  if @trip is not none { return }
+  if @is_on_road { return }
   @goals[lever] = setting.clamp(lever.least - 1, lever.most + 1)
 }
 

@@ -2,8 +2,8 @@
 import ../rules/tools { Spot, Tool }
 import ./svg { placed, points }
 
-pub view Attachment(tool: Tool, spot: Spot, ...g) {
-  <g class="tool for-{tool.name}" transform={placed(tool.frame(spot))} ...>
+pub view Attachment(tool: Tool, spot: Spot) {
+  <g class="tool for-{tool.name}" transform={placed(tool.frame(spot))}>
     for i, shape in tool.lying_shapes() key i {
       <polygon class={if i == 0 { "paint" } else { "steel" }} points={points(shape)}/>
     }

@@ -1,7 +1,10 @@
 // Which stretch of the road is in the picture.
 import ../frames
 import ../game
+import ../hand
+import ../rules/frame { nearest }
 import ../rules/rig
+import ../rules/shape { Point }
 
 // The picture always shows these heights, and as much of the road as its width has room for.
 pub const top = 6400
@@ -38,6 +41,12 @@ live wanted_offset = match game.trip {
 // Centers a stretch, or shows its far end if it doesn't all fit.
 fn framing(from: Int, to: Int) -> Int { max((from + to - @width) / 2, to + margin - @width) }
 
+// Where the pointer is in the yard, for an event on the picture.
+pub fn point_at(event: PointerEvent) -> Point {
+  scale = F64(@width) / max(event.width, 1.0)
+  Point { x: @left + nearest(event.x * scale), y: top - nearest(event.y * scale) }
+}
+
 task follow_window {
   loop {
     @offset = @wanted_offset
@@ -46,8 +55,9 @@ task follow_window {
   }
 }
 
+// The picture holds still during a drag, so that it can't slide out from under the pointer.
 task glide {
-  run while @offset != @wanted_offset
+  run while @offset != @wanted_offset and not hand.is_holding
 
   var last_frame = await Window.next_frame()
   loop {

@@ -21,10 +21,3 @@
 .spokes { stroke: #3e444d; stroke-width: 50; }
 .hose { stroke: #d99400; stroke-width: 45; }
 .smile { stroke: var(--ink); stroke-width: 22; }
-
-.upper { transition: transform 450ms ease-in-out; }
-.upper.backward { transform: scaleX(-1); }
-
-@media (prefers-reduced-motion: reduce) {
-  .upper { transition: none; }
-}

@@ -8,7 +8,7 @@ pub view Excavator(pose: Pose) {
 
   <g class="digger" transform={placed(digger.base(pose))}>
     <Tracks rolled={pose.x()}/>
-    <g class="upper" class.backward={pose.facing == :backward}>
+    <g class="upper swinging" class.backward={pose.facing == :backward}>
       for i, ram in @arm.rams() key i { <HydraulicRam ram={ram}/> }
       <g class="bucket" transform={placed(@arm.bucket)}><Bucket/></g>
       <g class="stick" transform={placed(@arm.stick)}><Stick/></g>

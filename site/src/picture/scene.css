@@ -9,3 +9,9 @@
 @media (prefers-reduced-motion: reduce) {
   .jolted { animation: none; }
 }
+
+.in-yard :global(.digger), .in-yard :global(.tool) { cursor: grab; }
+.holding { cursor: grabbing; }
+.ghost-tool { opacity: 0.45; }
+.carried { filter: drop-shadow(0 -80px 60px #0006); }
+.lifted { opacity: 0; }

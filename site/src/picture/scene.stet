@@ -1,11 +1,13 @@
 // The side view, of the yard or of the road.
 import ../game
+import ../hand
 import ../rules/digger
 import ../rules/placing
 import ../rules/rig
 import ./attachment { Attachment }
 import ./camera
 import ./excavator { Excavator }
+import ./knobs { Knobs }
 import ./markings { BridgeLine, Crash, Culprits, WheelScales }
 import ./roadworks { Roadworks }
 import ./scenery { Scenery }
@@ -22,6 +24,12 @@ pub view Scene() {
     viewBox="0 0 {camera.width} {camera.height}"
     role="img"
     aria-label="The truck and the digger, seen from the side"
+    class.in-yard={not game.is_on_road}
+    class.holding={hand.is_holding}
+    on.pointerdown={if event.button == 0 { hand.grab(event.id, camera.point_at(event)) }}
+    on.pointermove={hand.move(event.id, camera.point_at(event))}
+    on.pointerup={hand.let_go(event.id)}
+    on.pointercancel={hand.cancel(event.id)}
   >
     <g class.jolted={@mishap is not none}>
       <g class="world" transform="translate({-camera.left} {camera.top}) scale(1 -1)">
@@ -31,8 +39,10 @@ pub view Scene() {
           nose={game.distance + rig.front_x}
           is_overloaded={@weights.overloaded(game.route.limits) is not none}
         />
-        if game.trip is none { <Yard/> }
+        if not game.is_on_road { <Yard/> }
         <Rig/>
+        if not game.is_on_road { <Knobs pose={game.load.pose}/> }
+        if hand.carried is some(carried) { <InHand carried={carried}/> }
         if @mishap is some(mishap) { <Crash mishap={mishap}/> }
       </g>
     </g>
@@ -55,11 +65,27 @@ view Rig() {
     <Trailer rolled={game.distance}/>
     <Excavator pose={game.load.pose}/>
     for tool in game.job.tools() {
-      <Attachment tool={tool} spot={placing.spot_of(game.load, tool)}/>
+      <g class.lifted={hand.carried?.tool == tool}>
+        <Attachment tool={tool} spot={placing.spot_of(game.load, tool)}/>
+      </g>
     }
     <Culprits solids={game.load.cargo().filter(solid => game.culprits.has(solid.part))}/>
     if @mishap?.cause is some(:too_heavy(_)) {
       <WheelScales weights={@weights} limits={game.route.limits}/>
     }
   </g>
+}
+
+// The tool that's being dragged, and a ghost of it where it would land.
+view InHand(carried: hand.Carried) {
+  live landing = if carried.is_over_yard {
+    some(placing.yard_spot(carried.tool))
+  } else {
+    carried.landing
+  }
+
+  if @landing is some(spot) {
+    <g class="ghost-tool"><Attachment tool={carried.tool} spot={spot}/></g>
+  }
+  <g class="carried"><Attachment tool={carried.tool} spot={carried.spot}/></g>
 }

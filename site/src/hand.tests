@@ -1,0 +1,113 @@
+import test_tabs { BrowserTab, css, open_blank_tab, wait }
+import ./player { advice, load_for_farm, transform_of }
+
+with test_tabs
+
+const scene = "#scene"
+const drawn_bucket = "#scene .towed .tool"
+
+// In this window the picture's top left corner is at (-7200, 6400).
+fn open_yard() -> BrowserTab {
+  tab = open_blank_tab()
+  tab.add_touch_screen()
+  tab.resize(1000, 1000)
+  tab.visit("/")
+  tab.set_frame_rate(10)
+  expect transform_of(tab, ".world") == "translate(7200 6400) scale(1 -1)"
+  tab
+}
+
+fn in_view(x: Int, y: Int) -> (F64, F64) { (F64(x + 7200), F64(6400 - y)) }
+
+fn press(tab: BrowserTab, x: Int, y: Int) {
+  slide(tab, x, y)
+  tab.pointer_down()
+}
+
+fn slide(tab: BrowserTab, x: Int, y: Int) {
+  tab.point_at(css(scene), in_view(x, y).0, in_view(x, y).1)
+}
+
+fn drag(tab: BrowserTab, from: (Int, Int), to: (Int, Int)) {
+  press(tab, from.0, from.1)
+  slide(tab, to.0, to.1)
+  tab.pointer_up()
+}
+
+fn touch(tab: BrowserTab, finger: Int, from: (Int, Int), to: (Int, Int)) {
+  tab.finger_down(css(scene), in_view(from.0, from.1).0, in_view(from.0, from.1).1, finger: finger)
+  tab.finger_move(css(scene), in_view(to.0, to.1).0, in_view(to.0, to.1).1, finger: finger)
+}
+
+test "dragging the tracks drives the digger to where it's let go" {
+  tab = open_yard()
+  drag(tab, (-4000, 300), (2600, 2000))
+  wait(4s)
+  expect transform_of(tab, ".digger") == "translate(2000 900) rotate(0.000)"
+}
+
+test "dragging the stick swings it about its pin, and no further than its limit" {
+  tab = open_yard()
+  drag(tab, (-300, 3040), (2000, 5600))
+  wait(2s)
+  expect tab.attribute("Stick", "aria-valuetext") == "-50 degrees"
+  expect advice(tab) == "That's as far as the stick goes."
+}
+
+test "a dragged tool lands where its ghost was, and can be dragged back to the yard" {
+  tab = open_yard()
+  press(tab, 3000, -1500)
+  slide(tab, 5000, 2500)
+  expect transform_of(tab, ".ghost-tool .tool") == "translate(4700 900) rotate(0.000)"
+  expect tab.is_visible("0 of 1 aboard")
+  tab.pointer_up()
+  expect transform_of(tab, drawn_bucket) == "translate(4700 900) rotate(0.000)"
+  expect tab.count(css(".carried")) == 0
+
+  drag(tab, (5000, 1200), (5000, -1200))
+  expect tab.is_visible("0 of 1 aboard")
+}
+
+test "a tool that's dropped far from the trailer stays where it was" {
+  tab = open_yard()
+  drag(tab, (3000, -1500), (-5000, 4000))
+  expect advice(tab) == "There's no room for the small bucket there."
+  expect transform_of(tab, drawn_bucket) == "translate(2700 -1750) rotate(0.000)"
+}
+
+test "a tap loads a tool, and another stands it up" {
+  tab = open_yard()
+  drag(tab, (3000, -1500), (3040, -1500))
+  expect transform_of(tab, drawn_bucket) == "translate(8450 1500) rotate(0.000)"
+  drag(tab, (8700, 1800), (8700, 1800))
+  expect tab.is_visible("Lay the small bucket down")
+}
+
+test "a touch that the browser cancels drops nothing" {
+  tab = open_yard()
+  touch(tab, 1, (3000, -1500), (5000, 2500))
+  expect tab.count(css(".carried")) == 1
+  tab.cancel_touch()
+  expect tab.count(css(".carried")) == 0 and tab.is_visible("0 of 1 aboard")
+}
+
+test "a second finger doesn't disturb the first" {
+  tab = open_yard()
+  touch(tab, 1, (3000, -1500), (5000, 2500))
+  touch(tab, 2, (-4000, 300), (2000, 300))
+  tab.finger_up(finger: 2)
+  wait(1s)
+  tab.finger_up(finger: 1)
+  expect tab.value("Drive") == "-460"
+  expect transform_of(tab, drawn_bucket) == "translate(4700 900) rotate(0.000)"
+}
+
+test "setting off in the middle of a drag leaves the tool where it was" {
+  tab = open_yard()
+  load_for_farm(tab)
+  press(tab, 8700, 1800)
+  slide(tab, 8700, -1200)
+  tab.press_in("Go!", "enter")
+  tab.pointer_up()
+  expect tab.is_visible("1 of 1 aboard") and tab.count(css(".carried")) == 0
+}
