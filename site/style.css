@@ -103,3 +103,5 @@
   --verge: #8b7396;
   --yard: #b3abb8;
 }
+
+[role="tabpanel"] { margin: 0; padding: 0; }

@@ -1,17 +1,26 @@
+// A game in which the player folds a digger onto a trailer, and sees whether it gets down the road.
+import widgets/dialog
+import widgets/tabs
 import ./game
 import ./panels/coach { Coach }
 import ./panels/gauges { Gauges }
 import ./panels/levers { Levers }
 import ./panels/toolbox { Toolbox }
+import ./panels/top_bar { TopBar }
 import ./picture/scene { Scene }
 
 view Page() {
   <main>
-    <header class="top"><h1>"Load the Excavator"</h1></header>
-    <div class="stage"><Scene/></div>
-    <Coach/>
-    <fieldset class="panels" aria-label="Controls" disabled={game.is_on_road}>
-      <Levers/><Toolbox/><Gauges/>
-    </fieldset>
+    <TopBar/>
+    <tabs.Panel id="jobs">
+      <div class="stage"><Scene/></div>
+      <Coach/>
+      <fieldset class="panels" aria-label="Controls" disabled={game.is_on_road}>
+        <Levers/>
+        <Toolbox/>
+        <Gauges/>
+      </fieldset>
+    </tabs.Panel>
+    <dialog.ConfirmDialog/>
   </main>
 }

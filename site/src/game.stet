@@ -1,5 +1,6 @@
 // The state of the game. Every change to the load goes through the rules.
 import ./frames
+import ./progress
 import ./rules/job { Job, Missing }
 import ./rules/load { Load, Refusal }
 import ./rules/pose { Lever }
@@ -14,11 +15,15 @@ pub type Notice =
   | no_room(Tool)
   | missing(Missing)
   | lesson(Mishap)
+  | hint
 
-pub var job = Job.farm
+pub var job = progress.first_to_do else Job.farm
 pub live route = @job.route()
 pub var load = Load()
 pub var notice: Notice? = none
+
+// Each of the other jobs keeps its load as it was left.
+var waiting_loads = Map<Job, Load>()
 
 // There's a trip from when the truck sets off until it's back in the yard.
 pub var trip: Trip? = none
@@ -127,6 +132,8 @@ task drive {
     if edit @trip is some(trip) {
       while not trip.is_over() and F64(trip.distance()) < odometer { trip.advance() }
     }
+
+    if @trip?.has_arrived() == true { progress.record(@job) }
   }
 }
 
@@ -135,3 +142,21 @@ fn speed_at(position: Int) -> F64 {
   to_nearest_end = min(position, @route.length - position)
   F64(min(7500, 1500 + to_nearest_end))
 }
+
+pub fn choose(next: Job) {
+  if next == @job { return }
+  @waiting_loads[@job] = @load
+  @job = next
+  begin_with(@waiting_loads.swap_remove(next) else Load())
+}
+
+pub fn start_over() { begin_with(Load()) }
+
+fn begin_with(take fresh: Load) {
+  @load = fresh
+  @goals.clear()
+  @trip = none
+  @notice = none
+}
+
+pub fn show_hint() { @notice = :hint }

@@ -41,3 +41,5 @@ pub fn make_trip(tab: BrowserTab) {
   tab.click("Go!")
   wait(20s)
 }
+
+pub fn choose_job(tab: BrowserTab, place: Str) { tab.click(css(".place", text: place)) }

@@ -1,4 +1,5 @@
 // The six deliveries, from the easiest to the hardest.
+import json { Json }
 import ./digger
 import ./load { Load }
 import ./route { Hazard, Obstacle, Route }
@@ -14,6 +15,8 @@ pub table Job | place: Str | task: Str {
   dinosaur    | "Dino dig" | "Someone found bones! Bring everything, but mind the truck's tired springs."
 }
 
+pub Job is Json
+
 pub table Job.hint(self) -> Str {
   :farm     => "Curl the bucket and the stick in first. Then the boom can come right down."
   :beach    => "Drive the digger a little at a time, and watch the weight move from wheel to wheel."
@@ -24,8 +27,6 @@ pub table Job.hint(self) -> Str {
 }
 
 pub fn Job.number(self) -> Int { Int(self) + 1 }
-
-pub fn Job.next(self) -> Job? { Job.all.get(Int(self) + 1) }
 
 pub fn Job.tools(self) -> List<Tool> {
   match self {

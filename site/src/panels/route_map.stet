@@ -1,0 +1,42 @@
+// The whole route at a glance, with the truck's place along it.
+import icons { Icon }
+import ../game
+import ../rules/rig
+import ../rules/route { Hazard, Obstacle }
+import ../words { meters }
+
+pub view RouteMap() {
+  <div class="route">
+    <ol aria-label="The route">
+      for i, obstacle in game.route.obstacles key i { <Stop obstacle={obstacle}/> }
+    </ol>
+    <span class="marker goal" aria-hidden="true"><Icon name={icons.flag}/></span>
+    <span class="marker truck" aria-hidden="true" style.left="{percent_along(game.distance)}%">
+      <Icon name={icons.truck}/>
+    </span>
+  </div>
+}
+
+fn percent_along(distance: Int) -> F64 {
+  (100.0 * F64(distance) / F64(game.route.length)).round_to(1)
+}
+
+// The marker stands for the middle of the rig, so it's on a stop while the rig is going by it.
+view Stop(obstacle: Obstacle) {
+  <li
+    class.overhead={obstacle.hazard is :bridge(_)}
+    class.passed={game.distance > obstacle.x + route.hump_half_width}
+    class.failed={game.trip?.mishap?.obstacle == obstacle}
+    style.left="{percent_along(obstacle.x - rig.front_x / 2)}%"
+  >
+    {label(obstacle.hazard)}
+  </li>
+}
+
+fn label(hazard: Hazard) -> Text {
+  match hazard {
+    :bridge(clearance) => "Bridge {meters(clearance)}"
+    :hump(_) => "Hump"
+    :weighbridge => "Weigh"
+  }
+}

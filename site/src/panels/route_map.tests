@@ -1,0 +1,37 @@
+import test_tabs { css }
+import ../player { advice, bend, choose_job, curl_arm, drive_to, make_trip, open_game }
+
+with test_tabs
+
+test "the map lists the route in order, and marks what was passed and what wasn't" {
+  tab = open_game()
+  choose_job(tab, "Beach")
+  expect tab.texts(css(".route li")) == ["Bridge 4.40 m", "Weigh", "Hump", "Bridge 3.80 m"]
+  drive_to(tab, 340)
+  curl_arm(tab, 25)
+  tab.click("Load the big bucket")
+  tab.click("Load the small bucket")
+  make_trip(tab)
+  expect advice(tab).starts_with("Bonk! The 3.80 m bridge")
+  expect tab.texts(css(".route .passed")) == ["Bridge 4.40 m", "Weigh", "Hump"]
+  expect tab.texts(css(".route .failed")) == ["Bridge 3.80 m"]
+}
+
+test "a load that looks good in the yard can still scrape on a hump" {
+  tab = open_game()
+  choose_job(tab, "Beach")
+  drive_to(tab, 300)
+  tab.click("Turn round")
+  drive_to(tab, 530)
+  bend(tab, "Stick", -50)
+  bend(tab, "Bucket", -40)
+  bend(tab, "Boom", 8)
+  tab.click("Load the big bucket")
+  tab.click("Load the small bucket")
+  expect advice(tab).starts_with("That looks good from here.")
+  make_trip(tab)
+  expect advice(tab) == "Scrape! The hump caught the bucket."
+  expect tab.texts(css(".route .failed")) == ["Hump"]
+  tab.click("Back to the yard")
+  expect advice(tab) == "The tail dips on a hump. Lift the bucket, or bring it onto the trailer."
+}

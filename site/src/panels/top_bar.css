@@ -1,0 +1,45 @@
+header {
+  display: flex;
+  align-items: center;
+  justify-content: space-between;
+  gap: 0.25rem 1rem;
+  padding: 0.4rem 0.75rem 0.75rem;
+  background:
+    repeating-linear-gradient(-45deg, var(--ink) 0 10px, #ffc21a 10px 20px) bottom / 100% 6px no-repeat,
+    #ffc21a;
+  color: var(--ink);
+}
+
+h1 { margin: 0; font-size: 1.35rem; font-weight: 900; white-space: nowrap; }
+
+header :global([role="tablist"]) { gap: 0.15rem; margin: 0; border: 0; box-shadow: none; }
+
+header :global([role="tab"]) {
+  gap: 0.35rem;
+  height: 2.25rem;
+  padding: 0 0.6rem 0 0.35rem;
+  border: 0;
+  border-radius: 2rem;
+  box-shadow: none;
+  color: var(--ink);
+  font-weight: 700;
+}
+
+header :global([role="tab"]:hover), .extras button:hover { background: #fff6; }
+header :global([role="tab"][aria-selected="true"]) { background: var(--ink); color: white; }
+
+.number {
+  display: grid;
+  place-items: center;
+  width: 1.55rem;
+  height: 1.55rem;
+  border-radius: 50%;
+  background: white;
+  color: var(--ink);
+}
+
+.done { background: #17803f; color: white; }
+.done :global(svg) { fill: currentColor; }
+
+.extras { display: flex; }
+.extras button { padding-inline: 0.55rem; color: var(--ink); font-weight: 700; }

@@ -1,0 +1,54 @@
+// The title, a tab for each job, and the buttons that aren't part of the loading.
+import icons { Icon }
+import widgets/dialog
+import widgets/tabs
+import ../game
+import ../progress
+import ../rules/job { Job }
+
+pub view TopBar() {
+  <header>
+    <h1>"Load the Excavator"</h1>
+    <tabs.Tabs
+      id="jobs"
+      aria-label="Jobs"
+      items={Job.all}
+      selected={game.job}
+      on.select={game.choose(value)}
+    >
+      view label(job) { <JobLabel job={job}/> }
+    </tabs.Tabs>
+    <div class="extras">
+      <button
+        class="ghost"
+        aria-label="Hint"
+        disabled={game.is_on_road}
+        on.click={game.show_hint()}
+      >
+        <Icon name={icons.lightbulb}/><span>"Hint"</span>
+      </button>
+      <button class="ghost" aria-label="Start over" on.click={await ask_to_start_over()}>
+        <Icon name={icons.rotate_ccw}/><span>"Start over"</span>
+      </button>
+    </div>
+  </header>
+}
+
+view JobLabel(job: Job) {
+  if progress.is_done(job) {
+    <span class="number done" role="img" aria-label="Done"><Icon name={icons.star}/></span>
+  } else {
+    <span class="number">"{job.number()}"</span>
+  }
+  <span class="place">{job.place}</span>
+}
+
+fn ask_to_start_over() {
+  if await dialog.confirm(
+    "Take everything off the trailer?",
+    accept: "Yes, unload it",
+    decline: "No, keep it",
+  ) {
+    game.start_over()
+  }
+}

@@ -1,0 +1,78 @@
+import test_tabs { BrowserTab, css, wait }
+import ./player { advice, choose_job, drive_to, load_for_farm, make_trip, open_game }
+
+with test_tabs
+
+fn current_job(tab: BrowserTab) -> List<Text> { tab.texts(css("[aria-selected=true] .place")) }
+
+fn done_jobs(tab: BrowserTab) -> List<Text> { tab.texts(css(".done + .place")) }
+
+test "arriving earns a star, which is still there after a reload" {
+  tab = open_game()
+  load_for_farm(tab)
+  expect done_jobs(tab) == []
+  make_trip(tab)
+  expect done_jobs(tab) == ["Farm"]
+  tab.click("Next job")
+  expect current_job(tab) == ["Beach"] and tab.is_visible("0 of 2 aboard")
+  tab.reload()
+  expect current_job(tab) == ["Beach"] and done_jobs(tab) == ["Farm"]
+}
+
+test "a crash earns nothing, and nor does a trip that's left for another job" {
+  tab = open_game()
+  drive_to(tab, 300)
+  tab.click("Load the small bucket")
+  make_trip(tab)
+  expect not tab.is_visible("Next job")
+  tab.click("Start over")
+  tab.click("Yes, unload it")
+  load_for_farm(tab)
+  tab.click("Go!")
+  wait(3s)
+  choose_job(tab, "School")
+  wait(20s)
+  expect done_jobs(tab) == [] and tab.is_visible("Go!")
+}
+
+test "the last job to be done says that they all are" {
+  tab = open_game()
+  tab.store(:local, "progress", `{"done":["beach","school","quarry","mountain","dinosaur"]}`)
+  load_for_farm(tab)
+  make_trip(tab)
+  expect advice(tab).contains("every job done") and not tab.is_visible("Next job")
+  tab.reload()
+  expect current_job(tab) == ["Farm"] and done_jobs(tab).size == 6
+}
+
+test "each job keeps its own load, and a moving lever doesn't carry over" {
+  tab = open_game()
+  load_for_farm(tab)
+  tab.type("Drive", "200")
+  choose_job(tab, "Quarry")
+  wait(3s)
+  expect tab.value("Drive") == "-460"
+  expect tab.texts(css(".tool-row strong")) == ["Big bucket", "Rock breaker"]
+  choose_job(tab, "Farm")
+  expect tab.value("Drive") == "300" and tab.is_visible("1 of 1 aboard")
+}
+
+test "starting over asks first" {
+  tab = open_game()
+  load_for_farm(tab)
+  tab.click("Start over")
+  tab.click("No, keep it")
+  expect tab.value("Drive") == "300"
+  tab.click("Start over")
+  tab.click("Yes, unload it")
+  expect tab.value("Drive") == "-460" and tab.is_visible("0 of 1 aboard")
+}
+
+test "a hint is for the job in hand, and stays until the next move" {
+  tab = open_game()
+  choose_job(tab, "Quarry")
+  tab.click("Hint")
+  expect advice(tab).starts_with("Turn the digger round")
+  drive_to(tab, -400)
+  expect advice(tab).starts_with("There are rocks to break.")
+}
