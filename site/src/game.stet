@@ -29,6 +29,7 @@ var waiting_loads = Map<Job, Load>()
 pub var trip: Trip? = none
 pub live is_on_road = @trip is not none
 pub live is_driving = @trip is some(trip) and not trip.is_over()
+pub live has_arrived = @trip is some(trip) and trip.has_arrived()
 pub live distance = @trip?.distance() else 0
 
 // The parts to show in red.
@@ -133,7 +134,7 @@ task drive {
       while not trip.is_over() and F64(trip.distance()) < odometer { trip.advance() }
     }
 
-    if @trip?.has_arrived() == true { progress.record(@job) }
+    if @has_arrived { progress.record(@job) }
   }
 }
 

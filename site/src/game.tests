@@ -22,7 +22,7 @@ test "a good load gets all the way, and can't be changed on the road" {
   wait(20s)
   expect advice(tab) == "You made it! Everything got there without a scratch."
   expect transform_of(tab, ".towed") == "translate(56000 0) rotate(0.000)"
-  expect tab.count(css(".crash")) == 0
+  expect tab.count(css(".crash")) == 0 and tab.count(css(".confetti")) > 0
 }
 
 test "a tall load stops against the bridge, and comes back as it was to be mended" {
@@ -35,6 +35,7 @@ test "a tall load stops against the bridge, and comes back as it was to be mende
   // The bridge's middle is at 46 m, so its near bottom corner is at 44.3 m.
   expect transform_of(tab, ".crash") == "translate(44300 4200)"
   expect transform_of(tab, ".span") == "translate(0 4200)"
+  expect tab.count(css(".confetti")) == 0
 
   tab.click("Back to the yard")
   expect advice(tab) == "Get the stick lower. It has to fit under 4.20 m."

@@ -29,7 +29,7 @@ pub view Coach() {
 
 view RoadButtons() {
   <button on.click={game.return_to_yard()}><Icon name={icons.undo_2}/>"Back to the yard"</button>
-  if @mood == :happy and progress.job_after(game.job) is some(next) {
+  if game.has_arrived and progress.job_after(game.job) is some(next) {
     <button class="go" autofocus on.click={game.choose(next)}>
       "Next job"<Icon name={icons.arrow_right}/>
     </button>
@@ -37,7 +37,7 @@ view RoadButtons() {
 }
 
 fn advice() -> Text {
-  if @mood == :happy and progress.first_to_do is none {
+  if game.has_arrived and progress.first_to_do is none {
     return "You made it! That's every job done. You're a real heavy hauler!"
   }
 

@@ -6,6 +6,7 @@ import ../rules/placing
 import ../rules/rig
 import ./attachment { Attachment }
 import ./camera
+import ./destination { Confetti, Destination }
 import ./excavator { Excavator }
 import ./knobs { Knobs }
 import ./markings { BridgeLine, Crash, Culprits, WheelScales }
@@ -34,6 +35,7 @@ pub view Scene() {
     <g class.jolted={@mishap is not none}>
       <g class="world" transform="translate({-camera.left} {camera.top}) scale(1 -1)">
         <Scenery job={game.job} left={camera.left}/>
+        <Destination job={game.job} x={game.route.length + rig.front_x + 600}/>
         <Roadworks
           obstacles={game.route.obstacles}
           nose={game.distance + rig.front_x}
@@ -44,6 +46,7 @@ pub view Scene() {
         if not game.is_on_road { <Knobs pose={game.load.pose}/> }
         if hand.carried is some(carried) { <InHand carried={carried}/> }
         if @mishap is some(mishap) { <Crash mishap={mishap}/> }
+        if game.has_arrived { <Confetti left={camera.left} width={camera.width}/> }
       </g>
     </g>
   </svg>
