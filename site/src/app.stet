@@ -8,9 +8,10 @@ import ./panels/levers { Levers }
 import ./panels/toolbox { Toolbox }
 import ./panels/top_bar { TopBar }
 import ./picture/scene { Scene }
+import ./sound
 
 view Page() {
-  <main>
+  <main on.click={sound.wake()} on.keydown={sound.wake()}>
     <TopBar/>
     <tabs.Panel id="jobs">
       <div class="stage"><Scene/></div>

@@ -109,6 +109,7 @@ pub fn unload(tool: Tool) {
 }
 
 pub fn set_off() {
+  if @is_on_road { return }
   @notice = @job.missing_from(@load).map(missing => Notice.missing(missing))
   if @notice is not none { return }
   @goals.clear()

@@ -1,9 +1,12 @@
 // What a player does and sees, for the page's tests.
-import test_tabs { BrowserTab, css, open_tab, role, wait }
+import test_tabs { BrowserTab, css, open_blank_tab, wait }
 
-// Ten frames a second is enough to move everything at its full speed.
+// Ten frames a second is enough to move everything at its full speed. The sound is off, since only
+// a real browser has any.
 pub fn open_game() -> BrowserTab {
-  tab = open_tab("/")
+  tab = open_blank_tab()
+  tab.store(:local, "muted", "true")
+  tab.visit("/")
   tab.set_frame_rate(10)
   tab
 }

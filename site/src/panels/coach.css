@@ -26,17 +26,12 @@ p {
   line-height: 1.2;
 }
 
-.buttons { display: flex; gap: 0.5rem; }
-button { height: 3rem; border-radius: 16px; font-weight: 700; }
+.buttons { display: grid; grid-template-columns: 10.5rem 8.5rem; gap: 0.5rem; }
 
-.go {
-  min-width: 11rem;
-  border: 0;
-  background: #17803f;
-  box-shadow: inset 0 -4px #0004;
-  color: white;
-  font-size: 1.25rem;
-  font-weight: 800;
-}
+button { height: 3rem; padding-inline: 0.5rem; border-radius: 16px; font-size: 1rem; font-weight: 800; }
+button:last-child { font-size: 1.25rem; }
 
-.go:hover { background: #126b34; }
+.go, .horn { border: 0; box-shadow: inset 0 -4px #0004; }
+.go:hover, .horn:hover { filter: brightness(0.92); }
+.go { background: #17803f; color: white; }
+.horn { background: #ffc21a; color: var(--ink); }

@@ -2,6 +2,7 @@
 import icons { Icon }
 import ../game
 import ../progress
+import ../sound
 import ../words
 import ./route_map { RouteMap }
 
@@ -18,20 +19,41 @@ pub view Coach() {
     <p role="status">{advice()}</p>
     <RouteMap/>
     <div class="buttons">
-      if game.is_on_road {
-        <RoadButtons/>
-      } else {
-        <button class="go" on.click={game.set_off()}><Icon name={icons.truck}/>"Go!"</button>
-      }
+      <NextButton/>
+      <GoButton/>
     </div>
   </div>
 }
 
-view RoadButtons() {
-  <button on.click={game.return_to_yard()}><Icon name={icons.undo_2}/>"Back to the yard"</button>
-  if game.has_arrived and progress.job_after(game.job) is some(next) {
-    <button class="go" autofocus on.click={game.choose(next)}>
+// This becomes the horn on the road, so that pressing it again and again does no harm.
+view GoButton() {
+  <button
+    class={if game.is_on_road { "horn" } else { "go" }}
+    on.click={
+      game.set_off()
+      if game.is_on_road { sound.honk() }
+    }
+  >
+    if game.is_on_road {
+      <Icon name={icons.megaphone}/>"Honk!"
+    } else {
+      <Icon name={icons.truck}/>"Go!"
+    }
+  </button>
+}
+
+view NextButton() {
+  live next_job = if game.has_arrived { progress.job_after(game.job) } else { none }
+
+  if not game.is_on_road {
+    <button on.click={game.show_hint()}><Icon name={icons.lightbulb}/>"Hint"</button>
+  } else if @next_job is some(next) {
+    <button class="go" on.click={game.choose(next)}>
       "Next job"<Icon name={icons.arrow_right}/>
+    </button>
+  } else {
+    <button class.go={not game.is_driving} on.click={game.return_to_yard()}>
+      "Back to the yard"
     </button>
   }
 }

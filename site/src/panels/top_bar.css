@@ -25,7 +25,7 @@ header :global([role="tab"]) {
   font-weight: 700;
 }
 
-header :global([role="tab"]:hover), .extras button:hover { background: #fff6; }
+header :global([role="tab"]:hover) { background: #fff6; }
 header :global([role="tab"][aria-selected="true"]) { background: var(--ink); color: white; }
 
 .number {
@@ -42,4 +42,5 @@ header :global([role="tab"][aria-selected="true"]) { background: var(--ink); col
 .done :global(svg) { fill: currentColor; }
 
 .extras { display: flex; }
-.extras button { padding-inline: 0.55rem; color: var(--ink); font-weight: 700; }
+.extras button { padding-inline: 0.55rem; background: none; color: var(--ink); font-weight: 700; }
+.extras button:hover { background: #fff6; }

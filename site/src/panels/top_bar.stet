@@ -5,6 +5,7 @@ import widgets/tabs
 import ../game
 import ../progress
 import ../rules/job { Job }
+import ../sound
 
 pub view TopBar() {
   <header>
@@ -19,16 +20,16 @@ pub view TopBar() {
       view label(job) { <JobLabel job={job}/> }
     </tabs.Tabs>
     <div class="extras">
-      <button
-        class="ghost"
-        aria-label="Hint"
-        disabled={game.is_on_road}
-        on.click={game.show_hint()}
-      >
-        <Icon name={icons.lightbulb}/><span>"Hint"</span>
-      </button>
       <button class="ghost" aria-label="Start over" on.click={await ask_to_start_over()}>
         <Icon name={icons.rotate_ccw}/><span>"Start over"</span>
+      </button>
+      <button
+        class="ghost"
+        aria-label="Sound"
+        aria-pressed={not sound.is_muted}
+        on.click={sound.toggle()}
+      >
+        <Icon name={if sound.is_muted { icons.volume_x } else { icons.volume_2 }}/>
       </button>
     </div>
   </header>
