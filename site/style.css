@@ -43,6 +43,16 @@
   min-width: 0;
 }
 
+@media (min-width: 740px) and (max-width: 1103px) {
+  .panel:last-child { grid-column: 1 / -1; }
+}
+
+/* On a phone the picture stays in view while the controls scroll under it. */
+@media (max-width: 699px) and (min-height: 600px) {
+  .stage { position: sticky; top: 0; z-index: 1; }
+  :root { scroll-padding-top: 60vw; }
+}
+
 .panel {
   display: grid;
   align-content: start;

@@ -1,8 +1,10 @@
 // What the page says, in words that a child can follow.
 import ./rules/job { Job, Missing }
 import ./rules/load { Load, Refusal }
+import ./rules/placing
 import ./rules/scales { Axle }
 import ./rules/solid { Part }
+import ./rules/tools { Tool }
 import ./rules/trip { Mishap, Trip }
 
 // A height is rounded up, so a load that's too tall never shows the same number as the bridge.
@@ -44,6 +46,12 @@ pub fn explain(refusal: Refusal) -> Text {
 pub fn explain_swing(refusal: Refusal) -> Text {
   :blocked(hit) = refusal else return explain(refusal)
   "Lift the arm first, or {name_of(hit.mover)} will swing into {name_of(hit.obstacle)}."
+}
+
+pub fn explain_no_room(tool: Tool, load: Load) -> Text {
+  name = name_of(:tool(tool))
+  if placing.first_spot(load, tool) is not none { return "There's no room for {name} there." }
+  "No gap is big enough for {name}. Move something to make room."
 }
 
 // The next thing to see to. It knows nothing about humps, which only the trip can judge.

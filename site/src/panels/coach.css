@@ -15,15 +15,16 @@ p {
   flex: 1;
   display: flex;
   align-items: center;
-  min-height: 3rem;
+  min-height: 3.2rem;
   margin: 0;
   padding: 0.2rem 1rem;
   border: 2px solid var(--tone);
   border-radius: 16px;
   background: color-mix(in srgb, var(--tone) 14%, var(--card));
-  font-size: 1.1rem;
+  font-size: 1.02rem;
   font-weight: 700;
   line-height: 1.2;
+  text-wrap: wrap;
 }
 
 .buttons { display: grid; grid-template-columns: 10.5rem 8.5rem; gap: 0.5rem; }
@@ -35,3 +36,14 @@ button:last-child { font-size: 1.25rem; }
 .go:hover, .horn:hover { filter: brightness(0.92); }
 .go { background: #17803f; color: white; }
 .horn { background: #ffc21a; color: var(--ink); }
+
+@media (max-width: 1099px) {
+  .coach { flex-wrap: wrap; }
+  p { flex-basis: 100%; }
+}
+
+/* The message has room for three lines, so that the controls below it stay still. */
+@media (max-width: 699px) {
+  p { min-height: 4rem; padding-inline: 0.7rem; font-size: 0.92rem; }
+  .buttons { flex-basis: 100%; grid-template-columns: 1fr 1fr; }
+}

@@ -68,7 +68,7 @@ fn advice() -> Text {
   match notice {
     :refused(refusal) => words.explain(refusal)
     :cannot_swing(refusal) => words.explain_swing(refusal)
-    :no_room(tool) => "There's no room for {words.name_of(:tool(tool))} there."
+    :no_room(tool) => words.explain_no_room(tool, game.load)
     :missing(missing) => words.explain_wait(missing)
     :lesson(mishap) => words.lesson(mishap, game.load)
     :hint => game.job.hint()

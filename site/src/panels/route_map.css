@@ -1,4 +1,4 @@
-.route { position: relative; flex: 0 0 min(27rem, 33vw); height: 3.2rem; margin-inline: 1rem; }
+.route { position: relative; flex: 0 0 22rem; height: 3.2rem; margin-inline: 1rem; }
 
 .route::before {
   content: "";
@@ -39,8 +39,8 @@ li::after { content: ""; position: absolute; left: calc(50% - 1px); bottom: 100%
   top: 50%;
   display: grid;
   place-items: center;
-  width: 1.7rem;
-  height: 1.7rem;
+  width: 1.5rem;
+  height: 1.5rem;
   translate: -50% -50%;
   border-radius: 50%;
   color: white;
@@ -48,3 +48,7 @@ li::after { content: ""; position: absolute; left: calc(50% - 1px); bottom: 100%
 
 .truck { background: #e5402f; }
 .goal { left: 100%; background: #17803f; }
+
+@media (max-width: 1099px) {
+  .route { flex: 1 1 18rem; }
+}

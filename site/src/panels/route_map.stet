@@ -2,7 +2,7 @@
 import icons { Icon }
 import ../game
 import ../rules/rig
-import ../rules/route { Hazard, Obstacle }
+import ../rules/route { Obstacle }
 import ../words { meters }
 
 pub view RouteMap() {
@@ -29,14 +29,13 @@ view Stop(obstacle: Obstacle) {
     class.failed={game.trip?.mishap?.obstacle == obstacle}
     style.left="{percent_along(obstacle.x - rig.front_x / 2)}%"
   >
-    {label(obstacle.hazard)}
+    match obstacle.hazard {
+      :bridge(clearance) => {
+        <span class="sr-only">"Bridge "</span>
+        {meters(clearance)}
+      }
+      :hump(_) => "Hump"
+      :weighbridge => "Weigh"
+    }
   </li>
-}
-
-fn label(hazard: Hazard) -> Text {
-  match hazard {
-    :bridge(clearance) => "Bridge {meters(clearance)}"
-    :hump(_) => "Hump"
-    :weighbridge => "Weigh"
-  }
 }

@@ -1,5 +1,5 @@
 import test_tabs
-import ../player { advice, drive_to, open_game, transform_of }
+import ../player { advice, choose_job, curl_arm, drive_to, open_game, transform_of }
 
 with test_tabs
 
@@ -37,4 +37,19 @@ test "the arm can't be driven through a tool" {
   tab.click("Stand the small bucket up")
   drive_to(tab, 590)
   expect advice(tab) == "Bump! That would push the bucket into the small bucket."
+}
+
+test "when no gap is left, it says so, and making room mends it" {
+  tab = open_game()
+  choose_job(tab, "Dino dig")
+  drive_to(tab, 150)
+  curl_arm(tab, 6)
+  for name in ["big bucket", "small bucket", "rock breaker", "drill"] {
+    tab.click("Load the {name}")
+  }
+
+  expect advice(tab) == "No gap is big enough for the drill. Move something to make room."
+  tab.click("Unload the big bucket")
+  tab.click("Load the drill")
+  expect tab.is_visible("Unload the drill") and tab.is_visible("3 of 4 aboard")
 }

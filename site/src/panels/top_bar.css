@@ -44,3 +44,21 @@ header :global([role="tab"][aria-selected="true"]) { background: var(--ink); col
 .extras { display: flex; }
 .extras button { padding-inline: 0.55rem; background: none; color: var(--ink); font-weight: 700; }
 .extras button:hover { background: #fff6; }
+
+/* When room is short, only the job in hand shows its name. */
+@media (max-width: 1199px) {
+  .extras span, header :global([aria-selected="false"]) .place {
+    position: absolute;
+    width: 1px;
+    overflow: hidden;
+    clip-path: inset(50%);
+  }
+
+  header :global([role="tab"][aria-selected="false"]) { padding-inline: 0.35rem; }
+}
+
+@media (max-width: 759px) {
+  header { flex-wrap: wrap; column-gap: 0; }
+  h1 { font-size: 1.15rem; }
+  header > :global([role="tablist"]) { order: 1; flex-basis: 100%; justify-content: space-between; }
+}

@@ -23,9 +23,17 @@ pub view WheelScales(weights: AxleWeights, limits: AxleWeights) {
 
 pub view BridgeLine(clearance: Int, is_over: Bool) {
   <g class="bridge-line" class.over={is_over}>
+    <path class="halo" d="M -40000 {clearance} H {rig.front_x}"/>
     <path d="M -40000 {clearance} H {rig.front_x}"/>
-    <rect class="tone" x={rig.front_x - 3500} y={clearance} width="3900" height="480" rx="160"/>
-    <Label x={rig.front_x - 1550} y={clearance + 140} size={280}>
+    <rect
+      class="tone"
+      x={rig.front_x - 3500}
+      y={clearance - 40}
+      width="3900"
+      height="480"
+      rx="160"
+    />
+    <Label x={rig.front_x - 1550} y={clearance + 100} size={280}>
       "Lowest bridge {meters(clearance)}"
     </Label>
   </g>

@@ -1,4 +1,4 @@
-.brick, .stone, .warning, .car, .plate, .hut, .window, .steel {
+.brick, .stone, .warning, .car, .plate, .hut, .window, .steel, .hump-side {
   stroke: var(--ink);
   stroke-width: 28;
   stroke-linejoin: round;
@@ -11,7 +11,7 @@
 .mortar { stroke: #0002; stroke-width: 30; }
 .shade { fill: #0002; }
 .warning { fill: #ffd23f; }
-.hump-side { fill: #d9a91c; }
+.hump-side { fill: #565b65; }
 .stripes { stroke: var(--ink); stroke-width: 200; stroke-dasharray: 309; }
 .sign { fill: white; stroke: #d3271a; stroke-width: 100; stroke-linejoin: round; }
 .plate { fill: white; }

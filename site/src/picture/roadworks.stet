@@ -6,7 +6,8 @@ import ./svg { Label, points }
 
 // `nose` is how far the front of the truck has come.
 pub view Roadworks(obstacles: [Obstacle], nose: Int, is_overloaded: Bool) {
-  for i, obstacle in obstacles key i {
+  // Bridges go behind the rest, since a hump may be under one.
+  for i, obstacle in obstacles.sorted_by(obstacle => obstacle.hazard is not :bridge(_)) key i {
     <g class="obstacle" transform="translate({obstacle.x} 0)">
       match obstacle.hazard {
         :bridge(clearance) => <Bridge clearance={clearance}/>
@@ -58,8 +59,12 @@ view Car() {
   for x in [-360, 360] { <circle fill="#fff3b0" cx={x} cy="300" r="80"/> }
 }
 
+// The wheels run along the middle of a hump, between its far edge and its near one.
 view Hump(height: Int) {
-  <g transform="translate(-3000 0)">
+  (half, crest) = (route.hump_half_width, route.hump_half_top)
+  (far, near) = (200, -420)
+
+  <g transform="translate(-4200 0)">
     <rect class="post" x="-50" y="450" width="100" height="3000"/>
     <path class="sign" d="M -620 3750 H 620 L 0 4800 Z"/>
     <path class="lettering" d="M -350 3900 V 3970 H -230 Q 0 4290 230 3970 H 350 V 3900 Z"/>
@@ -67,14 +72,20 @@ view Hump(height: Int) {
     <Label class="lettering" x={0} y={3350} size={280}>"{height / 10} cm"</Label>
   </g>
   <path
-    class="hump-side"
-    d="M {-route.hump_half_width} 0 L -1500 -330 H 1500 L {route.hump_half_width} 0 Z"
+    class="warning"
+    d="M {-half} {near} V {far} L {-crest} {far + height} H {crest} L {half} {far} V {near} Z"
   />
-  <polygon class="warning" points={points(mound(height))}/>
-  for x in [-1000, -300, 400] {
-    <path class="lettering" d="M {x} 0 h 320 l 200 {height / 2} h -320 Z"/>
+  for x in [-1450, -850, -150, 550, 1150] {
+    (left, right) = (rise_of(height, x), rise_of(height, x + 300))
+    <path
+      class="lettering"
+      d="M {x} {near + left} V {far + left} L {x + 300} {far + right} V {near + right} Z"
+    />
   }
+  <polygon class="hump-side" points={points(mound(height).moved(0, near))}/>
 }
+
+fn rise_of(height: Int, x: Int) -> Int { Obstacle { x: 0, hazard: :hump(height) }.rise(x) }
 
 // The bollard sinks into the road, unless an axle is overloaded.
 view Weighbridge(is_weighing: Bool, is_overloaded: Bool) {

@@ -111,7 +111,7 @@ view Roadside() {
   for x in 900..tile by 2900 {
     <path
       class="tuft"
-      d="M {x} {-1650 + x * 7 % 600} l -90 190 m 90 -190 v 250 m 0 -250 l 100 190"
+      d="M {x} {-1650 + x * 7 % 600} q 0 110 -90 160 m 190 -160 q -20 150 20 250 m 80 -250 q 10 90 90 130"
     />
   }
 }

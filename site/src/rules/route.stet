@@ -17,7 +17,7 @@ pub const bridge_half_width = 1700
 pub const bridge_thickness = 2000
 
 pub const hump_half_width = 1900
-const hump_half_top = 400
+pub const hump_half_top = 400
 
 // No load reaches further behind the front of the truck than this.
 const longest_rig = 20_000
