@@ -6,8 +6,11 @@ import ../game
 import ../progress
 import ../rules/job { Job }
 import ../sound
+import ./help { Help }
 
 pub view TopBar() {
+  var shows_help = false
+
   <header>
     <h1>"Load the Excavator"</h1>
     <tabs.Tabs
@@ -31,8 +34,12 @@ pub view TopBar() {
       >
         <Icon name={if sound.is_muted { icons.volume_x } else { icons.volume_2 }}/>
       </button>
+      <button class="ghost" aria-label="How to play" on.click={@shows_help = true}>
+        <Icon name={icons.circle_question_mark}/>
+      </button>
     </div>
   </header>
+  if @shows_help { <Help on.close={@shows_help = false}/> }
 }
 
 view JobLabel(job: Job) {

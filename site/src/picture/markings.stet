@@ -56,3 +56,13 @@ pub view Crash(mishap: Mishap) {
     </g>
   }
 }
+
+// A speech bubble over the thing to pick up next.
+pub view DragMe(x: Int, y: Int) {
+  <g class="drag-me" transform="translate({x} {y})">
+    <g class="bobbing">
+      <path d="M 0 0 L 200 230 H 850 Q 1050 230 1050 430 V 570 Q 1050 770 850 770 H -850 Q -1050 770 -1050 570 V 430 Q -1050 230 -850 230 H -200 Z"/>
+      <Label x={0} y={390} size={310}>"Drag me!"</Label>
+    </g>
+  </g>
+}

@@ -3,13 +3,14 @@ import ../game
 import ../hand
 import ../rules/digger
 import ../rules/placing
+import ../rules/pose { parked }
 import ../rules/rig
 import ./attachment { Attachment }
 import ./camera
 import ./destination { Confetti, Destination }
 import ./excavator { Excavator }
 import ./knobs { Knobs }
-import ./markings { BridgeLine, Crash, Culprits, WheelScales }
+import ./markings { BridgeLine, Crash, Culprits, DragMe, WheelScales }
 import ./roadworks { Roadworks }
 import ./scenery { Scenery }
 import ./svg { placed }
@@ -42,8 +43,9 @@ pub view Scene() {
           is_overloaded={@weights.overloaded(game.route.limits) is not none}
         />
         if not game.is_on_road { <Yard/> }
-        <Rig/>
+        <Rig key={game.job}/>
         if not game.is_on_road { <Knobs pose={game.load.pose}/> }
+        if not hand.is_holding { <FirstSteps/> }
         if hand.carried is some(carried) { <InHand carried={carried}/> }
         if @mishap is some(mishap) { <Crash mishap={mishap}/> }
         if game.has_arrived { <Confetti left={camera.left} width={camera.width}/> }
@@ -91,4 +93,15 @@ view InHand(carried: hand.Carried) {
     <g class="ghost-tool"><Attachment tool={carried.tool} spot={spot}/></g>
   }
   <g class="carried"><Attachment tool={carried.tool} spot={carried.spot}/></g>
+}
+
+// The first job points out what can be dragged.
+view FirstSteps() {
+  if game.job != :farm { return }
+  if game.load.pose == parked {
+    <DragMe x={parked.x()} y={digger.cab_shape.top + 50}/>
+  } else if game.job.missing_from(game.load) is some(:tool(tool)) {
+    middle = tool.middle(placing.yard_spot(tool))
+    <DragMe x={middle.x + 250} y={middle.y + 300}/>
+  }
 }

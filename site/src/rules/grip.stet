@@ -11,7 +11,7 @@ import ./tools { Tool }
 pub type Handle = lever(Lever) | tool(Tool)
 
 // Small fingers miss, so the search widens until it finds something.
-const reaches = [1, 150, 300, 500]
+const reaches = [1, 150, 300, 500, 800]
 
 pub fn handle_at(load: Load, tools: [Tool], point: Point) -> Handle? {
   var pieces =
