@@ -71,8 +71,9 @@ test "starting over asks first" {
 test "a hint is for the job in hand, and stays until the next move" {
   tab = open_game()
   choose_job(tab, "Quarry")
+  expect advice(tab).starts_with("There are rocks to break.")
   tab.click("Hint")
   expect advice(tab).starts_with("Turn the digger round")
   drive_to(tab, -400)
-  expect advice(tab).starts_with("There are rocks to break.")
+  expect advice(tab) == "Drive the digger all the way onto the trailer."
 }

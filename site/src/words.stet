@@ -2,6 +2,7 @@
 import ./rules/job { Job, Missing }
 import ./rules/load { Load, Refusal }
 import ./rules/placing
+import ./rules/pose { parked }
 import ./rules/scales { Axle }
 import ./rules/solid { Part }
 import ./rules/tools { Tool }
@@ -58,7 +59,8 @@ pub fn explain_no_room(tool: Tool, load: Load) -> Text {
 pub fn next_step(job: Job, load: Load) -> Text {
   route = job.route()
   match job.missing_from(load) {
-    some(:digger) => return "{job.task} Drive the digger up the ramp."
+    some(:digger) if load.pose == parked => return job.task
+    some(:digger) => return "Drive the digger all the way onto the trailer."
     some(:tool(tool)) => return "Now find a place on the trailer for {name_of(:tool(tool))}."
     none => {}
   }

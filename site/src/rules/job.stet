@@ -7,7 +7,7 @@ import ./scales { AxleWeights }
 import ./tools { Tool }
 
 pub table Job | place: Str | task: Str {
-  farm        | "Farm"     | "The ducks need a new pond."
+  farm        | "Farm"     | "The ducks need a new pond. Drive the digger up the ramp."
   beach       | "Beach"    | "It's time to dig the biggest sandcastle ever."
   school      | "School"   | "The school is getting a playground, down a very bumpy road."
   quarry      | "Quarry"   | "There are rocks to break. The trailer has a worn tire, so go easy on it!"
