@@ -11,7 +11,7 @@ import ./picture/scene { Scene }
 import ./sound
 
 view Page() {
-  <main on.click={sound.wake()} on.keydown={sound.wake()}>
+  <main on.pointerup={sound.wake()} on.keydown={sound.wake()}>
     <TopBar/>
     <tabs.Panel id="jobs">
       <div class="stage"><Scene/></div>

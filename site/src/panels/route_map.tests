@@ -1,5 +1,7 @@
 import test_tabs { css }
-import ../player { advice, bend, choose_job, curl_arm, drive_to, make_trip, open_game }
+import ../player {
+  advice, bend, choose_job, curl_arm, drive_to, make_trip, open_game, transform_of,
+}
 
 with test_tabs
 
@@ -34,4 +36,22 @@ test "a load that looks good in the yard can still scrape on a hump" {
   expect tab.texts(css(".route .failed")) == ["Hump"]
   tab.click("Back to the yard")
   expect advice(tab) == "The tail dips on a hump. Lift the bucket, or bring it onto the trailer."
+}
+
+test "a hump under a bridge catches a tool that was under the dotted line" {
+  tab = open_game()
+  choose_job(tab, "Mountain")
+  drive_to(tab, 300)
+  tab.click("Turn round")
+  drive_to(tab, 510)
+  curl_arm(tab, 6)
+  for name in ["big bucket", "rock breaker", "drill"] { tab.click("Load the {name}") }
+
+  // The drill stands on the step, which makes 1.50 + 1.90 m.
+  expect tab.texts(css(".gauge .reading"))[0] == "3.40 m of 3.50 m"
+  make_trip(tab)
+  expect advice(tab) == "Bonk! The 3.50 m bridge caught the drill."
+  expect transform_of(tab, ".tractor").contains("rotate(-")
+  tab.click("Back to the yard")
+  expect advice(tab).starts_with("A hump lifted the drill into the bridge.")
 }

@@ -53,11 +53,9 @@ pub fn Load.cargo(self) -> List<Solid> { cargo_solids(@pose, @spots) }
 
 // Moves one lever by one notch. That's the only way to move it, so nothing can jump an obstacle.
 pub fn Load.nudge(edit self, lever: Lever, is_up: Bool) -> Refusal? {
-  claim if result is not none { identical(self, old self) }
-  claim if result is none {
-    some(@pose) == (old @pose).moved(lever, (old @pose).setting(lever) + if is_up { 1 } else { -1 })
-  }
-
+  spec next = (old @pose).moved(lever, (old @pose).setting(lever) + if is_up { 1 } else { -1 })
+  claim (result is none) == (next is some(wanted) and are_all_clear(all_solids(wanted, old @spots)))
+  claim if result is none { next == @pose } else { identical(self, old self) }
   claim identical(@spots, old @spots)
 
   setting = @pose.setting(lever) + if is_up { 1 } else { -1 }
@@ -158,7 +156,9 @@ pub fn Load.axle_weights(self) -> AxleWeights {
 
 // The height of the highest point, on a flat road. The truck's own cab counts too.
 pub fn Load.height(self) -> Int {
-  var height = rig.cab_shape.top
-  for solid in @cargo() { height = max(height, solid.shape.top) }
-  height
+  claim every solid in @cargo() {
+    every corner in solid.shape.corners { corner.y <= result }
+  }
+
+  max(rig.cab_shape.top, @cargo().map(solid => solid.shape.top).max() else 0)
 }

@@ -26,6 +26,15 @@ pub type Trip {
   // A trip only stops for what would go wrong at its very next step.
   claim if @mishap is not none { @mishap == mishap_at(@load, @route, @steps + 1) }
 
+  // An overloaded truck never gets its nose past a weighbridge's barrier.
+  claim every obstacle in @route.obstacles {
+    if obstacle.hazard == :weighbridge
+        and 0 < @steps
+        and obstacle.x <= rig.front_x + @steps * step_length {
+      @load.axle_weights().overloaded(@route.limits) is none
+    }
+  }
+
 pub fn Trip.new(take load: Load, take route: Route) -> Trip { Trip { load, route } }
 
 pub fn Trip.distance(self) -> Int { @steps * step_length }
@@ -68,19 +77,32 @@ spec fn clears(outline: Outline, obstacle: Obstacle) -> Bool {
   }
 }
 
+spec fn clears_truck(outline: Outline) -> Bool {
+  every solid in outline.towed {
+    every piece in outline.truck { are_apart(solid.shape, piece.shape) }
+  }
+}
+
 fn mishap_at(load: Load, route: Route, step: Int) -> Mishap? {
-  spec outline_now = outline_at(load, route, step)
+  spec now = outline_at(load, route, step)
+  spec overloaded = load.axle_weights().overloaded(route.limits)
+
+  // Nothing is let through that should be stopped.
   claim if result is none {
-    every obstacle in route.obstacles { clears(outline_now, obstacle) }
+    every obstacle in route.obstacles {
+      clears(now, obstacle)
+        and (if is_tipping(obstacle, step) { clears_truck(now) })
+        and (if is_weighing(obstacle, step) { overloaded is none })
+    }
   }
 
-  claim if result is some(mishap) and mishap.cause is :struck(_, _) {
-    route.obstacles.has(mishap.obstacle) and not clears(outline_now, mishap.obstacle)
-  }
-
-  // No overloaded axle gets past a weighbridge.
-  claim if result is none and route.obstacles.any(obstacle => is_weighing(obstacle, step)) {
-    load.axle_weights().overloaded(route.limits) is none
+  // Nothing is stopped without the cause that's given.
+  claim if result is some(mishap) {
+    route.obstacles.has(mishap.obstacle) and match mishap.cause {
+      :struck(_, _) => not clears(now, mishap.obstacle)
+      :bumped_cab(_, _) => not clears_truck(now)
+      :too_heavy(axle) => overloaded == axle and mishap.obstacle.hazard == :weighbridge
+    }
   }
 
   outline = outline_at(load, route, step)
