@@ -42,8 +42,6 @@ pub fn first_collision(solids: [Solid]) -> Collision? {
   claim (result is none) == are_all_clear(solids)
 
   for later, mover in solids {
-    invariant are_all_clear(solids[..later])
-
     if solids[..later].first_where(other => collide(mover, other)) is some(other) {
       return Collision { mover: mover.part, obstacle: other.part }
     }
