@@ -1,5 +1,5 @@
 import test_tabs { BrowserTab, css, wait }
-import ../player { advice, curl_arm, drive_to, open_game }
+import ../player { advice, choose_job, curl_arm, drive_to, open_game }
 
 with test_tabs
 
@@ -62,4 +62,30 @@ test "the advice and the warnings follow the load, one problem at a time" {
   drive_to(tab, 500)
   expect advice(tab).starts_with("That looks good from here.")
   expect tab.count(css(".over")) == 0
+}
+
+test "a load that's exactly as tall as the lowest bridge isn't marked as too tall" {
+  tab = open_game()
+  choose_job(tab, "Dino dig")
+  drive_to(tab, 150)
+  curl_arm(tab, 6)
+  tab.click("Load the rock breaker")
+  tab.click("Stand the rock breaker up")  // It's 1.70 m long, and the step is 1.50 m high.
+  expect readings(tab)[0] == "3.20 m of 3.20 m" and tab.count(css(".over")) == 0
+  expect tab.attribute(css(".bridge-line path:not(.halo)"), "d") == "M -40000 3200 H 12100"
+}
+
+test "too much on the drive axle is to be moved away from the truck" {
+  tab = open_game()
+  choose_job(tab, "Beach")
+  drive_to(tab, 300)
+  tab.click("Turn round")
+  drive_to(tab, 590)
+  curl_arm(tab, 6)
+  tab.click("Load the big bucket")
+  tab.click("Stand the big bucket up")
+  tab.click("Load the small bucket")
+  expect advice(tab)
+    == "The drive axle has too much to carry. Move some weight away from the truck."
+  expect tab.attribute(css(".scale.over"), "transform") == "translate(8700 0)"
 }

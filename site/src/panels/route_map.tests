@@ -1,6 +1,6 @@
-import test_tabs { css }
+import test_tabs { BrowserTab, css }
 import ../player {
-  advice, bend, choose_job, curl_arm, drive_to, make_trip, open_game, transform_of,
+  advice, bend, choose_job, curl_arm, drive_to, load_for_farm, make_trip, open_game, transform_of,
 }
 
 with test_tabs
@@ -51,7 +51,28 @@ test "a hump under a bridge catches a tool that was under the dotted line" {
   expect tab.texts(css(".gauge .reading"))[0] == "3.40 m of 3.50 m"
   make_trip(tab)
   expect advice(tab) == "Bonk! The 3.50 m bridge caught the drill."
+
+  // The drive axle is on the hump, so the truck leans forward. The kingpin is 23 cm up, in 7.6 m.
   expect transform_of(tab, ".tractor").contains("rotate(-")
+  expect transform_of(tab, ".towed").contains("rotate(1.7")
   tab.click("Back to the yard")
   expect advice(tab).starts_with("A hump lifted the drill into the bridge.")
+}
+
+test "each obstacle is drawn where the route has it, and the map's truck goes from end to end" {
+  tab = open_game()
+  expect transform_of(tab, ".obstacle:has(.bollard)") == "translate(28000 0)"
+  expect transform_of(tab, ".obstacle:has(.span)") == "translate(46000 0)"
+  expect left_of(tab, ".marker.truck") == "0%"
+
+  // The rig's middle, which starts at 6.05 m, is under the bridge after 39.95 m of the 56.
+  expect left_of(tab, ".route .overhead") == "71.3%"
+  load_for_farm(tab)
+  make_trip(tab)
+  expect left_of(tab, ".marker.truck") == "100%"
+}
+
+fn left_of(tab: BrowserTab, selector: Str) -> Text {
+  style = tab.attribute(css(selector), "style") else panic("it has no style")
+  style.replace("left:", "").replace(";", "").trim()
 }

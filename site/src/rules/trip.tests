@@ -59,6 +59,13 @@ test "a bucket that hangs low behind the trailer scrapes on a hump" {
   expect drive_through(dangling(20), route).has_arrived()
 }
 
+test "a very low bucket is tipped into the road, long before it comes to the hump" {
+  :struck(part, at) =
+    mishap_on(dangling(2), road([(20, :hump(400))])).cause else panic("it wasn't struck")
+  expect part is :bucket | :stick
+  expect at.y <= 0 and at.x < 10_000
+}
+
 test "a hump tips the cab into a bucket that's too close to it" {
   var load = aboard_at(300)
   expect work(edit load, :drive, 590) is not none
