@@ -1,20 +1,13 @@
 // The truck and the trailer, each drawn in the yard's coordinates.
 import ../rules/rig
-import ../rules/scales { Axle, kingpin_x }
+import ../rules/scales { Axle }
 import ./excavator { Driver }
 import ./svg { Label, points }
 
 // `rolled` is how far the wheels have come.
 pub view Truck(rolled: Int) {
   <g class="truck">
-    <rect
-      class="dark"
-      x={kingpin_x - 300}
-      y="900"
-      width="600"
-      height={rig.kingpin_height - 900}
-      rx="60"
-    />
+    <polygon class="dark" points={points(rig.coupling_shape)}/>
     <polygon class="dark" points={points(rig.chassis_shape)}/>
     <rect class="chrome" x="9300" y="580" width="620" height="320" rx="120"/>
     <polygon class="cab" points={points(rig.cab_shape)}/>

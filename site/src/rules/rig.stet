@@ -1,6 +1,6 @@
 // The truck and its trailer, standing in the yard. The trailer's tail is at x = 0, the ground is at
 // y = 0, and the truck faces right.
-import ./scales { Axle, Mass }
+import ./scales { Axle, Mass, kingpin_x }
 import ./shape { Shape, box, polygon }
 import ./solid { Solid }
 
@@ -32,6 +32,8 @@ pub const trailer_shapes: List<Shape> = [
 
 pub const chassis_shape = box(8150, 560, 10000, 920)
 
+pub const coupling_shape = box(kingpin_x - 300, 920, kingpin_x + 300, kingpin_height)
+
 pub const cab_shape = polygon([
   (10000, 560),
   (front_x, 560),
@@ -53,6 +55,7 @@ pub const trailer_solids = trailer_shapes.map(shape => Solid { part: :trailer, s
 // What's always in the yard. The truck's own wheels are tucked away where nothing can reach them.
 pub const yard_solids: List<Solid> = truck_solids + trailer_solids + [
   Solid { part: :ground, shape: box(-20_000, -5000, 20_000, 0) },
+  Solid { part: :truck, shape: coupling_shape },
   Solid { part: :wheel, shape: trailer_wheel() },
 ]
 
