@@ -64,7 +64,13 @@
   background: var(--card);
 }
 
-.panel > header { display: flex; align-items: center; justify-content: space-between; min-height: 2rem; }
+.panel > header {
+  display: flex;
+  align-items: center;
+  justify-content: space-between;
+  min-height: 2rem;
+}
+
 .panel h2 { margin: 0; font-size: 1.05rem; font-weight: 800; }
 
 .for-big_bucket { --tool: #f58634; }
@@ -86,8 +92,21 @@
   --yard: #d6d0c4;
 }
 
-#scene.at-beach { --sky-top: #45b8ee; --far: #6fcbe3; --near: #f6e5b4; --leaves: #58b778; --verge: #f0d795; }
-#scene.at-school { --sky-top: #8fbdf5; --far: #c5d6c4; --near: #c9d68b; --leaves: #eba55a; --verge: #a9c465; }
+#scene.at-beach {
+  --sky-top: #45b8ee;
+  --far: #6fcbe3;
+  --near: #f6e5b4;
+  --leaves: #58b778;
+  --verge: #f0d795;
+}
+
+#scene.at-school {
+  --sky-top: #8fbdf5;
+  --far: #c5d6c4;
+  --near: #c9d68b;
+  --leaves: #eba55a;
+  --verge: #a9c465;
+}
 
 #scene.at-quarry {
   --sky-top: #f7ab72;
@@ -100,7 +119,13 @@
   --verge: #c99b68;
 }
 
-#scene.at-mountain { --sky-top: #86b4e0; --far: #a9bfdb; --near: #e6eff8; --leaves: #6aa396; --verge: #f7fbff; }
+#scene.at-mountain {
+  --sky-top: #86b4e0;
+  --far: #a9bfdb;
+  --near: #e6eff8;
+  --leaves: #6aa396;
+  --verge: #f7fbff;
+}
 
 #scene.at-dinosaur {
   --sky-top: #2b3577;

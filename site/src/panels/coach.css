@@ -29,7 +29,14 @@ p {
 
 .buttons { display: grid; grid-template-columns: 10.5rem 8.5rem; gap: 0.5rem; }
 
-button { height: 3rem; padding-inline: 0.5rem; border-radius: 16px; font-size: 1rem; font-weight: 800; }
+button {
+  height: 3rem;
+  padding-inline: 0.5rem;
+  border-radius: 16px;
+  font-size: 1rem;
+  font-weight: 800;
+}
+
 button:last-child { font-size: 1.25rem; }
 
 .go, .horn { border: 0; box-shadow: inset 0 -4px #0004; }

@@ -17,10 +17,24 @@
   background: var(--lever);
 }
 
-.lever input { width: 100%; min-width: 0; height: 1.6rem; appearance: none; background: none; cursor: pointer; }
+.lever input {
+  width: 100%;
+  min-width: 0;
+  height: 1.6rem;
+  appearance: none;
+  background: none;
+  cursor: pointer;
+}
+
 .lever input:focus-visible { outline: 2px solid var(--lever); border-radius: 1rem; }
 .lever input:disabled { opacity: 0.4; cursor: default; }
-.lever input::-webkit-slider-runnable-track { height: 0.5rem; border-radius: 1rem; background: var(--border); }
+
+.lever input::-webkit-slider-runnable-track {
+  height: 0.5rem;
+  border-radius: 1rem;
+  background: var(--border);
+}
+
 .lever input::-moz-range-track { height: 0.5rem; border-radius: 1rem; background: var(--border); }
 
 .lever input::-webkit-slider-thumb {
@@ -34,5 +48,13 @@
   box-shadow: none;
 }
 
-.lever input::-moz-range-thumb { width: 1.5rem; height: 1.5rem; border: 0; border-radius: 50%; background: var(--lever); box-shadow: none; }
+.lever input::-moz-range-thumb {
+  width: 1.5rem;
+  height: 1.5rem;
+  border: 0;
+  border-radius: 50%;
+  background: var(--lever);
+  box-shadow: none;
+}
+
 .lever button { padding-inline: 0; touch-action: none; user-select: none; }

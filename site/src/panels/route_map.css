@@ -27,7 +27,16 @@ li {
   white-space: nowrap;
 }
 
-li::after { content: ""; position: absolute; left: calc(50% - 1px); bottom: 100%; width: 2px; height: 7px; background: var(--tone); }
+li::after {
+  content: "";
+  position: absolute;
+  left: calc(50% - 1px);
+  bottom: 100%;
+  width: 2px;
+  height: 7px;
+  background: var(--tone);
+}
+
 .overhead { top: 0; bottom: auto; }
 .overhead::after { top: 100%; }
 .passed { --tone: var(--good); }

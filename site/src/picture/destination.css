@@ -1,4 +1,11 @@
-.destination { stroke: var(--ink); stroke-width: 28; stroke-linejoin: round; stroke-linecap: round; }
+
+.destination {
+  stroke: var(--ink);
+  stroke-width: 28;
+  stroke-linejoin: round;
+  stroke-linecap: round;
+}
+
 .lettering { fill: var(--ink); stroke: none; }
 .trim, .pole, .strata, .bones { fill: none; }
 .trim { stroke: #fff4e0; stroke-width: 120; }

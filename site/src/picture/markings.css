@@ -4,7 +4,15 @@
 .bridge-line path { stroke: var(--tone); stroke-width: 40; stroke-dasharray: 220 150; }
 .bridge-line .halo { stroke: #fffb; stroke-dasharray: none; }
 
-.culprits { fill: #ff2a14; stroke: #ff2a14; stroke-width: 90; stroke-linejoin: round; opacity: 0.5; pointer-events: none; }
+.culprits {
+  fill: #ff2a14;
+  stroke: #ff2a14;
+  stroke-width: 90;
+  stroke-linejoin: round;
+  opacity: 0.5;
+  pointer-events: none;
+}
+
 .crash path { fill: #fff04d; stroke: #d3271a; stroke-width: 40; stroke-linejoin: round; }
 
 .drag-me { fill: var(--ink); pointer-events: none; }

@@ -11,7 +11,14 @@
 .glass { fill: #bfe9fb; }
 .lamp { fill: #ffe27a; }
 .tire { fill: #2d2f34; }
-.door { fill: none; stroke: #0005; stroke-width: 45; stroke-linecap: round; stroke-linejoin: round; }
+
+.door {
+  fill: none;
+  stroke: #0005;
+  stroke-width: 45;
+  stroke-linecap: round;
+  stroke-linejoin: round;
+}
 
 .edge { stroke: var(--ink); stroke-width: 50; stroke-linejoin: round; }
 .frame { fill: #2468c4; stroke: #2468c4; stroke-width: 8; }
