@@ -1,8 +1,8 @@
 .lever {
   display: grid;
-  grid-template-columns: 5rem 3.6rem 1fr 3.6rem;
+  grid-template-columns: 5rem 3.2rem 1fr 3.2rem;
   align-items: center;
-  gap: 0.5rem;
+  gap: 0.35rem;
 }
 
 .name { display: flex; align-items: center; gap: 0.4rem; font-weight: 700; }

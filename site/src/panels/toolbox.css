@@ -6,5 +6,5 @@
 }
 
 .tool-row > svg { width: 100%; }
-.tool-row > span { display: grid; line-height: 1.1; white-space: nowrap; }
+.tool-row > span { display: grid; line-height: 1.1; }
 .tool-row > button:last-child { padding-inline: 0; }
