@@ -44,6 +44,12 @@ fn all_solids(pose: Pose, spots: Map<Tool, Spot>) -> List<Solid> {
 }
 
 fn is_supported(tool: Tool, spot: Spot) -> Bool {
+  // The deck is 7.4 m long and 90 cm high. The step adds 2 m, at a height of 1.5 m.
+  spec far_end = spot.x + tool.width(spot.is_upright)
+  claim result
+    == ((spot.y == 900 and 0 <= spot.x and far_end <= 7400)
+      or (spot.y == 1500 and 7400 <= spot.x and far_end <= 9400))
+
   right = spot.x + tool.width(spot.is_upright)
   rig.shelves.any(shelf => spot.y == shelf.height and shelf.left <= spot.x and right <= shelf.right)
 }
@@ -107,18 +113,41 @@ fn swept_across(shape: Shape, middle: Int) -> List<Shape> {
 
 // Tools are lifted in from the side of the trailer, so they need no clear path to their spot.
 pub fn Load.stow(edit self, tool: Tool, spot: Spot) -> Refusal? {
+  claim (result is none)
+    == (is_supported(tool, spot)
+      and are_all_clear(all_solids(old @pose, with_tool(old @spots, tool, spot))))
   claim if result is none { @spots.get(tool) == spot } else { identical(self, old self) }
+  claim every other: Tool {
+    other == tool or @spots.get(other) == (old @spots).get(other)
+  }
+
   claim @pose == old @pose
 
   if not is_supported(tool, spot) { return :unsupported }
-  var spots = @spots
-  spots[tool] = spot
+  spots = with_tool(@spots, tool, spot)
   if first_collision(all_solids(@pose, spots)) is some(collision) { return :blocked(collision) }
   @spots = spots
   none
 }
 
+fn with_tool(spots: Map<Tool, Spot>, tool: Tool, spot: Spot) -> Map<Tool, Spot> {
+  claim every other: Tool {
+    result.get(other) == if other == tool { some(spot) } else { spots.get(other) }
+  }
+
+  var changed = spots
+  changed[tool] = spot
+  changed
+}
+
 pub fn Load.unload(edit self, tool: Tool) {
+  claim not @spots.has(tool)
+  claim every other: Tool {
+    other == tool or @spots.get(other) == (old @spots).get(other)
+  }
+
+  claim @pose == old @pose
+
   var spots = @spots
   _ = spots.swap_remove(tool)
   if first_collision(all_solids(@pose, spots)) is not none { panic("unloading only makes room") }

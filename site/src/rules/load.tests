@@ -101,3 +101,27 @@ test "whatever is done, every free spot is usable and no axle leaves the ground"
     expect Axle.all.all(axle => load.axle_weights().on(axle) > 0)
   }
 }
+
+test "stowing or unloading one tool leaves the others where they were" {
+  spots: List<(Tool, Spot)> = [
+    (:big_bucket, Spot { x: 2000, y: 900 }),
+    (:small_bucket, Spot { x: 3300, y: 900 }),
+    (:breaker, Spot { x: 5700, y: 900 }),
+    (:drill, Spot { x: 7400, y: 1500 }),
+  ]
+  var load = Load()
+  for (tool, spot) in spots { expect load.stow(tool, spot) is none }
+  gone = each(Tool.all)
+  for _ in 0..2 {
+    load.unload(gone)
+    expect load.spots == Map.of(spots.filter(((tool, _)) => tool != gone), entry => entry)
+  }
+}
+
+test "a tool can't be put inside another, but can move into its own old place" {
+  var load = Load()
+  expect load.stow(:breaker, Spot { x: 4000, y: 900 }) is none
+  expect load.stow(:drill, Spot { x: 2700, y: 900 }) == blocked(:tool(:drill), :tool(:breaker))
+  expect load.stow(:breaker, Spot { x: 4050, y: 900 }) is none
+  expect load.spots.values() == [Spot { x: 4050, y: 900 }]
+}
