@@ -26,18 +26,47 @@ pub fn Load.new() -> Load {
   Load { pose: parked, spots }
 }
 
+// Every piece of the digger, and every piece of each tool that's aboard.
+pub spec fn is_cargo(solid: Solid, pose: Pose, spots: Map<Tool, Spot>) -> Bool {
+  digger.solids(pose).has(solid) or any tool, spot in spots { is_piece_of(solid, tool, spot) }
+}
+
+spec fn is_piece_of(solid: Solid, tool: Tool, spot: Spot) -> Bool {
+  solid.part == :tool(tool) and solid.pin is none and tool.shapes(spot).has(solid.shape)
+}
+
 fn cargo_solids(pose: Pose, spots: Map<Tool, Spot>) -> List<Solid> {
+  claim every solid: Solid { result.has(solid) == is_cargo(solid, pose, spots) }
+
   var solids = List<Solid>()
-  for tool, spot in spots { solids.append(tool_solids(tool, spot)) }
+  for tool, spot in spots {
+    invariant every solid: Solid {
+      solids.has(solid)
+        == any done, at in spots { not _rest.has(done) and is_piece_of(solid, done, at) }
+    }
+
+    solids.append(tool_solids(tool, spot))
+  }
+
   solids + digger.solids(pose)
 }
 
 fn tool_solids(tool: Tool, spot: Spot) -> List<Solid> {
+  claim every solid: Solid { result.has(solid) == is_piece_of(solid, tool, spot) }
+
   tool.shapes(spot).map(shape => Solid { part: :tool(tool), shape })
 }
 
 // The ramp is put away as soon as the tracks have left it.
 fn all_solids(pose: Pose, spots: Map<Tool, Spot>) -> List<Solid> {
+  spec ramp = Solid { part: :ramp, shape: rig.ramp_shape }
+  claim every solid: Solid {
+    result.has(solid)
+      == (rig.yard_solids.has(solid)
+        or is_cargo(solid, pose, spots)
+        or (solid == ramp and not digger.is_aboard(pose)))
+  }
+
   var solids = rig.yard_solids
   if not digger.is_aboard(pose) { solids.push(Solid { part: :ramp, shape: rig.ramp_shape }) }
   solids + cargo_solids(pose, spots)
@@ -55,7 +84,11 @@ fn is_supported(tool: Tool, spot: Spot) -> Bool {
 }
 
 // The digger and the tools that are aboard.
-pub fn Load.cargo(self) -> List<Solid> { cargo_solids(@pose, @spots) }
+pub fn Load.cargo(self) -> List<Solid> {
+  claim every solid: Solid { result.has(solid) == is_cargo(solid, @pose, @spots) }
+
+  cargo_solids(@pose, @spots)
+}
 
 // Moves one lever by one notch. That's the only way to move it, so nothing can jump an obstacle.
 pub fn Load.nudge(edit self, lever: Lever, is_up: Bool) -> Refusal? {
@@ -187,6 +220,12 @@ pub fn Load.axle_weights(self) -> AxleWeights {
 pub fn Load.height(self) -> Int {
   claim every solid in @cargo() {
     every corner in solid.shape.corners { corner.y <= result }
+  }
+
+  // The truck's roof is 2.95 m high, and any greater height is one that the cargo really reaches.
+  claim result >= 2950
+  claim result == 2950 or any solid in @cargo() {
+    any corner in solid.shape.corners { corner.y == result }
   }
 
   max(rig.cab_shape.top, @cargo().map(solid => solid.shape.top).max() else 0)

@@ -14,6 +14,11 @@ pub type Shape {
   pub readonly top: Int,
 }
   claim every corner in @corners { @left <= corner.x <= @right and @bottom <= corner.y <= @top }
+  claim if @corners.is_empty() {
+    @top == 0
+  } else {
+    any corner in @corners { corner.y == @top }
+  }
 
 pub fn Shape.new(take corners: List<Point>) -> Shape {
   claim result.corners == old corners
@@ -41,6 +46,12 @@ pub fn Shape.edges(self) -> List<(Point, Point)> {
 // The least and the most that any corner reaches in a direction.
 fn extent(corners: [Point], direction: Point) -> (Int, Int) {
   claim every corner in corners { result.0 <= corner.dot(direction) <= result.1 }
+  claim if corners.is_empty() {
+    result == (0, 0)
+  } else {
+    (any corner in corners { corner.dot(direction) == result.0 })
+      and (any corner in corners { corner.dot(direction) == result.1 })
+  }
 
   first = corners.first() else return (0, 0)
   var least = first.dot(direction), most = least

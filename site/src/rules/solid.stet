@@ -26,6 +26,9 @@ pub fn may_overlap(a: Solid, b: Solid) -> Bool {
 }
 
 pub fn collide(a: Solid, b: Solid) -> Bool {
+  spec share_a_pin = any pin: Pin { a.pin == pin and b.pin == pin }
+  claim result == (a.part != b.part and not share_a_pin and not are_apart(a.shape, b.shape))
+
   not may_overlap(a, b) and not are_apart(a.shape, b.shape)
 }
 
@@ -40,6 +43,13 @@ pub data Collision { mover: Part, obstacle: Part }
 // List the things that stand still first, since the later of the two is named as the mover.
 pub fn first_collision(solids: [Solid]) -> Collision? {
   claim (result is none) == are_all_clear(solids)
+  claim if result is some(hit) {
+    any a in solids {
+      any b in solids {
+        a.part == hit.mover and b.part == hit.obstacle and collide(a, b)
+      }
+    }
+  }
 
   for later, mover in solids {
     if solids[..later].first_where(other => collide(mover, other)) is some(other) {
