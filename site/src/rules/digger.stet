@@ -105,9 +105,17 @@ pub fn base(pose: Pose) -> Frame {
   Frame { origin: Point { x: pose.x(), y }, degrees: Frame.along(rear, front).degrees }
 }
 
-pub fn is_aboard(pose: Pose) -> Bool { pose.x() - half_length >= rig.deck.left }
+pub fn is_aboard(pose: Pose) -> Bool {
+  // The tracks are 3 m long, so their middle has to be 150 cm past the tail of the trailer.
+  claim result == (pose.drive >= 150)
+
+  pose.x() - half_length >= rig.deck.left
+}
 
 pub fn is_level(pose: Pose) -> Bool {
+  // No part of the tracks is over the ramp, which is the 3 m behind the tail.
+  claim result == not (-450 < pose.drive < 150)
+
   is_aboard(pose) or pose.x() + half_length <= -rig.ramp_length
 }
 

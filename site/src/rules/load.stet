@@ -3,7 +3,7 @@ import ./digger
 import ./pose { Lever, Pose, parked }
 import ./rig
 import ./scales { AxleWeights, Mass }
-import ./shape { Shape, polygon }
+import ./shape { Point, Shape, are_apart, polygon }
 import ./solid { Collision, Part, Solid, are_all_clear, collide, first_collision }
 import ./tools { Spot, Tool }
 
@@ -106,25 +106,63 @@ pub fn Load.nudge(edit self, lever: Lever, is_up: Bool) -> Refusal? {
 
 // Swings the body and the arm round to face the other way, if nothing is in their path.
 pub fn Load.turn(edit self) -> Refusal? {
+  spec can_swing = has_room_to_swing(all_solids(old @pose, old @spots), (old @pose).x())
+  spec fits_after = are_all_clear(all_solids((old @pose).turned(), old @spots))
+  claim (result is none) == (digger.is_level(old @pose) and can_swing and fits_after)
   claim if result is none { @pose == (old @pose).turned() } else { identical(self, old self) }
   claim identical(@spots, old @spots)
 
   if not digger.is_level(@pose) { return :on_ramp }
   pose = @pose.turned()
-  if @collision_in_swing() is some(collision) { return :blocked(collision) }
+  if collision_in_swing(all_solids(@pose, @spots), @pose.x()) is some(collision) {
+    return :blocked(collision)
+  }
+
   if first_collision(all_solids(pose, @spots)) is some(collision) { return :blocked(collision) }
   @pose = pose
   none
 }
 
-fn Load.collision_in_swing(self) -> Collision? {
-  solids = all_solids(@pose, @spots)
-  still = solids.filter(solid => not swings(solid.part))
-  for mover in solids.filter(solid => swings(solid.part)) {
-    for shape in swept_across(mover.shape, @pose.x()) {
-      if still.first_where(other => collide(Solid { ..mover, shape }, other)) is some(other) {
-        return Collision { mover: mover.part, obstacle: other.part }
-      }
+// Whether the body and the arm can sweep round without meeting anything else.
+spec fn has_room_to_swing(solids: [Solid], middle: Int) -> Bool {
+  every mover in solids {
+    if is_above_tracks(mover.part) { has_clear_path(mover.shape, middle, solids) }
+  }
+}
+
+spec fn has_clear_path(shape: Shape, middle: Int, solids: [Solid]) -> Bool {
+  every edge in shape.edges() {
+    every other in solids {
+      is_above_tracks(other.part) or are_apart(sweep(edge.0, edge.1, middle), other.shape)
+    }
+  }
+}
+
+// The claims have their own list of what swings, so that a slip in `swings` can't change them too.
+spec fn is_above_tracks(part: Part) -> Bool {
+  part is not (:ground | :ramp | :truck | :trailer | :wheel | :tracks | :tool(_))
+}
+
+fn collision_in_swing(solids: [Solid], middle: Int) -> Collision? {
+  claim (result is none) == has_room_to_swing(solids, middle)
+
+  for mover in solids {
+    if not swings(mover.part) { continue }
+    if first_in_path(mover.shape, middle, solids) is some(other) {
+      return Collision { mover: mover.part, obstacle: other.part }
+    }
+  }
+
+  none
+}
+
+fn first_in_path(shape: Shape, middle: Int, solids: [Solid]) -> Solid? {
+  claim (result is none) == has_clear_path(shape, middle, solids)
+
+  for (from, to) in shape.edges() {
+    swept = sweep(from, to, middle)
+    for other in solids {
+      if not swings(other.part) and not are_apart(swept, other.shape) { return other }
     }
   }
 
@@ -134,14 +172,24 @@ fn Load.collision_in_swing(self) -> Collision? {
 fn swings(part: Part) -> Bool { part is :body | :boom | :stick | :bucket }
 
 // Seen from the side, a swing slides each edge across to its mirror image.
-fn swept_across(shape: Shape, middle: Int) -> List<Shape> {
-  shape.edges().map(((from, to)) => {
-    (from_reach, to_reach) = ((from.x - middle).abs(), (to.x - middle).abs())
-    polygon([
-      (middle - from_reach, from.y), (middle + from_reach, from.y),
-      (middle + to_reach, to.y), (middle - to_reach, to.y),
-    ])
-  })
+fn sweep(from: Point, to: Point, middle: Int) -> Shape {
+  claim every end in [from, to] {
+    result.corners.has(end)
+      and any mirror in result.corners { mirror.y == end.y and mirror.x + end.x == 2 * middle }
+  }
+
+  // It reaches no further than the ends do.
+  claim every corner in result.corners {
+    any end in [from, to] {
+      corner.y == end.y and (corner.x - middle).abs() == (end.x - middle).abs()
+    }
+  }
+
+  (from_reach, to_reach) = ((from.x - middle).abs(), (to.x - middle).abs())
+  polygon([
+    (middle - from_reach, from.y), (middle + from_reach, from.y),
+    (middle + to_reach, to.y), (middle - to_reach, to.y),
+  ])
 }
 
 // Tools are lifted in from the side of the trailer, so they need no clear path to their spot.

@@ -1,9 +1,37 @@
+import random
+import ./frame { nearest }
 import ./helpers { aboard_at, bend, work }
 import ./scales { Axle }
 
 fn blocked(mover: Part, obstacle: Part) -> Refusal? { :blocked(Collision { mover, obstacle }) }
 
 fn bucket_of(load: Load) -> Shape { load.cargo().filter(solid => solid.part == :bucket)[0].shape }
+
+fn random_setting(edit rng: random.Rng, joint: Lever) -> Int {
+  joint.least + rng.below(joint.most - joint.least + 1)
+}
+
+// The digger is aboard, in any pose that it has room for, with each tool that found a spot.
+pub fn random_load(edit rng: random.Rng) -> Load {
+  loop {
+    pose = Pose {
+      drive: 150 + rng.below(441),
+      boom: random_setting(edit rng, :boom),
+      stick: random_setting(edit rng, :stick),
+      bucket: random_setting(edit rng, :bucket),
+      facing: if rng.below(2) == 0 { :forward } else { :backward },
+    }
+
+    if first_collision(all_solids(pose, Map())) is not none { continue }
+    var load = Load { pose, spots: Map() }
+    for tool in Tool.all {
+      spot = rng.choice(load.free_spots(tool, rng.below(2) == 0)) else continue
+      expect load.stow(tool, spot) is none
+    }
+
+    return load
+  }
+}
 
 test "the digger drives aboard, until its arm meets the truck" {
   var load = Load()
@@ -57,6 +85,60 @@ test "the digger can't turn on the ramp, or swing its arm through a tool" {
   load.unload(:drill)
   expect load.turn() is none
   expect load.pose.facing == :backward
+}
+
+test "the arm can't swing through the trailer" {
+  // The bucket hangs behind the tail, lower than the deck.
+  var load = aboard_at(150)
+  expect load.turn() is none
+  expect bend(edit load, :bucket, -25) is none
+  expect bend(edit load, :boom, 25) is none
+  expect load.turn() == blocked(:bucket, :trailer)
+}
+
+// A slow model: turns the digger half a degree at a time, and lists what its upper parts meet.
+fn met_while_turning(load: Load) -> Set<Part> {
+  upper = digger.solids(load.pose).filter(solid => solid.part != :tracks)
+  others = all_solids(load.pose, load.spots).filter(solid => not upper.has(solid))
+  var met = Set<Part>()
+  for half_degrees in 0..=360 {
+    scale = (F64(half_degrees) / 2.0).to_radians().cos()
+    for piece in upper {
+      seen = Shape(piece.shape.corners.map(corner => {
+        Point { ..corner, x: load.pose.x() + nearest(F64(corner.x - load.pose.x()) * scale) }
+      }))
+
+      for other in others {
+        if not are_apart(seen, other.shape) { met.add(other.part) }
+      }
+    }
+  }
+
+  met
+}
+
+test "turning is refused just when a turn by half degrees meets something" {
+  set_time_limit(120s)
+  var rng = random.new(1)
+  var blamed = Set<Part>(), turns = 0
+  for _ in 0..200 {
+    var load = random_load(edit rng)
+    met = met_while_turning(load)
+    match load.turn() {
+      none => {
+        expect met.is_empty()
+        turns += 1
+      }
+      some(:blocked(hit)) => {
+        expect met.has(hit.obstacle)
+        blamed.add(hit.obstacle)
+      }
+      else => panic("the digger is on the level")
+    }
+  }
+
+  expect turns > 20
+  expect [Part.trailer, :truck, :tracks, :tool(:drill)].all(part => blamed.has(part))
 }
 
 test "the empty rig's axles carry what was worked out by hand" {

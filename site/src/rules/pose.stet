@@ -57,6 +57,8 @@ pub fn Pose.moved(self, lever: Lever, setting: Int) -> Pose? {
 }
 
 pub fn Pose.turned(self) -> Pose {
+  claim result.facing != @facing and every lever: Lever { result.setting(lever) == @setting(lever) }
+
   Pose { ..self, facing: if @facing == :forward { :backward } else { :forward } }
 }
 

@@ -40,6 +40,11 @@ pub fn Shape.moved(self, right: Int, up: Int) -> Shape {
 
 // Each corner, with the one that follows it.
 pub fn Shape.edges(self) -> List<(Point, Point)> {
+  claim result.size == @corners.size
+  claim every i, edge in result {
+    edge == (@corners[i], @corners[if i + 1 < @corners.size { i + 1 } else { 0 }])
+  }
+
   List.filled_by(@corners.size, i => (@corners[i], @corners[(i + 1) % @corners.size]))
 }
 
