@@ -24,6 +24,9 @@ pub fn Frame.point(self, local: Point) -> Point {
 }
 
 pub fn Frame.shape(self, local: Shape) -> Shape {
+  claim result.corners.size == local.corners.size
+  claim every i, corner in local.corners { result.corners[i] == @point(corner) }
+
   Shape(local.corners.map(corner => @point(corner)))
 }
 

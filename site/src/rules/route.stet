@@ -25,6 +25,17 @@ const longest_rig = 20_000
 // What a load mustn't touch. A hump includes the road before it, since the tail of the trailer dips
 // toward that as the truck climbs.
 pub fn Obstacle.shapes(self) -> List<Shape> {
+  // A bridge is in the way from its clearance up, and nowhere lower.
+  claim if @hazard is :bridge(clearance) {
+    result.size == 1
+      and result[0].corners == [
+        Point { x: @x - 1700, y: clearance },
+        Point { x: @x + 1700, y: clearance },
+        Point { x: @x + 1700, y: clearance + 2000 },
+        Point { x: @x - 1700, y: clearance + 2000 },
+      ]
+  }
+
   match @hazard {
     :bridge(clearance) => [
       box(@x - bridge_half_width, clearance, @x + bridge_half_width, clearance + bridge_thickness),

@@ -35,13 +35,29 @@ pub type Trip {
     }
   }
 
-pub fn Trip.new(take load: Load, take route: Route) -> Trip { Trip { load, route } }
+  // A trip that was stopped never counts as having arrived.
+  claim @mishap is none or @steps * step_length < @route.length
+
+pub fn Trip.new(take load: Load, take route: Route) -> Trip {
+  claim identical(result.load, old load) and identical(result.route, old route)
+  claim result.steps == 0 and result.mishap is none
+
+  Trip { load, route }
+}
 
 pub fn Trip.distance(self) -> Int { @steps * step_length }
 
-pub fn Trip.has_arrived(self) -> Bool { @distance() >= @route.length }
+pub fn Trip.has_arrived(self) -> Bool {
+  claim result == (@steps * 20 >= @route.length and @mishap is none)
 
-pub fn Trip.is_over(self) -> Bool { @has_arrived() or @mishap is not none }
+  @distance() >= @route.length
+}
+
+pub fn Trip.is_over(self) -> Bool {
+  claim result == (@steps * 20 >= @route.length or @mishap is not none)
+
+  @has_arrived() or @mishap is not none
+}
 
 pub fn Trip.advance(edit self) {
   claim identical(@load, old @load) and identical(@route, old @route)
@@ -60,6 +76,23 @@ pub fn Trip.advance(edit self) {
 data Outline { towed: List<Solid>, truck: List<Solid> }
 
 fn outline_at(load: Load, route: Route, step: Int) -> Outline {
+  spec ride = route.ride(step * step_length)
+
+  // It's all of the cargo and the trailer, the truck's chassis and its cab, and nothing else.
+  claim every solid in load.cargo() {
+    result.towed.has(Solid { ..solid, shape: ride.trailer.shape(solid.shape) })
+  }
+
+  claim every shape in rig.trailer_shapes {
+    result.towed.has(Solid { part: :trailer, shape: ride.trailer.shape(shape) })
+  }
+
+  claim every shape in [rig.chassis_shape, rig.cab_shape] {
+    result.truck.has(Solid { part: :truck, shape: ride.truck.shape(shape) })
+  }
+
+  claim result.towed.size == load.cargo().size + rig.trailer_shapes.size and result.truck.size == 2
+
   Ride { truck, trailer } = route.ride(step * step_length)
   Outline {
     towed: (load.cargo() + rig.trailer_solids).map(solid => Solid {
@@ -90,9 +123,22 @@ fn mishap_at(load: Load, route: Route, step: Int) -> Mishap? {
   // Nothing is let through that should be stopped.
   claim if result is none {
     every obstacle in route.obstacles {
-      clears(now, obstacle)
-        and (if is_tipping(obstacle, step) { clears_truck(now) })
-        and (if is_weighing(obstacle, step) { overloaded is none })
+      clears(now, obstacle) and (if is_weighing(obstacle, step) { overloaded is none })
+    }
+  }
+
+  claim if result is none
+      and any axle: Axle { route.road_height(axle.x + step * step_length) > 0 } {
+    clears_truck(now)
+  }
+
+  // Whatever the outline is, nothing aboard is inside a bridge or a hump.
+  spec trailer = route.ride(step * 20).trailer
+  claim if result is none {
+    every obstacle in route.obstacles {
+      every shape in obstacle.shapes() {
+        every piece in load.cargo() { are_apart(trailer.shape(piece.shape), shape) }
+      }
     }
   }
 
@@ -101,7 +147,7 @@ fn mishap_at(load: Load, route: Route, step: Int) -> Mishap? {
     route.obstacles.has(mishap.obstacle) and match mishap.cause {
       :struck(_, _) => not clears(now, mishap.obstacle)
       :bumped_cab(_, _) => not clears_truck(now)
-      :too_heavy(axle) => overloaded == axle and mishap.obstacle.hazard == :weighbridge
+      :too_heavy(axle) => overloaded == axle and is_weighing(mishap.obstacle, step)
     }
   }
 
@@ -143,6 +189,11 @@ fn first_touch(solids: [Solid], shapes: [Shape]) -> (Part, Point)? {
 
 // Whether the truck's nose has come to this obstacle's barrier, or gone past it.
 fn is_weighing(obstacle: Obstacle, step: Int) -> Bool {
+  // A truck is only turned back at a weighbridge, and within 40 cm of its barrier.
+  claim if result {
+    obstacle.hazard == :weighbridge and obstacle.x - (rig.front_x + step * 20) < 400
+  }
+
   obstacle.hazard == :weighbridge and rig.front_x + step * step_length > obstacle.x - 400
 }
 

@@ -1,6 +1,10 @@
+import random
 import ./helpers { aboard_at, bend, curl, drive_through, work }
+import ./load { random_load }
 import ./route { Hazard }
 import ./scales { AxleWeights }
+import ./shape { box }
+import ./tools { Spot, Tool }
 
 const no_limits = AxleWeights { trailer: 99_000, drive: 99_000, front: 99_000 }
 
@@ -44,6 +48,68 @@ test "the trip stops at the first bridge that's too low, however they're listed"
   expect trip.distance() == 24_840
   expect trip.mishap
     == Mishap { obstacle: route.obstacles[1], cause: :struck(:body, Point { x: 28_300, y: 3150 }) }
+}
+
+// A slow model: how far forward a shape reaches above a height, if it's that tall.
+fn reach_above(shape: Shape, height: Int) -> F64? {
+  var reaches = List<F64>()
+  for (from, to) in shape.edges() {
+    if from.y > height { reaches.push(F64(from.x)) }
+    if (from.y > height) != (to.y > height) {
+      reaches.push(F64(from.x) + F64((to.x - from.x) * (height - from.y)) / F64(to.y - from.y))
+    }
+  }
+
+  reaches.max()
+}
+
+test "a bridge stops any load within one step of the first piece that's too tall for it" {
+  set_time_limit(120s)
+  var rng = random.new(2)
+  var caught = Set<Part>()
+  for _ in 0..60 {
+    load = random_load(edit rng)
+    clearance = rng.between(2950, load.height() - 1)
+    trip = drive_through(load, road([(16, :bridge(clearance))]))
+    nose = load.cargo().filter_map(solid => reach_above(solid.shape, clearance)).max()
+      else panic("the load is taller than the bridge")
+
+    // The bridge begins at 14,300.
+    expect 0.0 <= 14_300.0 - nose - F64(trip.distance()) < 20.0
+    some(:struck(part, _)) = trip.mishap?.cause else panic("it wasn't struck")
+    caught.add(part)
+  }
+
+  expect [Part.body, :boom, :stick, :bucket].all(part => caught.has(part))
+}
+
+test "a bridge catches each tool that stands on the step, and the truck itself" {
+  tool = each(Tool.all)
+  var load = Load()
+  expect load.stow(tool, Spot { x: 7400, y: 1500, is_upright: true }) is none
+
+  // The truck's cab is taller than the buckets, so this bridge begins behind it.
+  top = 1500 + tool.height(true)
+  behind_cab = Obstacle { x: 8000, hazard: :bridge(top - 1) }
+  expect mishap_on(load, Route { ..road([]), obstacles: [behind_cab] }).cause
+    is :struck(:tool(_), _)
+  expect mishap_on(load, road([(20, :bridge(2949))])).cause is :struck(:truck, _)
+}
+
+test "a hump that's too tall for the trailer catches its underside" {
+  mishap = mishap_on(curled(300), road([(20, :hump(750))]))
+  expect mishap.cause is :struck(:trailer, _)
+}
+
+test "a hump is solid just where it raises the road" {
+  hump = Obstacle { x: 20_000, hazard: :hump(400) }
+  expect [18_100, 18_850, 19_600, 20_400, 21_150, 21_900].map(x => hump.rise(x))
+    == [0, 200, 400, 400, 200, 0]
+  for x in 18_200..21_800 by 50 {
+    y = hump.rise(x)
+    expect hump.shapes().any(shape => not are_apart(shape, box(x, y - 3, x + 1, y - 2)))
+    expect hump.shapes().all(shape => are_apart(shape, box(x, y + 2, x + 1, y + 3)))
+  }
 }
 
 test "a hump lifts the load into a bridge that it would clear on the flat" {
