@@ -1,7 +1,9 @@
 import ./pose { Facing, Lever, parked }
+import ./route
 import ./scales
 import ./shape { are_apart }
 import ./solid { first_collision }
+import ./tools { Tool }
 
 const level_arm = Pose { drive: 300, boom: 0, stick: -90 * 4, bucket: -90 * 4 }
 
@@ -39,8 +41,10 @@ fn is_convex(shape: Shape) -> Bool {
   })
 }
 
-test "every piece of the digger and the rig is convex" {
+test "every piece of the digger, the rig, the tools and the road is convex" {
   for solid in solids(level_arm) + rig.yard_solids { expect is_convex(solid.shape) }
+  for tool in Tool.all { expect tool.lying_shapes().all(is_convex) }
+  expect is_convex(rig.ramp_shape) and is_convex(route.mound(400))
 }
 
 test "one notch moves no corner further than half the thickness of a ram" (
@@ -63,19 +67,45 @@ fn both_cover(a: Shape, b: Shape, x: Int, y: Int) -> Bool {
   not are_apart(a, probe) and not are_apart(b, probe)
 }
 
-test "pieces that share a pin overlap only at their hinge, however far it's bent" {
-  (joint, pin) = each((Lever.stick, Pin.stick), (Lever.bucket, Pin.bucket))
-  pose = level_arm.moved(joint, each(joint.least, joint.most)) else panic("it's within the limits")
-  arm = Arm(pose)
-  hinge = in_yard(pose, if pin == :stick { arm.stick.origin } else { arm.bucket.origin })
-  [a, b, ..] = solids(pose).filter(solid => solid.pin == pin) else panic("a hinge has two leaves")
-  for x in a.shape.left..a.shape.right by 20 {
-    for y in a.shape.bottom..a.shape.top by 20 {
-      if both_cover(a.shape, b.shape, x, y) {
-        expect F64(x - hinge.x).hypot(F64(y - hinge.y)) < 450.0
+// The furthest from a point that two shapes overlap, looking every 2 cm.
+fn reach_of_overlap(a: Shape, b: Shape, from: Point) -> F64 {
+  var furthest = 0.0
+  for x in a.left..a.right by 20 {
+    for y in a.bottom..a.top by 20 {
+      if both_cover(a, b, x, y) {
+        furthest = max(furthest, F64(x - from.x).hypot(F64(y - from.y)))
       }
     }
   }
+
+  furthest
+}
+
+test "pieces that share a pin overlap only at their hinge, however far it's bent" {
+  (joint, pin) = each((Lever.boom, Pin.boom), (Lever.stick, Pin.stick), (Lever.bucket, Pin.bucket))
+  setting = joint.least + (joint.most - joint.least) * each(0..=4) / 4
+  pose = level_arm.moved(joint, setting) else panic("it's within the limits")
+  arm = Arm(pose)
+  hinge = in_yard(pose, match pin {
+    :boom => arm.boom.origin
+    :stick => arm.stick.origin
+    :bucket => arm.bucket.origin
+  })
+
+  [inner, outer, ram] = solids(pose).filter(solid => solid.pin == pin)[..]
+    else panic("a hinge has two leaves and a ram")
+  expect reach_of_overlap(inner.shape, outer.shape, hinge) < 450.0
+
+  // A ram is fastened a little way from the pin, to give it leverage.
+  for leaf in [inner, outer] {
+    if leaf.part != ram.part {
+      expect reach_of_overlap(ram.shape, leaf.shape, hinge) < 600.0
+    }
+  }
+}
+
+test "nothing in the yard is on one of the arm's pins" {
+  expect rig.yard_solids.all(solid => solid.pin is none)
 }
 
 test "the joints' limits stop the arm before it touches the rest of the digger" (pose: Pose) {

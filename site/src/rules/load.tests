@@ -2,6 +2,7 @@ import random
 import ./frame { nearest }
 import ./helpers { aboard_at, bend, work }
 import ./scales { Axle }
+import ./shape { box }
 
 fn blocked(mover: Part, obstacle: Part) -> Refusal? { :blocked(Collision { mover, obstacle }) }
 
@@ -45,10 +46,58 @@ test "a joint stops at its limit" {
   expect load.pose.degrees(:boom) == 60.0
 }
 
+test "each joint goes to both of its limits, and no further" {
+  (joint, least, most) =
+    each((Lever.boom, -10, 60), (Lever.stick, -150, -50), (Lever.bucket, -120, 10))
+  var load = aboard_at(150)
+  expect load.turn() is none
+  expect bend(edit load, :bucket, -120) is none
+  if joint == :boom { expect bend(edit load, :stick, -150) is none }
+  for (goal, limit) in [(180, most), (-180, least)] {
+    expect bend(edit load, joint, goal) == :at_limit(joint)
+    expect load.pose.degrees(joint) == F64(limit)
+  }
+}
+
 test "the bucket stops on the deck, and doesn't go through it" {
   var load = aboard_at(150)
   expect bend(edit load, :boom, -10) == blocked(:bucket, :trailer)
   expect 900 <= bucket_of(load).bottom < 930
+}
+
+test "a bucket that's hooked under the tail stops at the trailer's wheel" {
+  var load = aboard_at(150)
+  expect load.turn() is none
+  expect bend(edit load, :bucket, -20) is none
+  expect bend(edit load, :stick, -145) is none
+  expect bend(edit load, :boom, -8) is none
+  expect work(edit load, :drive, 590) == blocked(:bucket, :wheel)
+
+  // The wheel's middle is at 1300, and its radius is 360.
+  expect 930 < bucket_of(load).right <= 940
+}
+
+test "the bucket stops on the ground behind the trailer, and on the ramp" {
+  var behind = aboard_at(150)
+  expect behind.turn() is none
+  expect bend(edit behind, :boom, -10) == blocked(:bucket, :ground)
+  expect 0 <= bucket_of(behind).bottom < 30
+
+  var over_ramp = Load()
+  expect bend(edit over_ramp, :stick, -110) is none
+  expect bend(edit over_ramp, :boom, -10) == blocked(:bucket, :ramp)
+}
+
+test "the truck's wheels aren't solid, and no load can reach them" {
+  var rng = random.new(3)
+  for _ in 0..300 {
+    load = random_load(edit rng)
+    for axle in [Axle.drive, :front] {
+      radius = rig.wheel_radius(axle)
+      wheel = box(axle.x - radius, 0, axle.x + radius, 2 * radius)
+      expect load.cargo().all(solid => are_apart(solid.shape, wheel))
+    }
+  }
 }
 
 test "a tool on the deck stops the tracks" {

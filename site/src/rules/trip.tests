@@ -139,6 +139,30 @@ test "a hump tips the cab into a bucket that's too close to it" {
   expect mishap_on(load, road([(20, :hump(300))])).cause is :bumped_cab(:bucket, _)
 }
 
+test "no load is ever carried through the road, or through the truck" {
+  set_time_limit(120s)
+  var rng = random.new(4)
+  var arrivals = 0, stops = 0
+  route = Route { ..road([(28, :hump(400))]), length: 38_000 }
+  for load in List.filled_by(40, _ => random_load(edit rng)) + [dangling(2), dangling(6)] {
+    trip = drive_through(load, route)
+    if trip.has_arrived() { arrivals += 1 } else { stops += 1 }
+    cargo = load.cargo()
+    for distance in 0..=trip.distance() by 100 {
+      ride = route.ride(distance)
+      truck =
+        [rig.chassis_shape, rig.coupling_shape, rig.cab_shape].map(shape => ride.truck.shape(shape))
+      for solid in cargo {
+        placed = ride.trailer.shape(solid.shape)
+        expect placed.corners.all(corner => corner.y >= route.road_height(corner.x))
+        expect truck.all(shape => are_apart(placed, shape))
+      }
+    }
+  }
+
+  expect arrivals > 10 and stops > 2
+}
+
 test "a weighbridge stops an overloaded axle short of its barrier" {
   load = curled(300)
   exact = Route { ..road([(30, :weighbridge)]), limits: load.axle_weights() }
