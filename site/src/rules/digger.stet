@@ -149,6 +149,9 @@ pub fn solids(pose: Pose) -> List<Solid> {
 
 // The weights that the trailer carries. As the tracks roll on, it takes a growing share of each.
 pub fn masses(pose: Pose) -> List<Mass> {
+  claim 0 <= scales.total_kg(result) <= 8000
+  claim if is_aboard(pose) { scales.total_kg(result) == 8000 }
+
   arm = Arm(pose)
   centers = [
     (2200, Point { x: 0, y: 320 }),

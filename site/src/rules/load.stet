@@ -252,14 +252,26 @@ pub fn Load.free_spots(self, tool: Tool, is_upright: Bool) -> List<Spot> {
 
 // The trailer, and everything that it carries.
 pub fn Load.towed_masses(self) -> List<Mass> {
+  claim every tool, spot in @spots { result.has(Mass { kg: tool.kg, x: tool.middle(spot).x }) }
+  claim scales.total_kg(result)
+    == 3000 + scales.total_kg(digger.masses(@pose)) + @spots.keys().sum(tool => tool.kg)
+
   tool_masses = @spots.map((tool, spot) => Mass { kg: tool.kg, x: tool.middle(spot).x })
   [rig.trailer_mass] + digger.masses(@pose) + tool_masses
 }
 
-pub fn Load.total_kg(self) -> Int { rig.truck_mass.kg + scales.total_kg(@towed_masses()) }
+pub fn Load.total_kg(self) -> Int {
+  // The truck weighs 5,200 kg, the trailer 3,000 and the digger 8,000. Each tool counts once.
+  spec without_digger = 5200 + 3000 + @spots.keys().sum(tool => tool.kg)
+  claim if digger.is_aboard(@pose) { result == without_digger + 8000 }
+  claim without_digger <= result <= without_digger + 8000
+
+  rig.truck_mass.kg + scales.total_kg(@towed_masses())
+}
 
 pub fn Load.axle_weights(self) -> AxleWeights {
   claim result.trailer + result.drive + result.front == @total_kg()
+  claim scales.is_balanced(result, rig.truck_mass, @towed_masses())
 
   scales.weigh(rig.truck_mass, @towed_masses())
 }

@@ -197,6 +197,37 @@ test "the empty rig's axles carry what was worked out by hand" {
   expect Load().total_kg() == 8200
 }
 
+test "a loaded rig's axles carry what was worked out by hand, facing either way" {
+  // The boom is at 30° to the ground, the stick at -30° and the bucket at -90°. From the middle of
+  // the tracks, the boom's weight is at 1050 + 1800 cos 30° - 400 sin 30° = 2409, the stick's at
+  // 4168 + 800 cos 30° + 50 sin 30° = 4886, and the bucket's at 5987 + 200 = 6187.
+  pose = Pose { drive: 200, boom: 30 * 4, stick: -60 * 4, bucket: -60 * 4 }
+  spots = Map.of([(Tool.breaker, Spot { x: 7400, y: 1500 })], entry => entry)
+
+  // With the body at -500, the digger's moment about that middle is 9,580,500. About the trailer's
+  // axle, the rest is 8000 × 700 + 3000 × 3040 + 900 × 6950 = 20,975,000. So the kingpin, 7600 from
+  // there, takes 4020.5 kg of the 11,900, or 1499.3 when the digger faces the tail.
+  expect Load { pose, spots }.axle_weights()
+    == AxleWeights { trailer: 7880, drive: 5511, front: 3709 }
+  expect Load { pose: pose.turned(), spots }.axle_weights()
+    == AxleWeights { trailer: 10_401, drive: 3184, front: 3515 }
+}
+
+test "each tool weighs what it should, at its middle" {
+  (tool, kg, length, thickness) = each(
+    (Tool.big_bucket, 650, 1300, 900),
+    (Tool.small_bucket, 350, 950, 620),
+    (Tool.breaker, 900, 1700, 520),
+    (Tool.drill, 450, 1900, 460),
+  )
+
+  is_upright = each(false, true)
+  var load = Load()
+  expect load.stow(tool, Spot { x: 4000, y: 900, is_upright }) is none
+  expect load.towed_masses().last()
+    == Mass { kg, x: 4000 + (if is_upright { thickness } else { length }) / 2 }
+}
+
 test "stretching the arm lowers the load, and moves weight the way that it points" {
   before = aboard_at(200)
   var after = copy before

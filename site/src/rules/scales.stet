@@ -54,9 +54,25 @@ fn share(masses: [Mass], rear_x: Int, front_x: Int) -> (Int, Int) {
 
 fn moment_about(x: Int, masses: [Mass]) -> Int { masses.sum(mass => mass.kg * (mass.x - x)) }
 
+// The trailer rests on its axle at 1.3 m, and on the kingpin at 8.9 m. The truck carries that, and
+// rests on its axles at 8.7 m and 11.3 m.
+pub spec fn is_balanced(weights: AxleWeights, truck: Mass, towed: [Mass]) -> Bool {
+  on_kingpin = total_kg(towed) - weights.trailer
+  towed_moment = towed.sum(mass => mass.kg * (mass.x - 1300))
+  truck_moment = truck.kg * (truck.x - 8700) + on_kingpin * (8900 - 8700)
+  holds_up(on_kingpin, 8900 - 1300, towed_moment)
+    and holds_up(weights.front, 11_300 - 8700, truck_moment)
+}
+
+// Whether a force at the end of a lever matches a moment, to within half a kilogram.
+spec fn holds_up(kg: Int, length: Int, moment: Int) -> Bool {
+  2 * (kg * length - moment).abs() <= length
+}
+
 // `towed` is the trailer and all that's on it.
 pub fn weigh(truck: Mass, towed: [Mass]) -> AxleWeights {
   claim result.trailer + result.drive + result.front == truck.kg + total_kg(towed)
+  claim is_balanced(result, truck, towed)
 
   (trailer, kingpin) = share(towed, Axle.trailer.x, kingpin_x)
   (drive, front) = share([truck, Mass { kg: kingpin, x: kingpin_x }], Axle.drive.x, Axle.front.x)
