@@ -1,12 +1,13 @@
 // The state of the game. Every change to the load goes through the rules.
 import ./frames
 import ./progress
+import ./rules/delivery { Delivery }
 import ./rules/job { Job, Missing }
-import ./rules/load { Load, Refusal }
+import ./rules/load { Refusal }
 import ./rules/pose { Lever }
 import ./rules/solid { Part }
 import ./rules/tools { Spot, Tool }
-import ./rules/trip { Mishap, Trip }
+import ./rules/trip { Mishap }
 
 // Something to tell the player, until they next change the load.
 pub type Notice =
@@ -17,16 +18,16 @@ pub type Notice =
   | lesson(Mishap)
   | hint
 
-pub var job = progress.first_to_do else Job.farm
+var in_hand = Delivery(progress.first_to_do else Job.farm)
+pub live job = @in_hand.job
 pub live route = @job.route()
-pub var load = Load()
+pub live load = @in_hand.load
 pub var notice: Notice? = none
 
 // Each of the other jobs keeps its load as it was left.
-var waiting_loads = Map<Job, Load>()
+var waiting = Map<Job, Delivery>()
 
-// There's a trip from when the truck sets off until it's back in the yard.
-pub var trip: Trip? = none
+pub live trip = @in_hand.trip
 pub live is_on_road = @trip is not none
 pub live is_driving = @trip is some(trip) and not trip.is_over()
 pub live has_arrived = @trip is some(trip) and trip.has_arrived()
@@ -77,7 +78,7 @@ task run_hydraulics {
 fn work(lever: Lever, most_notches: Int) {
   gap = aim_of(lever) - @load.pose.setting(lever)
   for _ in 0..min(gap.abs(), most_notches) {
-    if @load.nudge(lever, gap > 0) is some(refusal) {
+    if @in_hand.nudge(lever, gap > 0) is some(refusal) {
       halt(lever)
       @notice = :refused(refusal)
       return
@@ -90,7 +91,7 @@ fn work(lever: Lever, most_notches: Int) {
 }
 
 pub fn turn() {
-  @notice = @load.turn().map(refusal => Notice.cannot_swing(refusal))
+  @notice = @in_hand.turn().map(refusal => Notice.cannot_swing(refusal))
 }
 
 // Puts a tool in the spot that was found for it, if there was one.
@@ -100,26 +101,22 @@ pub fn stow(tool: Tool, found: Spot?) {
     return
   }
 
-  @notice = @load.stow(tool, spot).map(refusal => Notice.refused(refusal))
+  @notice = @in_hand.stow(tool, spot).map(refusal => Notice.refused(refusal))
 }
 
 pub fn unload(tool: Tool) {
-  @load.unload(tool)
-  @notice = none
+  @notice = @in_hand.unload(tool).map(refusal => Notice.refused(refusal))
 }
 
 pub fn set_off() {
-  if @is_on_road { return }
-  @notice = @job.missing_from(@load).map(missing => Notice.missing(missing))
-  if @notice is not none { return }
-  @goals.clear()
-  @trip = Trip(@load, @route)
+  @notice = @in_hand.set_off().map(missing => Notice.missing(missing))
+  if @is_on_road { @goals.clear() }
 }
 
 // The load comes back just as it left, along with what went wrong.
 pub fn return_to_yard() {
   @notice = (@trip?.mishap).map(mishap => Notice.lesson(mishap))
-  @trip = none
+  @in_hand.return_to_yard()
 }
 
 task drive {
@@ -131,10 +128,7 @@ task drive {
     (now, seconds) = await frames.next(last_frame)
     last_frame = now
     odometer += seconds * speed_at(@distance)
-    if edit @trip is some(trip) {
-      while not trip.is_over() and F64(trip.distance()) < odometer { trip.advance() }
-    }
-
+    @in_hand.drive_until(odometer)
     if @has_arrived { progress.record(@job) }
   }
 }
@@ -147,17 +141,16 @@ fn speed_at(position: Int) -> F64 {
 
 pub fn choose(next: Job) {
   if next == @job { return }
-  @waiting_loads[@job] = @load
-  @job = next
-  begin_with(@waiting_loads.swap_remove(next) else Load())
+  @in_hand.return_to_yard()
+  @waiting[@job] = @in_hand
+  begin_with(@waiting.swap_remove(next) else Delivery(next))
 }
 
-pub fn start_over() { begin_with(Load()) }
+pub fn start_over() { begin_with(Delivery(@job)) }
 
-fn begin_with(take fresh: Load) {
-  @load = fresh
+fn begin_with(take fresh: Delivery) {
+  @in_hand = fresh
   @goals.clear()
-  @trip = none
   @notice = none
 }
 

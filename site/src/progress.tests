@@ -33,6 +33,9 @@ test "a crash earns nothing, and nor does a trip that's left for another job" {
   choose_job(tab, "School")
   wait(20s)
   expect done_jobs(tab) == [] and tab.is_visible("Go!")
+  choose_job(tab, "Farm")
+  wait(20s)
+  expect done_jobs(tab) == [] and tab.is_visible("Go!") and tab.is_visible("1 of 1 aboard")
 }
 
 test "the last job to be done says that they all are" {

@@ -41,6 +41,7 @@ pub fn explain(refusal: Refusal) -> Text {
     :blocked(hit) => "Bump! That would push {name_of(hit.mover)} into {name_of(hit.obstacle)}."
     :on_ramp => "Drive off the ramp before you turn round."
     :unsupported => "That would fall off the trailer."
+    :on_road => "Go back to the yard first."
   }
 }
 

@@ -18,7 +18,7 @@ pub type Load { pub readonly pose: Pose, pub readonly spots: Map<Tool, Spot> }
   // No tool hangs in the air, or over an edge.
   claim every tool, spot in @spots { is_supported(tool, spot) }
 
-pub type Refusal = at_limit(Lever) | blocked(Collision) | on_ramp | unsupported
+pub type Refusal = at_limit(Lever) | blocked(Collision) | on_ramp | unsupported | on_road
 
 pub fn Load.new() -> Load {
   spots = Map<Tool, Spot>()
