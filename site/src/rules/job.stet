@@ -77,6 +77,7 @@ pub type Missing = digger | tool(Tool)
 pub fn Job.missing_from(self, load: Load) -> Missing? {
   claim (result is none)
     == (digger.is_aboard(load.pose) and every tool in @tools() { load.spots.has(tool) })
+  claim if result is some(:tool(tool)) { @tools().has(tool) and not load.spots.has(tool) }
 
   if not digger.is_aboard(load.pose) { return :digger }
   @tools().first_where(tool => not load.spots.has(tool)).map(tool => Missing.tool(tool))

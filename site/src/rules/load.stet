@@ -94,6 +94,7 @@ pub fn Load.cargo(self) -> List<Solid> {
 pub fn Load.nudge(edit self, lever: Lever, is_up: Bool) -> Refusal? {
   spec next = (old @pose).moved(lever, (old @pose).setting(lever) + if is_up { 1 } else { -1 })
   claim (result is none) == (next is some(wanted) and are_all_clear(all_solids(wanted, old @spots)))
+  claim (result == :at_limit(lever)) == (next is none)
   claim if result is none { next == @pose } else { identical(self, old self) }
   claim identical(@spots, old @spots)
 

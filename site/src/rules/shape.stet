@@ -89,24 +89,54 @@ pub fn are_apart(a: Shape, b: Shape) -> Bool {
     any direction: Point { is_divided_by(direction, a, b) }
   }
 
+  // Shapes are only said to overlap if no line along an edge of either one divides them.
+  claim if not result and not a.corners.is_empty() and not b.corners.is_empty() {
+    every edge in a.edges() + b.edges() { not is_divided_by(across(edge.0, edge.1), a, b) }
+  }
+
   dividing_direction(a, b) is not none
+}
+
+// The direction at right angles to an edge.
+fn across(from: Point, to: Point) -> Point {
+  claim result.x * (to.x - from.x) + result.y * (to.y - from.y) == 0
+  claim (result == Point { x: 0, y: 0 }) == (from == to)
+
+  Point { x: from.y - to.y, y: to.x - from.x }
 }
 
 // If a line divides two convex shapes, then so does one that runs along an edge of one of them.
 fn dividing_direction(a: Shape, b: Shape) -> Point? {
   claim if result is some(direction) { is_divided_by(direction, a, b) }
+  claim if result is none and not a.corners.is_empty() and not b.corners.is_empty() {
+    every edge in a.edges() + b.edges() { not is_divided_by(across(edge.0, edge.1), a, b) }
+  }
 
   if a.right <= b.left or b.right <= a.left { return Point { x: 1, y: 0 } }
   if a.top <= b.bottom or b.top <= a.bottom { return Point { x: 0, y: 1 } }
-  for (from, to) in a.edges() + b.edges() {
-    if from == to { continue }
-    direction = Point { x: from.y - to.y, y: to.x - from.x }
-    (a_least, a_most) = extent(a.corners, direction)
-    (b_least, b_most) = extent(b.corners, direction)
-    if a_most <= b_least or b_most <= a_least { return direction }
+  edges = a.edges() + b.edges()
+  for at, (from, to) in edges {
+    invariant a.corners.is_empty()
+      or b.corners.is_empty()
+      or every edge in edges[..at] { not is_divided_by(across(edge.0, edge.1), a, b) }
+
+    direction = across(from, to)
+    if divides(direction, a, b) { return direction }
   }
 
   none
+}
+
+fn divides(direction: Point, a: Shape, b: Shape) -> Bool {
+  claim if result { is_divided_by(direction, a, b) }
+  claim if not result and not a.corners.is_empty() and not b.corners.is_empty() {
+    not is_divided_by(direction, a, b)
+  }
+
+  if direction == Point { x: 0, y: 0 } { return false }
+  (a_least, a_most) = extent(a.corners, direction)
+  (b_least, b_most) = extent(b.corners, direction)
+  a_most <= b_least or b_most <= a_least
 }
 
 // Roughly where two shapes have just met, which is at a corner of one of them.
