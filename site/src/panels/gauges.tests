@@ -1,5 +1,5 @@
 import test_tabs { BrowserTab, css, wait }
-import ../player { advice, choose_job, curl_arm, drive_to, open_game }
+import ../player { advice, bend, choose_job, curl_arm, drive_to, open_game }
 
 with test_tabs
 
@@ -73,6 +73,19 @@ test "a load that's exactly as tall as the lowest bridge isn't marked as too tal
   tab.click("Stand the rock breaker up")  // It's 1.70 m long, and the step is 1.50 m high.
   expect readings(tab)[0] == "3.20 m of 3.20 m" and tab.count(css(".over")) == 0
   expect tab.attribute(css(".bridge-line path:not(.halo)"), "d") == "M -40000 3200 H 12100"
+}
+
+test "an axle that carries exactly its limit isn't marked as overloaded" {
+  tab = open_game()
+  drive_to(tab, 300)
+  tab.click("Turn round")
+  bend(tab, "Boom", 50)
+  bend(tab, "Stick", -89)
+  expect readings(tab)[1] == "9,000 kg of 9,000"
+  expect tab.count(css(".scale.over")) == 0 and tab.texts(css(".gauge.over .name")) == ["Height"]
+  bend(tab, "Stick", -88)
+  expect tab.count(css(".scale.over")) == 1
+  expect tab.texts(css(".gauge.over .name")) == ["Height", "Trailer axle"]
 }
 
 test "too much on the drive axle is to be moved away from the truck" {

@@ -6,6 +6,7 @@ with test_tabs
 test "the digger drives from the ground, up the ramp and onto the deck" {
   tab = open_game()
   expect transform_of(tab, ".digger") == "translate(-4600 0) rotate(0.000)"
+  expect tab.count(css(".ramp.stowed")) == 0
   drive_to(tab, -150)
   expect transform_of(tab, ".digger") == "translate(-1500 453) rotate(16.699)"
   expect tab.count(css(".ramp.stowed")) == 0

@@ -32,6 +32,14 @@ test "the trailer takes the digger's 8,000 kg as the tracks roll on" {
   weights =
     [-460, -150, 0, 150, 590].map(drive => scales.total_kg(masses(Pose { ..parked, drive })))
   expect weights == [0, 0, 4000, 8000, 8000]
+
+  // Three quarters of the tracks are aboard here.
+  expect scales.total_kg(masses(Pose { ..parked, drive: 75 })) == 6000
+}
+
+test "the digger's weight leans back with it on the ramp" {
+  // The tracks rise 450 in 3000, so the body's weight is at -500 cos 8.53° - 1200 sin 8.53°.
+  expect masses(Pose { ..parked, drive: 0 })[1] == Mass { kg: 1550, x: -672 }
 }
 
 // The overlap test would treat a dent in a shape as filled in.

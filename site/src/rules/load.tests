@@ -88,6 +88,15 @@ test "the bucket stops on the ground behind the trailer, and on the ramp" {
   expect bend(edit over_ramp, :boom, -10) == blocked(:bucket, :ramp)
 }
 
+test "the ground stops the bucket at the very back of the yard" {
+  var load = Load()
+  expect load.turn() is none
+  expect bend(edit load, :bucket, 10) is none
+  expect bend(edit load, :stick, -50) is none
+  expect bend(edit load, :boom, -10) == blocked(:bucket, :ground)
+  expect bucket_of(load).right < -10_000 and 0 <= bucket_of(load).bottom < 30
+}
+
 test "the truck's wheels aren't solid, and no load can reach them" {
   var rng = random.new(3)
   for _ in 0..300 {

@@ -132,6 +132,19 @@ test "a very low bucket is tipped into the road, long before it comes to the hum
   expect at.y <= 0 and at.x < 10_000
 }
 
+test "a bucket that's stretched out at road level scrapes as soon as the truck begins to climb" {
+  var load = aboard_at(150)
+  expect load.turn() is none
+  expect bend(edit load, :stick, -50) is none
+  expect bend(edit load, :bucket, 10) is none
+  expect bend(edit load, :boom, -10) is not none
+  trip = drive_through(load, road([(28, :hump(400))]))
+  expect trip.mishap?.cause is some(:struck(:bucket, _))
+
+  // The front wheels meet the hump after 14.8 m, and are at its top 1.5 m later.
+  expect 14_800 < trip.distance() < 16_300
+}
+
 test "a hump tips the cab into a bucket that's too close to it" {
   var load = aboard_at(300)
   expect work(edit load, :drive, 590) is not none
