@@ -111,3 +111,25 @@ test "setting off in the middle of a drag leaves the tool where it was" {
   tab.pointer_up()
   expect tab.is_visible("1 of 1 aboard") and tab.count(css(".carried")) == 0
 }
+
+test "changing jobs in the middle of a drag doesn't bring the tool along" {
+  tab = open_yard()
+  press(tab, 3000, -1500)
+  slide(tab, 5000, 2500)
+  expect tab.count(css(".carried")) == 1
+  tab.press_in(css("[aria-selected=true]"), "right")
+  expect tab.count(css(".carried")) == 0
+  tab.pointer_up()
+  expect tab.is_visible("0 of 2 aboard")
+}
+
+test "nothing can be picked up once the truck has set off" {
+  tab = open_yard()
+  load_for_farm(tab)
+  tab.click("Go!")
+  press(tab, 8700, 1800)
+  slide(tab, 8700, -1200)
+  expect tab.count(css(".carried")) == 0 and tab.count(css("#scene.holding")) == 0
+  tab.pointer_up()
+  expect tab.is_visible("1 of 1 aboard")
+}

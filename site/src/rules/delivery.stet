@@ -14,6 +14,9 @@ pub type Delivery {
   pub readonly load: Load,
   pub readonly trip: Trip? = none,
 }
+  // Only the job's own tools are drawn, so no others are ever aboard.
+  claim every tool, _ in @load.spots { @job.tools().has(tool) }
+
   // A trip judges this very load, on this job's route.
   claim if @trip is some(trip) { identical(trip.load, @load) and trip.route == @job.route() }
 
@@ -35,6 +38,8 @@ pub fn Delivery.turn(edit self) -> Refusal? {
 }
 
 pub fn Delivery.stow(edit self, tool: Tool, spot: Spot) -> Refusal? {
+  require @job.tools().has(tool)
+
   if @trip is not none { return :on_road }
   @load.stow(tool, spot)
 }

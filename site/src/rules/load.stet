@@ -21,6 +21,8 @@ pub type Load { pub readonly pose: Pose, pub readonly spots: Map<Tool, Spot> }
 pub type Refusal = at_limit(Lever) | blocked(Collision) | on_ramp | unsupported | on_road
 
 pub fn Load.new() -> Load {
+  claim result.pose == parked and result.spots.is_empty()
+
   spots = Map<Tool, Spot>()
   if first_collision(all_solids(parked, spots)) is not none { panic("the digger is parked badly") }
   Load { pose: parked, spots }
