@@ -19,20 +19,38 @@ The sliders and buttons do all that dragging does, and work from the keyboard. T
 
 ## The rules, and how they're checked
 
-The rules are in site/src/rules, in whole millimeters and kilograms. The proofs assume that the arithmetic doesn't overflow, which would panic.
+The rules are in site/src/rules, in whole millimeters and kilograms. The proofs are about calls that return, so they leave out arithmetic that overflows, which would panic. They take the pieces as they're given: none says where an angle puts a piece, or what's drawn.
 
-**Joints stay within their limits.** A pose with a joint out of range can't be made. It's proved that a lever moves by just one notch at a time, and is refused only at its limit or when two parts would overlap.
+**Joints stay within their limits.** A pose with a joint out of range can't be made. It's proved that, in the yard, a lever moves by just one notch at a time, and is refused just when it's at its limit or two pieces would overlap. The limits' own values are only tested.
 
-**No part passes through another.** It's proved that, in every load, a straight line separates each two pieces of different parts, and that every loaded tool stands wholly on the trailer. Parts may touch, and the pieces on one pin may overlap, as a hinge's leaves do. The first load, and a load that has just lost a tool, are checked on every call. These are only tested:
+**No part passes through another.** Parts may touch, and the pieces on one pin may overlap, as a hinge's leaves do. It's proved that:
+- in every load, a straight line separates each two other pieces of different parts. That takes in every piece of the digger, of each loaded tool and of the yard, and the ramp while it's out
+- two shapes are only said to overlap if no line that's parallel to one of their edges separates them
+- every loaded tool stands wholly on the deck or the step, and a spot is refused just when the tool wouldn't, or would overlap something
+- stowing or unloading a tool moves nothing else
+- turning round is refused just when the digger is on the ramp, or wouldn't fit afterward, or the band that an edge of its body or arm sweeps out meets something else
+
+That nothing overlaps in the first load, or in one that has just lost a tool, is checked on every call. These are only tested:
+- that the pieces are where the angles put them, and that the digger, the tools, the truck, the trailer, its wheel and the ramp are drawn just where they're solid
+- that every piece is convex, which is what makes it enough to try their edges
 - that a notch, which is a quarter of a degree or a centimeter, is too small to jump anything
-- that the stick's and the bucket's hinges overlap only near their pins
-- that turning round is refused if the arm would swing through something
-- that shapes which are apart are never said to overlap
-- that the pieces are where the angles put them, and are drawn there
+- that each hinge overlaps only near its pin
+- that the swept bands agree with a turn that's made half a degree at a time
+- that nothing can reach the truck's own wheels, which aren't solid
 
-**The axle loads are whole numbers that add up exactly to the total.** That's proved. So is that the trailer's weight is split between its axle and the kingpin, and the truck's between its two axles, to within half a kilogram of the law of the lever. Where each weight sits, and that the page shows these numbers, are only tested.
+**The axle loads are whole numbers that add up exactly to the total.** That's proved. So is that, once the digger is aboard, the total is the truck, the trailer, the digger and each loaded tool. And so is that the axle loads which the rules give for a load obey the law of the lever, to within half a kilogram: the trailer's weight between its axle and the kingpin, and the truck's between its two axles. Where each weight sits, the share of a digger that's partly aboard, and that the page shows these numbers, are only tested.
 
-**The trip stops at the first obstacle that the loaded outline fails to clear.** The outline is checked every 2 cm of the road. It's proved that it was clear of every bridge and hump at each step so far, that a trip stops short only when the next step has the trouble that it names, and that an overloaded truck never gets past a weighbridge's barrier. How the truck and the trailer lean on a hump is only tested.
+**The trip stops at the first obstacle that the loaded outline fails to clear.** The outline is checked every 2 cm of the road, and not in between. It's proved that:
+- the outline is every piece of the digger, the loaded tools and the trailer, with the truck's chassis and cab. The wheels and the coupling are left out
+- it was clear of every bridge and hump at each step so far, and the load was clear of the chassis and the cab whenever a wheel was on a hump
+- a bridge is in the way from its stated clearance up, and no lower
+- a trip stops short only when the next step has the kind of trouble that it names, and a trip that's stopped never counts as arriving
+- an overloaded truck never gets past a weighbridge's barrier, and no truck is turned back more than 40 cm before it
+- the height that the rules give for a load is that of its highest corner, or of the truck's roof if that's higher
+
+How the truck and the trailer lean on a hump, the shape of a hump, and which part gets the blame, are only tested. So is that random loads stop where a slow model says, and are never carried through the road or the coupling.
+
+**The load on the road is the one that's judged.** It's proved that, whatever a control calls, a trip has the game's own load and its job's route, with the digger and all of the job's tools aboard. That a tool belongs to the job is checked on every call that stows one. That the controls reach these rules, and that the picture shows this load, are only tested.
 
 It's also tested that each job can be done by a player's own moves. The page's tests cover the controls, dragging, interrupted gestures, the figures and messages, saved progress and small screens. The sounds are run by a test, but nobody has listened to them.
 
@@ -49,7 +67,7 @@ It's also tested that each job can be done by a player's own moves. The page's t
 
 | In site/src | |
 |-|-|
-| rules/ | Shapes, the machines, the load, the scales, the trip and the jobs. There are no vars or views here. |
+| rules/ | Shapes, the machines, the load, the scales, the trip, the jobs, and the delivery that ties a job to its load and trip. There are no vars or views here. |
 | game.stet, hand.stet, progress.stet | The state: the levers and the trip, dragging, and what's saved. |
 | picture/ | The SVG, whose outlines are the rules' own shapes. |
 | panels/ | The controls and the readouts. |
