@@ -256,8 +256,8 @@ pub fn Load.free_spots(self, tool: Tool, is_upright: Bool) -> List<Spot> {
 // The trailer, and everything that it carries.
 pub fn Load.towed_masses(self) -> List<Mass> {
   claim every tool, spot in @spots { result.has(Mass { kg: tool.kg, x: tool.middle(spot).x }) }
-  claim scales.total_kg(result)
-    == 3000 + scales.total_kg(digger.masses(@pose)) + @spots.keys().sum(tool => tool.kg)
+  spec digger_kg = result.sum(mass => mass.kg) - 3000 - @spots.keys().sum(tool => tool.kg)
+  claim 0 <= digger_kg <= 8000 and (if digger.is_aboard(@pose) { digger_kg == 8000 })
 
   tool_masses = @spots.map((tool, spot) => Mass { kg: tool.kg, x: tool.middle(spot).x })
   [rig.trailer_mass] + digger.masses(@pose) + tool_masses
@@ -268,6 +268,7 @@ pub fn Load.total_kg(self) -> Int {
   spec without_digger = 5200 + 3000 + @spots.keys().sum(tool => tool.kg)
   claim if digger.is_aboard(@pose) { result == without_digger + 8000 }
   claim without_digger <= result <= without_digger + 8000
+  claim result == rig.truck_mass.kg + @towed_masses().sum(mass => mass.kg)
 
   rig.truck_mass.kg + scales.total_kg(@towed_masses())
 }
