@@ -1,6 +1,8 @@
 import random
 import ./helpers { aboard_at, bend, curl, drive_through, work }
+import ./job { Job }
 import ./load { random_load }
+import ./pose { Lever }
 import ./route { Hazard }
 import ./scales { AxleWeights }
 import ./shape { box }
@@ -143,6 +145,21 @@ test "a bucket that's stretched out at road level scrapes as soon as the truck b
 
   // The front wheels meet the hump after 14.8 m, and are at its top 1.5 m later.
   expect 14_800 < trip.distance() < 16_300
+}
+
+test "a bucket that only grazes the beach's hump is stopped by it" {
+  var load = aboard_at(300)
+  expect load.turn() is none
+  for (lever, setting) in [(Lever.drive, 515), (:stick, -284), (:bucket, -220), (:boom, 55)] {
+    expect work(edit load, lever, setting) is none
+  }
+
+  // It touches for less than 2 cm of the road, as the trailer's wheel comes down.
+  route = Job.beach.route()
+  hump = route.obstacles[2]
+  trailer = route.ride(60_583).trailer
+  expect load.cargo().any(solid => not are_apart(trailer.shape(solid.shape), hump.shapes()[0]))
+  expect mishap_on(load, route).obstacle == hump
 }
 
 test "a hump tips the cab into a bucket that's too close to it" {
