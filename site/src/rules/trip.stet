@@ -21,10 +21,17 @@ pub type Trip {
   pub readonly mishap: Mishap? = none,
 }
   // Nothing went wrong at any step so far, so no obstacle has been missed.
-  claim every step in 1..=@steps { mishap_at(@load, @route, step) is none }
+  claim every step in 1..=@steps { mishap_at(@load, @route, step * step_length) is none }
+
+  // A hump lifts and drops the load, so there nothing went wrong between the steps either.
+  claim every distance in 1..=@steps * step_length {
+    if is_on_hump(@route, distance) { mishap_at(@load, @route, distance) is none }
+  }
 
   // A trip only stops for what would go wrong at its very next step.
-  claim if @mishap is not none { @mishap == mishap_at(@load, @route, @steps + 1) }
+  claim if @mishap is not none {
+    @mishap == mishap_at(@load, @route, (@steps + 1) * step_length)
+  }
 
   // An overloaded truck never gets its nose past a weighbridge's barrier.
   claim every obstacle in @route.obstacles {
@@ -67,7 +74,7 @@ pub fn Trip.advance(edit self) {
   }
 
   if @is_over() { return }
-  mishap = mishap_at(@load, @route, @steps + 1)
+  mishap = mishap_at(@load, @route, (@steps + 1) * step_length)
   if mishap is none { @steps += 1 } else { @mishap = mishap }
 }
 
@@ -75,8 +82,8 @@ pub fn Trip.advance(edit self) {
 // since they roll over the humps.
 data Outline { towed: List<Solid>, truck: List<Solid> }
 
-fn outline_at(load: Load, route: Route, step: Int) -> Outline {
-  spec ride = route.ride(step * step_length)
+fn outline_at(load: Load, route: Route, distance: Int) -> Outline {
+  spec ride = route.ride(distance)
 
   // It's all of the cargo and the trailer, the truck's chassis and its cab, and nothing else.
   claim every solid in load.cargo() {
@@ -93,7 +100,7 @@ fn outline_at(load: Load, route: Route, step: Int) -> Outline {
 
   claim result.towed.size == load.cargo().size + rig.trailer_shapes.size and result.truck.size == 2
 
-  Ride { truck, trailer } = route.ride(step * step_length)
+  Ride { truck, trailer } = route.ride(distance)
   Outline {
     towed: (load.cargo() + rig.trailer_solids).map(solid => Solid {
       ..solid,
@@ -116,24 +123,25 @@ spec fn clears_truck(outline: Outline) -> Bool {
   }
 }
 
-fn mishap_at(load: Load, route: Route, step: Int) -> Mishap? {
-  spec now = outline_at(load, route, step)
+spec fn is_on_hump(route: Route, distance: Int) -> Bool {
+  any axle: Axle { route.road_height(axle.x + distance) > 0 }
+}
+
+fn mishap_at(load: Load, route: Route, distance: Int) -> Mishap? {
+  spec now = outline_at(load, route, distance)
   spec overloaded = load.axle_weights().overloaded(route.limits)
 
   // Nothing is let through that should be stopped.
   claim if result is none {
     every obstacle in route.obstacles {
-      clears(now, obstacle) and (if is_weighing(obstacle, step) { overloaded is none })
+      clears(now, obstacle) and (if is_weighing(obstacle, distance) { overloaded is none })
     }
   }
 
-  claim if result is none
-      and any axle: Axle { route.road_height(axle.x + step * step_length) > 0 } {
-    clears_truck(now)
-  }
+  claim if result is none and is_on_hump(route, distance) { clears_truck(now) }
 
   // Whatever the outline is, nothing aboard is inside a bridge or a hump.
-  spec trailer = route.ride(step * 20).trailer
+  spec trailer = route.ride(distance).trailer
   claim if result is none {
     every obstacle in route.obstacles {
       every shape in obstacle.shapes() {
@@ -147,19 +155,20 @@ fn mishap_at(load: Load, route: Route, step: Int) -> Mishap? {
     route.obstacles.has(mishap.obstacle) and match mishap.cause {
       :struck(_, _) => not clears(now, mishap.obstacle)
       :bumped_cab(_, _) => not clears_truck(now)
-      :too_heavy(axle) => overloaded == axle and is_weighing(mishap.obstacle, step)
+      :too_heavy(axle) => overloaded == axle and is_weighing(mishap.obstacle, distance)
     }
   }
 
-  outline = outline_at(load, route, step)
+  outline = outline_at(load, route, distance)
   for obstacle in route.obstacles {
     if strike(outline, obstacle) is some(cause) { return Mishap { obstacle, cause } }
-    if is_weighing(obstacle, step) and load.axle_weights().overloaded(route.limits) is some(axle) {
+    if is_weighing(obstacle, distance)
+        and load.axle_weights().overloaded(route.limits) is some(axle) {
       return Mishap { obstacle, cause: :too_heavy(axle) }
     }
   }
 
-  hump = try route.obstacles.first_where(obstacle => is_tipping(obstacle, step))
+  hump = try route.obstacles.first_where(obstacle => is_tipping(obstacle, distance))
   (part, at) = try first_touch(outline.towed, outline.truck.map(solid => solid.shape))
   Mishap { obstacle: hump, cause: :bumped_cab(part, at) }
 }
@@ -188,15 +197,15 @@ fn first_touch(solids: [Solid], shapes: [Shape]) -> (Part, Point)? {
 }
 
 // Whether the truck's nose has come to this obstacle's barrier, or gone past it.
-fn is_weighing(obstacle: Obstacle, step: Int) -> Bool {
+fn is_weighing(obstacle: Obstacle, distance: Int) -> Bool {
   // A truck is only turned back at a weighbridge, and within 40 cm of its barrier.
   claim if result {
-    obstacle.hazard == :weighbridge and obstacle.x - (rig.front_x + step * 20) < 400
+    obstacle.hazard == :weighbridge and obstacle.x - (rig.front_x + distance) < 400
   }
 
-  obstacle.hazard == :weighbridge and rig.front_x + step * step_length > obstacle.x - 400
+  obstacle.hazard == :weighbridge and rig.front_x + distance > obstacle.x - 400
 }
 
-fn is_tipping(obstacle: Obstacle, step: Int) -> Bool {
-  Axle.all.any(axle => obstacle.rise(axle.x + step * step_length) > 0)
+fn is_tipping(obstacle: Obstacle, distance: Int) -> Bool {
+  Axle.all.any(axle => obstacle.rise(axle.x + distance) > 0)
 }

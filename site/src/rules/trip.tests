@@ -120,6 +120,48 @@ test "a hump lifts the load into a bridge that it would clear on the flat" {
   expect mishap_on(curled(150), route).obstacle.hazard == :bridge(3300)
 }
 
+// A slow model: whether the cargo touches an obstacle, looking at every millimeter of the road.
+fn ever_touches(load: Load, route: Route, obstacle: Obstacle) -> Bool {
+  (cargo, shapes) = (load.cargo(), obstacle.shapes())
+  for distance in 0..=route.length {
+    trailer = route.ride(distance).trailer
+    for solid in cargo {
+      placed = trailer.shape(solid.shape)
+      if shapes.any(shape => not are_apart(placed, shape)) { return true }
+    }
+  }
+
+  false
+}
+
+fn bridge_after_hump(gap: Int, clearance: Int) -> Route {
+  hump = Obstacle { x: 14_000, hazard: :hump(300) }
+  bridge = Obstacle { x: hump.x + gap, hazard: :bridge(clearance) }
+  Route { obstacles: [hump, bridge], limits: no_limits, length: 25_000 }
+}
+
+test "near a hump, the lowest bridge that a load passes is the lowest that it never touches" {
+  set_time_limit(120s)
+  var rng = random.new(5)
+  var tried = 0
+  while tried < 12 {
+    (load, gap) = (random_load(edit rng), rng.between(0, 3000))
+    if not drive_through(load, bridge_after_hump(gap, 9000)).has_arrived() { continue }
+    tried += 1
+
+    clearances = List.filled_by(1024, i => load.height() - 400 + i)
+    lowest = clearances[
+      clearances.partition_point(clearance => {
+        not drive_through(load, bridge_after_hump(gap, clearance)).has_arrived()
+      })
+    ]
+
+    (passed, failed) = (bridge_after_hump(gap, lowest), bridge_after_hump(gap, lowest - 1))
+    expect not ever_touches(load, passed, passed.obstacles[1])
+    expect ever_touches(load, failed, failed.obstacles[1])
+  }
+}
+
 test "a bucket that hangs low behind the trailer scrapes on a hump" {
   route = road([(20, :hump(400))])
   mishap = mishap_on(dangling(each(2, 6)), route)
