@@ -40,15 +40,15 @@ That nothing overlaps in the first load, or in one that has just lost a tool, is
 
 **The axle loads are whole numbers that add up exactly to the total.** That's proved. So is that, once the digger is aboard, the total is the truck, the trailer, the digger and each loaded tool. And so is that the axle loads which the rules give for a load obey the law of the lever, to within half a kilogram: the trailer's weight between its axle and the kingpin, and the truck's between its two axles. Where each weight sits, the share of a digger that's partly aboard, and that the page shows these numbers, are only tested.
 
-**The trip stops at the first obstacle that the loaded outline fails to clear.** The outline is checked every 2 cm of the road, and not in between. It's proved that:
+**The trip stops at the first obstacle that the loaded outline fails to clear.** The outline is checked at every millimeter of the road while a wheel is on a hump, and every 2 cm on the level. It's proved that:
 - the outline is every piece of the digger, the loaded tools and the trailer, with the truck's chassis and cab. The wheels and the coupling are left out
-- it was clear of every bridge and hump at each step so far, and the load was clear of the chassis and the cab whenever a wheel was on a hump
+- it was clear of every bridge and hump at each of those places so far, and the load was clear of the chassis and the cab whenever a wheel was on a hump
 - a bridge is in the way from its stated clearance up, and no lower
-- a trip stops short only when the next step has the kind of trouble that it names, and a trip that's stopped never counts as arriving
+- a trip stops short only when the next 2 cm have the kind of trouble that it names, and a trip that's stopped never counts as arriving
 - an overloaded truck never gets past a weighbridge's barrier, and no truck is turned back more than 40 cm before it
 - the height that the rules give for a load is that of its highest corner, or of the truck's roof if that's higher
 
-How the truck and the trailer lean on a hump, the shape of a hump, and which part gets the blame, are only tested. So is that random loads stop where a slow model says, and are never carried through the road or the coupling.
+How the truck and the trailer lean on a hump, the shape of a hump, and which part gets the blame, are only tested. So is that 2 cm is close enough on the level, that random loads stop where a slow model says, and that they're never carried through the road or the coupling.
 
 **The load on the road is the one that's judged.** It's proved that, whatever a control calls, a trip has the game's own load and its job's route, with the digger and all of the job's tools aboard. That a tool belongs to the job is checked on every call that stows one. That the controls reach these rules, and that the picture shows this load, are only tested.
 

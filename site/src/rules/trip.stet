@@ -6,7 +6,7 @@ import ./scales { Axle }
 import ./shape { Point, Shape, are_apart, meeting_point }
 import ./solid { Part, Solid }
 
-// The outline is checked this many millimeters apart, all along the road.
+// The truck moves this many millimeters at a time.
 pub const step_length = 20
 
 // A hump can tip the truck so far that its cab leans into the load.
@@ -28,9 +28,11 @@ pub type Trip {
     if is_on_hump(@route, distance) { mishap_at(@load, @route, distance) is none }
   }
 
-  // A trip only stops for what would go wrong at its very next step.
+  // A trip only stops for what would go wrong during its very next step.
   claim if @mishap is not none {
-    @mishap == mishap_at(@load, @route, (@steps + 1) * step_length)
+    any distance in @steps * step_length + 1..=(@steps + 1) * step_length {
+      @mishap == mishap_at(@load, @route, distance)
+    }
   }
 
   // An overloaded truck never gets its nose past a weighbridge's barrier.
@@ -74,8 +76,33 @@ pub fn Trip.advance(edit self) {
   }
 
   if @is_over() { return }
-  mishap = mishap_at(@load, @route, (@steps + 1) * step_length)
+  mishap = mishap_in_step(@load, @route, @distance())
   if mishap is none { @steps += 1 } else { @mishap = mishap }
+}
+
+// On the level, whatever meets a bridge or a hump stays in it for far longer than a step, so it's
+// enough to look at the end. On a hump, a corner can dip in and out again within a few millimeters.
+fn mishap_in_step(load: Load, route: Route, from: Int) -> Mishap? {
+  claim if result is none {
+    mishap_at(load, route, from + step_length) is none
+      and every distance in from + 1..from + step_length {
+        if is_on_hump(route, distance) { mishap_at(load, route, distance) is none }
+      }
+  } else {
+    any distance in from + 1..=from + step_length { result == mishap_at(load, route, distance) }
+  }
+
+  end = from + step_length
+  for distance in from + 1..end {
+    invariant every earlier in from + 1..distance {
+      if is_on_hump(route, earlier) { mishap_at(load, route, earlier) is none }
+    }
+
+    if not Axle.all.any(axle => route.road_height(axle.x + distance) > 0) { continue }
+    if mishap_at(load, route, distance) is some(mishap) { return mishap }
+  }
+
+  mishap_at(load, route, end)
 }
 
 // The trailer with its cargo, and the truck, where they are on the road. The wheels are left out,
