@@ -1,5 +1,5 @@
 import test_tabs { BrowserTab, css, open_blank_tab, wait }
-import ./player { advice, load_for_farm, transform_of }
+import ./player { advice, drive_to, load_for_farm, transform_of }
 
 with test_tabs
 
@@ -121,6 +121,19 @@ test "changing jobs in the middle of a drag doesn't bring the tool along" {
   expect tab.count(css(".carried")) == 0
   tab.pointer_up()
   expect tab.is_visible("0 of 2 aboard")
+}
+
+test "starting over in the middle of a drag leaves the digger parked" {
+  tab = open_yard()
+  drive_to(tab, 300)
+  press(tab, 3000, 1200)
+  slide(tab, 3100, 1200)
+  tab.press_in("Start over", "enter")
+  tab.press_in("Yes, unload it", "enter")
+  slide(tab, 3110, 1200)
+  tab.pointer_up()
+  wait(5s)
+  expect tab.value("Drive") == "-460"
 }
 
 test "nothing can be picked up once the truck has set off" {
