@@ -136,6 +136,36 @@ test "starting over in the middle of a drag leaves the digger parked" {
   expect tab.value("Drive") == "-460"
 }
 
+fn arrangement(tab: BrowserTab) -> List<Text> {
+  [".digger", ".boom", drawn_bucket].map(selector => transform_of(tab, selector))
+}
+
+test "once a button has rearranged the load, a drag from before it moves nothing more" {
+  set_time_limit(120s)
+
+  // These are on the tracks, the boom and the tool.
+  (x, y) = each((3000, 1200), (5300, 3900), (8700, 1800))
+  buttons: List<Text> = each(
+    ["Start over", "Yes, unload it"],
+    ["Turn round"],
+    ["Unload the small bucket"],
+    ["Stand the small bucket up"],
+  )
+
+  tab = open_yard()
+  drive_to(tab, 300)
+  tab.click("Load the small bucket")
+  press(tab, x, y)
+  slide(tab, x - 300, y + 300)
+  wait(1s)
+  for button in buttons { tab.press_in(button, "enter") }
+  before = arrangement(tab)
+  slide(tab, x - 600, y + 600)
+  tab.pointer_up()
+  wait(1s)
+  expect arrangement(tab) == before
+}
+
 test "nothing can be picked up once the truck has set off" {
   tab = open_yard()
   load_for_farm(tab)
