@@ -24,6 +24,9 @@ pub live route = @job.route()
 pub live load = @in_hand.load
 pub var notice: Notice? = none
 
+// Goes up whenever the whole load is swapped, for another job's or for an empty one.
+pub var loads_begun = 0
+
 // Each of the other jobs keeps its load as it was left.
 var waiting = Map<Job, Delivery>()
 
@@ -150,6 +153,7 @@ pub fn start_over() { begin_with(Delivery(@job)) }
 
 fn begin_with(take fresh: Delivery) {
   @in_hand = fresh
+  @loads_begun += 1
   @goals.clear()
   @notice = none
 }

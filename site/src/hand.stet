@@ -83,9 +83,10 @@ fn held_by(pointer: Int) -> Hold? {
   if @held?.pointer == pointer { @held } else { none }
 }
 
-// A second finger can press a button while the first is still dragging.
+// A second finger can press a button while the first is still dragging. A drag is measured from
+// where things stood when it began, so it ends if anything but a lever moves them.
 task drop_when_yard_changes {
-  restart on game.job, game.is_on_road
+  restart on game.loads_begun, game.is_on_road, game.load.pose.facing, game.load.spots
 
   @held = none
 }
