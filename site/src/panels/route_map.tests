@@ -59,6 +59,23 @@ test "a hump under a bridge catches a tool that was under the dotted line" {
   expect advice(tab).starts_with("A hump lifted the drill into the bridge.")
 }
 
+test "a tool that a hump lifts isn't called too tall just because the arm is" {
+  tab = open_game()
+  choose_job(tab, "Mountain")
+  drive_to(tab, 300)
+  tab.click("Turn round")
+  drive_to(tab, 510)
+  curl_arm(tab, 18)
+  for name in ["big bucket", "rock breaker", "drill"] { tab.click("Load the {name}") }
+  expect tab.texts(css(".gauge .reading"))[0] == "3.55 m of 3.50 m"
+
+  // The drill is 3.40 m high, and gets to the bridge before the arm does.
+  make_trip(tab)
+  expect advice(tab) == "Bonk! The 3.50 m bridge caught the drill."
+  tab.click("Back to the yard")
+  expect advice(tab).starts_with("A hump lifted the drill into the bridge.")
+}
+
 test "each obstacle is drawn where the route has it, and the map's truck goes from end to end" {
   tab = open_game()
   expect transform_of(tab, ".obstacle:has(.bollard)") == "translate(28000 0)"
