@@ -108,10 +108,11 @@ pub fn report(job: Job, trip: Trip) -> Text {
 pub fn lesson(mishap: Mishap, load: Load) -> Text {
   match (mishap.cause, mishap.obstacle.hazard) {
     (:too_heavy(axle), _) => rebalance(axle)
-    (:struck(part, _), :bridge(clearance)) => if load.height() <= clearance {
-      "A hump lifted {name_of(part)} into the bridge. Get it lower, or further from the wheels."
-    } else {
+    (:struck(part, _), :bridge(clearance)) => if load.cargo()
+        .any(solid => solid.part == part and solid.shape.top > clearance) {
       "Get {name_of(part)} lower. It has to fit under {meters(clearance)}."
+    } else {
+      "A hump lifted {name_of(part)} into the bridge. Get it lower, or further from the wheels."
     }
     (:struck(part, _), _) =>
       "The tail dips on a hump. Lift {name_of(part)}, or bring it onto the trailer."
