@@ -38,6 +38,28 @@ test "a load that looks good in the yard can still scrape on a hump" {
   expect advice(tab) == "The tail dips on a hump. Lift the bucket, or bring it onto the trailer."
 }
 
+// The digger faces the tail, and its bucket trails far behind the trailer.
+fn trail_bucket(tab: BrowserTab) {
+  choose_job(tab, "Dino dig")
+  drive_to(tab, 150)
+  tab.click("Turn round")
+  bend(tab, "Stick", -50)
+  bend(tab, "Bucket", 10)
+  bend(tab, "Boom", 6)
+  drive_to(tab, 300)
+  for name in ["drill", "rock breaker", "big bucket", "small bucket"] {
+    tab.click("Load the {name}")
+  }
+}
+
+test "a hump isn't marked as passed before it catches a trailing bucket" {
+  tab = open_game()
+  trail_bucket(tab)
+  make_trip(tab)
+  expect advice(tab) == "Scrape! The hump caught the bucket."
+  expect tab.texts(css(".route .failed")) == ["Hump"] and tab.texts(css(".route .passed")) == []
+}
+
 test "a hump under a bridge catches a tool that was under the dotted line" {
   tab = open_game()
   choose_job(tab, "Mountain")
