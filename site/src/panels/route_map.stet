@@ -25,7 +25,7 @@ fn percent_along(distance: Int) -> F64 {
 view Stop(obstacle: Obstacle) {
   <li
     class.overhead={obstacle.hazard is :bridge(_)}
-    class.passed={game.distance > obstacle.x + route.hump_half_width}
+    class.passed={game.trip is some(trip) and trip.has_passed(obstacle)}
     class.failed={game.trip?.mishap?.obstacle == obstacle}
     style.left="{percent_along(obstacle.x - rig.front_x / 2)}%"
   >

@@ -1,7 +1,7 @@
 // Drives a load along a route a step at a time, until it arrives or something stops it.
 import ./load { Load }
 import ./rig
-import ./route { Obstacle, Ride, Route }
+import ./route { Obstacle, Ride, Route, hump_half_width }
 import ./scales { Axle }
 import ./shape { Point, Shape, are_apart, meeting_point }
 import ./solid { Part, Solid }
@@ -66,6 +66,17 @@ pub fn Trip.is_over(self) -> Bool {
   claim result == (@steps * 20 >= @route.length or @mishap is not none)
 
   @has_arrived() or @mishap is not none
+}
+
+pub fn Trip.has_passed(self, obstacle: Obstacle) -> Bool {
+  // The tail and all of the cargo are past its far end, which is at most 1.9 m from its middle.
+  claim if result {
+    @distance() > obstacle.x + 1900 and every solid in @load.cargo() {
+      every corner in solid.shape.corners { @distance() + corner.x > obstacle.x + 1900 }
+    }
+  }
+
+  @distance() > obstacle.x + hump_half_width
 }
 
 pub fn Trip.advance(edit self) {
