@@ -76,7 +76,8 @@ pub fn Trip.has_passed(self, obstacle: Obstacle) -> Bool {
     }
   }
 
-  @distance() > obstacle.x + hump_half_width
+  far_end = obstacle.x + hump_half_width - @distance()
+  far_end < rig.deck.left and @load.cargo().all(solid => far_end < solid.shape.left)
 }
 
 pub fn Trip.advance(edit self) {
