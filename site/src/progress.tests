@@ -60,6 +60,16 @@ test "each job keeps its own load, and a moving lever doesn't carry over" {
   expect tab.value("Drive") == "300" and tab.is_visible("1 of 1 aboard")
 }
 
+test "a load is still there after a reload" {
+  tab = open_game()
+  load_for_farm(tab)
+  tab.reload()
+  expect tab.value("Drive") == "300" and tab.is_visible("1 of 1 aboard")
+  tab.set_frame_rate(10)
+  make_trip(tab)
+  expect done_jobs(tab) == ["Farm"]
+}
+
 test "starting over asks first" {
   tab = open_game()
   load_for_farm(tab)
