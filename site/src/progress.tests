@@ -1,5 +1,7 @@
+import random
 import test_tabs { BrowserTab, css, wait }
-import ./player { advice, choose_job, drive_to, load_for_farm, make_trip, open_game }
+import ./player { advice, choose_job, drive_to, load_for_farm, make_trip, open_game, transform_of }
+import ./rules/pose { Lever }
 
 with test_tabs
 
@@ -68,6 +70,57 @@ test "a load is still there after a reload" {
   tab.set_frame_rate(10)
   make_trip(tab)
   expect done_jobs(tab) == ["Farm"]
+}
+
+// Where everything on the trailer is drawn, and what it weighs.
+fn drawn_load(tab: BrowserTab, job: Job) -> List<Text> {
+  choose_job(tab, job.place)
+  parts = [".digger", ".boom", ".stick", ".bucket"].map(part => transform_of(tab, part))
+  tools = job.tools().map(tool => transform_of(tab, "#scene .for-{tool.name}"))
+  parts + tools + tab.texts(css(".gauge .reading")) + ["{tab.count(css(".upper.backward"))}"]
+}
+
+fn make_random_move(tab: BrowserTab, job: Job, edit rng: random.Rng) {
+  choose_job(tab, job.place)
+  match rng.below(12) {
+    0 => {
+      tab.click("Start over")
+      tab.click("Yes, unload it")
+    }
+    1 | 2 => tab.click("Turn round")
+    3..=6 => {
+      lever = rng.choice(Lever.all) else panic("there are levers")
+      tab.type(lever.label, "{rng.between(lever.least / 20, lever.most / 20) * 20}")
+
+      // The lever is often still moving when the job is left.
+      wait(500ms)
+    }
+    else => {
+      row = rng.between(1, job.tools().size)
+      button = css(".tool-row:nth-of-type({row}) button:nth-of-type({rng.between(1, 4)})")
+      tab.click(
+        if tab.is_enabled(button) {
+          button
+        } else {
+          css(".tool-row:nth-of-type({row}) button:last-of-type")
+        }
+      )
+    }
+  }
+}
+
+test "whatever has been done, each job's load is the same after a reload" {
+  set_time_limit(120s)
+  var rng = random.new(each(1..=3))
+  jobs = [Job.beach, :dinosaur]
+  tab = open_game()
+  for _ in 0..5 {
+    for _ in 0..8 { make_random_move(tab, jobs[rng.below(2)], edit rng) }
+    choose_job(tab, "Farm")
+    before = [drawn_load(tab, jobs[0]), drawn_load(tab, jobs[1])]
+    tab.reload()
+    expect [drawn_load(tab, jobs[0]), drawn_load(tab, jobs[1])] == before
+  }
 }
 
 test "starting over asks first" {
