@@ -15,7 +15,7 @@ It's written in Stet, whose pages are experimental. It has only been tried in Ch
 - Keep under the dotted line, and keep the three scales green.
 - Leave room for humps, which the yard doesn't warn about. They lift the load, dip its tail and rock the cab.
 
-The sliders and buttons do all that dragging does, and work from the keyboard. The stars and the sound switch are kept in the browser. Each job's load is kept until the page is reloaded.
+The sliders and buttons do all that dragging does, and work from the keyboard. The stars, each job's load and the sound switch are kept in the browser.
 
 ## The rules, and how they're checked
 
@@ -30,7 +30,7 @@ The rules are in site/src/rules, in whole millimeters and kilograms. The proofs 
 - stowing or unloading a tool moves nothing else
 - turning round is refused just when the digger is on the ramp, or wouldn't fit afterward, or the band that an edge of its body or arm sweeps out meets something else
 
-That nothing overlaps in the first load, or in one that has just lost a tool, is checked on every call. These are only tested:
+That nothing overlaps in the first load, in one that was saved, or in one that has just lost a tool, is checked on every call. These are only tested:
 - that the pieces are where the angles put them, and that the digger, the tools, the truck, the trailer, its wheel and the ramp are drawn just where they're solid
 - that every piece is convex, which is what makes it enough to try their edges
 - that a notch, which is a quarter of a degree or a centimeter, is too small to jump anything
@@ -61,7 +61,8 @@ It's also tested that each job can be done by a player's own moves. The page's t
 - A load may be exactly as tall as a bridge, and an axle may carry exactly its limit. Heights are shown rounded up to the centimeter.
 - Tools are lifted in from the side, so one that's being dragged passes in front of everything. They stand on the deck or the step, and don't stack.
 - The digger can't turn on the ramp, which is put away once the tracks have left it.
-- Every job is open from the start.
+- Every job is open from the start. The page opens at the first that's still to do.
+- A reload ends a trip, and the load is back in the yard. If two tabs play the same job, the last move is the one that's kept.
 
 ## The code
 

@@ -18,7 +18,7 @@ pub type Notice =
   | lesson(Mishap)
   | hint
 
-var in_hand = Delivery(progress.first_to_do else Job.farm)
+var in_hand = as_it_was_left(progress.first_to_do else Job.farm)
 pub live job = @in_hand.job
 pub live route = @job.route()
 pub live load = @in_hand.load
@@ -26,9 +26,6 @@ pub var notice: Notice? = none
 
 // Goes up whenever the whole load is swapped, for another job's or for an empty one.
 pub var loads_begun = 0
-
-// Each of the other jobs keeps its load as it was left.
-var waiting = Map<Job, Delivery>()
 
 pub live trip = @in_hand.trip
 pub live is_on_road = @trip is not none
@@ -143,10 +140,15 @@ fn speed_at(position: Int) -> F64 {
 }
 
 pub fn choose(next: Job) {
-  if next == @job { return }
-  @in_hand.return_to_yard()
-  @waiting[@job] = @in_hand
-  begin_with(@waiting.swap_remove(next) else Delivery(next))
+  if next != @job { begin_with(as_it_was_left(next)) }
+}
+
+fn as_it_was_left(job: Job) -> Delivery { Delivery.resume(job, progress.layout_of(job)) }
+
+task keep_load {
+  restart on @load
+
+  progress.keep(@job, @in_hand.layout())
 }
 
 pub fn start_over() { begin_with(Delivery(@job)) }

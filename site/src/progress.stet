@@ -1,6 +1,7 @@
-// Which jobs have been done. This is all that's kept after a reload.
+// What's kept after a reload: which jobs have been done, and how each one's load was left.
 import json { Json }
 import storage
+import ./rules/delivery { Layout }
 import ./rules/job { Job }
 
 data Progress { done: List<Job> = [] }
@@ -20,4 +21,13 @@ pub fn job_after(job: Job) -> Job? {
 
 pub fn record(job: Job) {
   @saved.change(it => if not it.done.has(job) { it.done.push(job) })
+}
+
+// The loads have a slot of their own, so that one which can't be read doesn't cost any stars.
+live layouts = storage.slot("loads", Map<Job, Layout>())
+
+pub fn layout_of(job: Job) -> Layout { @layouts.value.get(job) else Layout {} }
+
+pub fn keep(job: Job, layout: Layout) {
+  if layout != layout_of(job) { @layouts.change(it => it[job] = layout) }
 }

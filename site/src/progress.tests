@@ -123,6 +123,42 @@ test "whatever has been done, each job's load is the same after a reload" {
   }
 }
 
+test "with no room to save anything, each job still keeps its load" {
+  tab = open_game()
+  tab.set_storage_full(true)
+  load_for_farm(tab)
+  choose_job(tab, "Quarry")
+  drive_to(tab, 200)
+  choose_job(tab, "Farm")
+  expect tab.value("Drive") == "300" and tab.is_visible("1 of 1 aboard")
+  choose_job(tab, "Quarry")
+  expect tab.value("Drive") == "200"
+}
+
+test "two tabs that play different jobs keep each other's loads" {
+  (first, second) = (open_game(), open_game())
+  choose_job(second, "Quarry")
+  first.type("Drive", "300")
+  drive_to(second, 200)
+  choose_job(second, "Farm")
+  choose_job(first, "Quarry")
+  expect second.value("Drive") == "300" and first.value("Drive") == "200"
+}
+
+test "a saved load that breaks the rules isn't used, and costs no stars" {
+  // These have a boom that's past its limit, and a bucket that's inside the trailer.
+  boom = each(241, 60)
+  tab = open_game()
+  tab.store(:local, "progress", `{"done":["beach"]}`)
+  text = `[["farm",{"pose":{"drive":150,"boom":BOOM,"stick":-360,"bucket":-260}}]]`
+  tab.store(:local, "loads", text.replace("BOOM", "{boom}"))
+  tab.reload()
+  expect tab.value("Drive") == "-460" and done_jobs(tab) == ["Beach"]
+  tab.store(:local, "loads", text.replace("BOOM", "240"))
+  tab.reload()
+  expect tab.value("Drive") == "150"
+}
+
 test "starting over asks first" {
   tab = open_game()
   load_for_farm(tab)

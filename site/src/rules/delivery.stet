@@ -1,10 +1,11 @@
 // A job with its load, which is either in the yard or on a trip. They're kept in one record so that
 // no handler, however it's written, can make the load that's drawn differ from the one that's
 // judged.
+import json { Json }
 import ./digger
 import ./job { Job, Missing }
 import ./load { Load, Refusal }
-import ./pose { Lever }
+import ./pose { Lever, Pose, parked }
 import ./tools { Spot, Tool }
 import ./trip { Trip }
 
@@ -26,6 +27,24 @@ pub type Delivery {
   }
 
 pub fn Delivery.new(job: Job) -> Delivery { Delivery { job, load: Load() } }
+
+// A load as it's saved. Anything may have been saved, so it has none of a load's guarantees.
+pub data Layout { pose: Pose = parked, spots: Map<Tool, Spot> = Map() }
+pub Layout is Json
+
+pub fn Delivery.layout(self) -> Layout { Layout { pose: @load.pose, spots: @load.spots } }
+
+// Builds a saved load again by the rules. A tool that they refuse is left in the yard, and if the
+// digger has no room then everything is.
+pub fn Delivery.resume(job: Job, layout: Layout) -> Delivery {
+  load = Load.posed(layout.pose) else return Delivery(job)
+  var delivery = Delivery { job, load }
+  for tool, spot in layout.spots {
+    if job.tools().has(tool) { _ = delivery.stow(tool, spot) }
+  }
+
+  delivery
+}
 
 pub fn Delivery.nudge(edit self, lever: Lever, is_up: Bool) -> Refusal? {
   if @trip is not none { return :on_road }

@@ -1,3 +1,6 @@
+import random
+import ./load { random_load }
+
 const on_deck = Spot { x: 0, y: 900 }
 
 // The farm's load is aboard, with its arm still up.
@@ -34,4 +37,24 @@ test "a change is refused from setting off until the truck is back, and is then 
 
   delivery.return_to_yard()
   expect make(edit delivery, change) is none and delivery.load != load
+}
+
+test "any load comes back from being saved just as it was" {
+  var rng = random.new(7)
+  for _ in 0..100 {
+    delivery = Delivery { job: :dinosaur, load: random_load(edit rng) }
+    saved = json.decode<Layout>(json.encode(delivery.layout()))
+    expect Delivery.resume(:dinosaur, saved) == delivery
+  }
+}
+
+test "a saved tool that has no place aboard is left in the yard" {
+  (tool, x) = each(
+    (Tool.small_bucket, 2100),  // It's inside the big bucket.
+    (Tool.small_bucket, Int.max_value()),
+    (Tool.drill, 4000),  // The beach has no drill.
+  )
+
+  spots = Map.of([(Tool.big_bucket, 2000), (tool, x)], at => (at.0, Spot { ..on_deck, x: at.1 }))
+  expect Delivery.resume(:beach, Layout { spots }).load.spots.keys() == [:big_bucket]
 }

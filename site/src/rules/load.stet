@@ -23,9 +23,16 @@ pub type Refusal = at_limit(Lever) | blocked(Collision) | on_ramp | unsupported 
 pub fn Load.new() -> Load {
   claim result.pose == parked and result.spots.is_empty()
 
+  Load.posed(parked) else panic("the digger is parked badly")
+}
+
+// A load with no tools yet, or none if the digger has no room to be in that pose.
+pub fn Load.posed(pose: Pose) -> Load? {
+  claim if result is some(load) { load.pose == pose and load.spots.is_empty() }
+
   spots = Map<Tool, Spot>()
-  if first_collision(all_solids(parked, spots)) is not none { panic("the digger is parked badly") }
-  Load { pose: parked, spots }
+  if first_collision(all_solids(pose, spots)) is not none { return none }
+  Load { pose, spots }
 }
 
 // Every piece of the digger, and every piece of each tool that's aboard.
@@ -81,8 +88,8 @@ fn is_supported(tool: Tool, spot: Spot) -> Bool {
     == ((spot.y == 900 and 0 <= spot.x and far_end <= 7400)
       or (spot.y == 1500 and 7400 <= spot.x and far_end <= 9400))
 
-  right = spot.x + tool.width(spot.is_upright)
-  rig.shelves.any(shelf => spot.y == shelf.height and shelf.left <= spot.x and right <= shelf.right)
+  width = tool.width(spot.is_upright)
+  rig.shelves.any(shelf => spot.y == shelf.height and shelf.left <= spot.x <= shelf.right - width)
 }
 
 // The digger and the tools that are aboard.

@@ -1,4 +1,5 @@
 // Where the digger is and how its arm is bent. A Pose can't hold a setting that's out of range.
+import json { Json }
 
 // A joint moves a quarter of a degree at a time, and the tracks move a centimeter.
 pub const notches_per_degree = 4
@@ -21,6 +22,8 @@ pub data Pose { drive: Int, boom: Int, stick: Int, bucket: Int, facing: Facing =
     and Lever.boom.allows(boom)
     and Lever.stick.allows(stick)
     and Lever.bucket.allows(bucket)
+
+pub Pose is Json
 
 pub const parked = Pose {
   drive: Lever.drive.least,

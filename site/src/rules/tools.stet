@@ -1,4 +1,5 @@
 // The spare attachments that travel with the digger.
+import json { Json }
 import ./frame { Frame }
 import ./shape { Point, Shape, box, polygon }
 
@@ -11,6 +12,7 @@ pub table Tool | label: Str     | kg: Int {
 
 // `x` is the left edge of the tool, and `y` is its underside.
 pub data Spot { x: Int, y: Int, is_upright: Bool = false }
+pub Spot is Json
 
 // A tool is described lying down, from its bottom left corner. Its left side is flat too, since
 // that's what it stands on when it's upright.
