@@ -39,6 +39,21 @@ test "the arm can't be driven through a tool" {
   expect advice(tab) == "Bump! That would push the bucket into the small bucket."
 }
 
+test "a tool that has no room to stand up where it lies goes to the nearest gap that has" {
+  tab = open_game()
+  choose_job(tab, "Mountain")
+  drive_to(tab, 300)
+  tab.click("Turn round")
+  drive_to(tab, 510)
+  curl_arm(tab, 6)
+  tab.click("Load the big bucket")
+  tab.click("Load the rock breaker")
+
+  // It lies under the arm. The gap behind the tracks begins at 6600, and upright it's 520 wide.
+  tab.press_in("Stand the rock breaker up", "enter")
+  expect transform_of(tab, "#scene .for-breaker") == "translate(7120 900) rotate(90.000)"
+}
+
 test "when no gap is left, it says so, and making room mends it" {
   tab = open_game()
   choose_job(tab, "Dino dig")
