@@ -1,4 +1,6 @@
+import random
 import ./helpers { aboard_at, curl }
+import ./load { random_load }
 
 // The tracks stand from 600 to 3600.
 fn with_breaker_at(spot: Spot) -> Load {
@@ -36,4 +38,32 @@ test "a dropped tool lands below, stands up in a narrow gap, and misses if it's 
   expect landing(load, :breaker, 8500, false) == Spot { x: 7650, y: 1500 }
   expect landing(load, :breaker, 300, false) == Spot { x: 50, y: 900, is_upright: true }
   expect landing(load, :breaker, -2000, false) is none
+}
+
+// Every spot that a tool can be taken to by its row's buttons.
+fn spots_by_buttons(load: Load, tool: Tool) -> Set<Spot> {
+  var reached = Set<Spot>(), to_try = [first_spot(load, tool)].filter_map(spot => spot)
+  while to_try.pop() is some(spot) {
+    if reached.has(spot) { continue }
+    reached.add(spot)
+    var moved = copy load
+    expect moved.stow(tool, spot) is none
+    nexts = [next_spot(moved, tool, false), next_spot(moved, tool, true), tipped_spot(moved, tool)]
+    to_try.extend(nexts.filter_map(next => next))
+  }
+
+  reached
+}
+
+test "the buttons can take a tool to every spot where it fits" {
+  set_time_limit(120s)
+  var rng = random.new(8)
+  for _ in 0..10 {
+    load = random_load(edit rng)
+    for tool in Tool.all {
+      reached = spots_by_buttons(load, tool)
+      free = load.free_spots(tool, false) + load.free_spots(tool, true)
+      expect free.filter(spot => not reached.has(spot)) == []
+    }
+  }
 }
