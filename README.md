@@ -15,7 +15,7 @@ It's written in Stet, whose pages are experimental. It has only been tried in Ch
 - Keep under the dotted line, and keep the three scales green.
 - Leave room for humps, which the yard doesn't warn about. They lift the load, dip its tail and rock the cab.
 
-The sliders and buttons do all that dragging does, and work from the keyboard. The stars, each job's load and the sound switch are kept in the browser.
+The sliders and buttons work from the keyboard, and can put a tool wherever dragging can. They move a lever by a degree or 5 cm. Dragging is finer, but no job needs that. The stars, each job's load and the sound switch are kept in the browser.
 
 ## The rules, and how they're checked
 

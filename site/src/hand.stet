@@ -66,7 +66,7 @@ pub fn let_go(pointer: Int) {
 // A tap loads a tool, or tips one that's already aboard.
 fn tap(tool: Tool) {
   if game.load.spots.has(tool) {
-    game.stow(tool, placing.tipped_spot(game.load, tool))
+    game.stow(tool, placing.tipped_spot_nearby(game.load, tool))
   } else {
     game.stow(tool, placing.first_spot(game.load, tool))
   }

@@ -12,11 +12,11 @@ test "a tool is loaded, slid, stood up and unloaded, and is drawn where it's put
   expect tab.is_visible("1 of 1 aboard")
   expect transform_of(tab, drawn_bucket) == "translate(8450 1500) rotate(0.000)"
   tab.click("Slide the small bucket left")
-  expect transform_of(tab, drawn_bucket) == "translate(8350 1500) rotate(0.000)"
+  expect transform_of(tab, drawn_bucket) == "translate(8400 1500) rotate(0.000)"
 
-  // Upright, it's 620 wide from 8500, and is drawn from its bottom right corner.
+  // Upright, it's 620 wide from 8550, and is drawn from its bottom right corner.
   tab.click("Stand the small bucket up")
-  expect transform_of(tab, drawn_bucket) == "translate(9120 1500) rotate(90.000)"
+  expect transform_of(tab, drawn_bucket) == "translate(9170 1500) rotate(90.000)"
   expect tab.is_visible("Lay the small bucket down")
   tab.click("Unload the small bucket")
   expect transform_of(tab, drawn_bucket) == "translate(2700 -1750) rotate(0.000)"

@@ -7,8 +7,9 @@ fn on_deck(x: Int, is_upright: Bool = false) -> Spot { Spot { x, y: 900, is_upri
 
 fn on_neck(x: Int, is_upright: Bool = false) -> Spot { Spot { x, y: 1500, is_upright } }
 
-// Makes the load by the same moves that a player has.
+// Makes the load by the same moves that a player has, in a keyboard's whole degrees and 5 cm steps.
 fn follow(plan: Plan) -> Load {
+  expect plan.drive % 5 == 0
   var load = aboard_at(300)
   if plan.is_turned { expect load.turn() is none }
   expect work(edit load, :drive, if plan.is_turned { 500 } else { 200 }) is none

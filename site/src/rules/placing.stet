@@ -3,13 +3,11 @@
 import ./load { Load }
 import ./tools { Spot, Tool }
 
-// A tool hops at most this far to find room.
+// A tool that's dropped or tapped hops at most this far to find room.
 const longest_hop = 1400
 
 // Standing a tool up or laying it down, unasked, counts as a hop of this length.
 const cost_of_tipping = 700
-
-const shortest_slide = 100
 
 // The spot that's furthest forward, since that's least likely to be in the digger's way.
 pub fn first_spot(load: Load, tool: Tool) -> Spot? {
@@ -22,19 +20,24 @@ pub fn next_spot(load: Load, tool: Tool, is_right: Bool) -> Spot? {
   from = try load.spots.get(tool)
   spots = load.free_spots(tool, from.is_upright)
   if is_right {
-    ahead = spots.filter(spot => spot.x > from.x)
-    ahead.first_where(spot => spot.x >= from.x + shortest_slide) else try ahead.last()
+    spots.first_where(spot => spot.x > from.x)
   } else {
-    behind = spots.filter(spot => spot.x < from.x)
-    behind.last_where(spot => spot.x <= from.x - shortest_slide) else try behind.first()
+    spots.last_where(spot => spot.x < from.x)
   }
 }
 
-// The nearest spot in which the tool is the other way up.
+// The nearest spot in which the tool is the other way up. It may be far off, since the buttons have
+// no other way into a gap that only takes the tool that way up.
 pub fn tipped_spot(load: Load, tool: Tool) -> Spot? {
   from = try load.spots.get(tool)
   x = tool.middle(from).x
-  spots_near(load, tool, x, not from.is_upright).min_by(spot => hop(tool, spot, x))
+  load.free_spots(tool, not from.is_upright).min_by(spot => hop(tool, spot, x))
+}
+
+// The same, if it's close by.
+pub fn tipped_spot_nearby(load: Load, tool: Tool) -> Spot? {
+  (from, to) = (try load.spots.get(tool), try tipped_spot(load, tool))
+  if hop(tool, to, tool.middle(from).x) <= longest_hop { to } else { none }
 }
 
 // Where a tool lands if it's let go with its middle above x.

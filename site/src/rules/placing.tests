@@ -13,9 +13,9 @@ test "the first spot is lying at the front of the step" {
   expect first_spot(Load(), :drill) == Spot { x: 7500, y: 1500 }
 }
 
-test "a tool slides ten centimeters, and hops over what's in its way" {
+test "a tool slides five centimeters, and hops over what's in its way" {
   load = with_breaker_at(Spot { x: 3600, y: 900, is_upright: true })
-  expect next_spot(load, :breaker, true)?.x == 3700
+  expect next_spot(load, :breaker, true)?.x == 3650
   expect next_spot(load, :breaker, false)?.x == 50
 }
 
@@ -26,10 +26,11 @@ test "a tool slides the last five centimeters to the end, and no further" {
     is none
 }
 
-test "a tool is tipped where it stands, unless there's no room nearby" {
-  expect tipped_spot(with_breaker_at(Spot { x: 4000, y: 900 }), :breaker)
+test "a tapped tool is tipped where it stands, unless there's no room nearby" {
+  expect tipped_spot_nearby(with_breaker_at(Spot { x: 4000, y: 900 }), :breaker)
     == Spot { x: 4600, y: 900, is_upright: true }
-  expect tipped_spot(with_breaker_at(Spot { x: 0, y: 900, is_upright: true }), :breaker) is none
+  expect tipped_spot_nearby(with_breaker_at(Spot { x: 0, y: 900, is_upright: true }), :breaker)
+    is none
 }
 
 test "a dropped tool lands below, stands up in a narrow gap, and misses if it's far off" {
