@@ -70,6 +70,21 @@ test "setting off stops a lever that's still moving" {
   expect transform_of(tab, ".boom") == boom
 }
 
+test "a button that's still held when the truck sets off moves nothing, not even its slider" {
+  tab = open_game()
+  load_for_farm(tab)
+  tab.point_at("Boom up", 5.0, 5.0)
+  tab.pointer_down()
+  wait(200ms)
+  tab.press_in("Go!", "enter")
+  boom = tab.value("Boom")
+  always(() => tab.value("Boom") == boom, () => wait(1s))
+  tab.pointer_up()
+  tab.click("Back to the yard")
+  wait(1s)
+  expect tab.value("Boom") == boom
+}
+
 test "a trip that's called off starts again from the yard" {
   tab = open_game()
   load_for_farm(tab)

@@ -17,6 +17,22 @@ test "the empty rig's weights are in the panel, and under the right wheels" {
   expect tab.attribute(css(".scale", text: "1,800 kg"), "transform") == "translate(1300 0)"
 }
 
+// The brief doesn't say how hard a job is, so this only keeps one from being changed by accident.
+test "each job shows its own lowest bridge and axle limits" {
+  (place, limits) = each(
+    ("Farm", ["4.20 m", "9,000", "8,000", "4,500"]),
+    ("Beach", ["3.80 m", "7,400", "7,400", "4,500"]),
+    ("School", ["3.40 m", "7,500", "6,800", "4,500"]),
+    ("Quarry", ["3.40 m", "6,300", "7,900", "4,500"]),
+    ("Mountain", ["3.50 m", "7,800", "7,000", "4,500"]),
+    ("Dino dig", ["3.20 m", "9,500", "5,800", "4,500"]),
+  )
+
+  tab = open_game()
+  choose_job(tab, place)
+  expect tab.texts(css(".gauge .reading small")) == limits.map(limit => "of {limit}")
+}
+
 test "a tool adds its weight where it's put" {
   tab = open_game()
   tab.click("Load the small bucket")
