@@ -58,3 +58,12 @@ test "a saved tool that has no place aboard is left in the yard" {
   spots = Map.of([(Tool.big_bucket, 2000), (tool, x)], at => (at.0, Spot { ..on_deck, x: at.1 }))
   expect Delivery.resume(:beach, Layout { spots }).load.spots.keys() == [:big_bucket]
 }
+
+test "whatever was saved, nothing is put anywhere but where it was saved" (
+  job: Job,
+  saved: Layout,
+) {
+  load = Delivery.resume(job, saved).load
+  expect load == Load() or load.pose == saved.pose
+  expect load.spots.all((tool, spot) => saved.spots.get(tool) == spot)
+}
