@@ -8,6 +8,14 @@ A puzzle for children who love big machines. Drive a digger onto a trailer, fold
 
 It's written in Stet, whose pages are experimental. It has only been tried in Chromium.
 
+## Questions for the owner
+
+- **Is a ram a part of its own?** It counts as a piece of the boom or the stick that it's mounted on, so it may overlap that. The boom's ram runs alongside the boom, and the bucket's is about 6 cm into the stick at full curl. Keeping them apart would mean redrawing the arm.
+- **Is the first obstacle the first on the map, or the first to stop the truck?** It's the first to stop it. So on the dino dig, an overloaded truck is turned back at the weighbridge just before a far-trailing bucket would have scraped the earlier hump.
+- **Should a message stop the digger?** Today a lever that's still moving wipes it at once, so another lever can stop, or **Turn round** be refused, with no reason left on the screen. Stopping every lever would keep it there.
+- **Should the picture have more sky?** It ends at 6.4 m, and on the ramp a stretched arm reaches 7.1 m, where only the sliders can get at the bucket. Showing that would make everything smaller.
+- **Should the front axle matter?** No load puts more than about 4,200 kg on it, and every job allows 4,500.
+
 ## How to play
 
 - Drag the tracks to drive, and the boom, the stick or the bucket to bend the arm. **Turn round** faces the digger the other way.
@@ -23,7 +31,7 @@ The rules are in site/src/rules, in whole millimeters and kilograms. The proofs 
 
 **Joints stay within their limits.** A pose with a joint out of range can't be made. It's proved that, in the yard, a lever moves by just one notch at a time, and is refused just when it's at its limit or two pieces would overlap. The limits' own values are only tested.
 
-**No part passes through another.** Parts may touch, and the pieces on one pin may overlap, as a hinge's leaves do. It's proved that:
+**No part passes through another.** Parts may touch. The pieces of one part may overlap, and so may those on one pin, as a hinge's leaves do. It's proved that:
 - in every load, a straight line separates each two other pieces of different parts. That takes in every piece of the digger, of each loaded tool and of the yard, and the ramp while it's out
 - two shapes are only said to overlap if no line that's parallel to one of their edges separates them
 - every loaded tool stands wholly on the deck or the step, and a spot is refused just when the tool wouldn't, or would overlap something
@@ -43,16 +51,17 @@ That nothing overlaps in the first load, in one that was saved, or in one that h
 **The trip stops at the first obstacle that the loaded outline fails to clear.** The outline is checked at every millimeter of the road while a wheel is on a hump, and every 2 cm on the level. It's proved that:
 - the outline is every piece of the digger, the loaded tools and the trailer, with the truck's chassis and cab. The wheels and the coupling are left out
 - it was clear of every bridge and hump at each of those places so far, and the load was clear of the chassis and the cab whenever a wheel was on a hump
-- a bridge is in the way from its stated clearance up, and no lower
+- a bridge is in the way for 2 m up from its stated clearance, and no lower
 - a trip stops short only when the next 2 cm have the kind of trouble that it names, and a trip that's stopped never counts as arriving
-- an overloaded truck never gets past a weighbridge's barrier, and no truck is turned back more than 40 cm before it
+- an overloaded truck never gets past a weighbridge's barrier, and no truck is turned back more than 42 cm before it
+- an obstacle only counts as passed once the tail and all of the cargo, taken as level, are beyond it
 - the height that the rules give for a load is that of its highest corner, or of the truck's roof if that's higher
 
-How the truck and the trailer lean on a hump, the shape of a hump, and which part gets the blame, are only tested. So is that 2 cm is close enough on the level, that random loads stop where a slow model says, and that they're never carried through the road or the coupling.
+How the truck and the trailer lean on a hump, the shape of a hump, which part gets the blame, and that each route is long enough to take the whole load past everything, are only tested. So is that 2 cm is close enough on the level, that random loads stop where a slow model says, and that they're never carried through the road or the coupling.
 
 **The load on the road is the one that's judged.** It's proved that, whatever a control calls, a trip has the game's own load and its job's route, with the digger and all of the job's tools aboard. That a tool belongs to the job is checked on every call that stows one. That the controls reach these rules, and that the picture shows this load, are only tested.
 
-It's also tested that each job can be done by a player's own moves. The page's tests cover the controls, dragging, interrupted gestures, the figures and messages, saved progress and small screens. The sounds are run by a test, but nobody has listened to them.
+It's also tested that each job can be done by a player's own moves, that the buttons reach every spot, and that a load comes back from a reload as it was. The page's tests cover the controls, dragging, interrupted gestures, the figures and messages, saved progress and small screens. The sounds are run by a test, but nobody has listened to them.
 
 ## What was decided where the brief is silent
 
