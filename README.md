@@ -8,14 +8,6 @@ A puzzle for children who love big machines. Drive a digger onto a trailer, fold
 
 It's written in Stet, whose pages are experimental. It has only been tried in Chromium.
 
-## Questions for the owner
-
-- **Is a ram a part of its own?** It counts as a piece of the boom or the stick that it's mounted on, so it may overlap that. The boom's ram runs alongside the boom, and the bucket's is about 6 cm into the stick at full curl. Keeping them apart would mean redrawing the arm.
-- **Is the first obstacle the first on the map, or the first to stop the truck?** It's the first to stop it. So on the dino dig, an overloaded truck is turned back at the weighbridge just before a far-trailing bucket would have scraped the earlier hump.
-- **Should a message stop the digger?** Today a lever that's still moving wipes it at once, so another lever can stop, or **Turn round** be refused, with no reason left on the screen. Stopping every lever would keep it there.
-- **Should the picture have more sky?** It ends at 6.4 m, and on the ramp a stretched arm reaches 7.1 m, where only the sliders can get at the bucket. Showing that would make everything smaller.
-- **Should the front axle matter?** No load puts more than about 4,200 kg on it, and every job allows 4,500.
-
 ## How to play
 
 - Drag the tracks to drive, and the boom, the stick or the bucket to bend the arm. **Turn round** faces the digger the other way.
@@ -70,6 +62,13 @@ It's also tested that each job can be done by a player's own moves, that the but
 - A load may be exactly as tall as a bridge, and an axle may carry exactly its limit. Heights are shown rounded up to the centimeter.
 - Tools are lifted in from the side, so one that's being dragged passes in front of everything. They stand on the deck or the step, and don't stack.
 - The digger can't turn on the ramp, which is put away once the tracks have left it.
+- A ram is a piece of the part that it's mounted on, so it may overlap that part.
+- The first obstacle is the first to stop the truck, which isn't always the first on the map.
+- The front axle keeps its limit, though no load reaches it.
+- Nobody travels on a load, so the digger's cab is empty from **Go!** until it's back in the yard.
+- Every message calls the bucket on the arm "the digger's bucket".
+- The map gives each bridge's height in meters, and each hump's in centimeters.
+- On a phone, the three axles' weights and limits are just under the picture.
 - Every job is open from the start. The page opens at the first that's still to do.
 - A reload ends a trip, and the load is back in the yard. If two tabs play the same job, the last move is the one that's kept.
 
