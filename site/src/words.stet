@@ -29,7 +29,7 @@ pub fn name_of(part: Part) -> Text {
     :body => "the digger"
     :boom => "the boom"
     :stick => "the stick"
-    :bucket => "the bucket"
+    :bucket => "the digger's bucket"
     :tool(tool) => "the {tool.label.lower_ascii()}"
   }
 }
@@ -37,6 +37,7 @@ pub fn name_of(part: Part) -> Text {
 pub fn explain(refusal: Refusal) -> Text {
   match refusal {
     :at_limit(:drive) => "That's as far as the digger can drive."
+    :at_limit(:bucket) => "That's as far as {name_of(:bucket)} goes."
     :at_limit(joint) => "That's as far as the {joint.name} goes."
     :blocked(hit) => "Bump! That would push {name_of(hit.mover)} into {name_of(hit.obstacle)}."
     :on_ramp => "Drive off the ramp before you turn round."

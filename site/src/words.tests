@@ -1,8 +1,9 @@
 import random
 import ./rules/load { random_load }
+import ./rules/pose { Lever }
 import ./rules/route { Obstacle }
 import ./rules/shape { Point }
-import ./rules/solid { Solid }
+import ./rules/solid { Collision, Solid }
 
 test "a part that a bridge caught is called too tall just when it's taller than the bridge" {
   var rng = random.new(6)
@@ -22,4 +23,15 @@ test "a part that a bridge caught is called too tall just when it's taller than 
       }
     }
   }
+}
+
+test "every message says which bucket it means" {
+  hit = Collision { mover: :bucket, obstacle: :tool(:small_bucket) }
+  expect explain(:blocked(hit))
+    == "Bump! That would push the digger's bucket into the small bucket."
+  expect explain(:at_limit(:bucket)) == "That's as far as the digger's bucket goes."
+
+  var messages = [explain_swing(:blocked(hit))] + Lever.all.map(lever => explain(:at_limit(lever)))
+  for job in Job.all { messages.append(["{job.task}", "{job.hint()}"]) }
+  expect messages.filter(message => message.lower_ascii().contains("the bucket")) == []
 }

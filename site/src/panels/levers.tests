@@ -61,7 +61,7 @@ test "a slider springs back when the arm bumps into something" {
   tab = open_game()
   drive_to(tab, 150)
   bend(tab, "Boom", -10)
-  expect advice(tab) == "Bump! That would push the bucket into the trailer."
+  expect advice(tab) == "Bump! That would push the digger's bucket into the trailer."
   expect tab.value("Boom") == "100"  // The teeth reach the deck at about 25 degrees.
   tab.click("Boom up")
   wait(1s)
@@ -78,6 +78,6 @@ test "the digger turns round on the level, if its arm has room to swing" {
   expect tab.count(css(".upper.backward")) == 1
   bend(tab, "Boom", 25)
   tab.click("Turn round")
-  expect advice(tab) == "Lift the arm first, or the bucket will swing into the tracks."
+  expect advice(tab) == "Lift the arm first, or the digger's bucket will swing into the tracks."
   expect tab.count(css(".upper.backward")) == 1
 }

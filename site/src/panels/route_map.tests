@@ -32,10 +32,11 @@ test "a load that looks good in the yard can still scrape on a hump" {
   tab.click("Load the small bucket")
   expect advice(tab).starts_with("That looks good from here.")
   make_trip(tab)
-  expect advice(tab) == "Scrape! The hump caught the bucket."
+  expect advice(tab) == "Scrape! The hump caught the digger's bucket."
   expect tab.texts(css(".route .failed")) == ["Hump"]
   tab.click("Back to the yard")
-  expect advice(tab) == "The tail dips on a hump. Lift the bucket, or bring it onto the trailer."
+  expect advice(tab)
+    == "The tail dips on a hump. Lift the digger's bucket, or bring it onto the trailer."
 }
 
 // The digger faces the tail, and its bucket trails far behind the trailer.
@@ -56,7 +57,7 @@ test "a hump isn't marked as passed before it catches a trailing bucket" {
   tab = open_game()
   trail_bucket(tab)
   make_trip(tab)
-  expect advice(tab) == "Scrape! The hump caught the bucket."
+  expect advice(tab) == "Scrape! The hump caught the digger's bucket."
   expect tab.texts(css(".route .failed")) == ["Hump"] and tab.texts(css(".route .passed")) == []
 }
 

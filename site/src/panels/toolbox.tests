@@ -36,7 +36,7 @@ test "the arm can't be driven through a tool" {
   tab.click("Load the small bucket")
   tab.click("Stand the small bucket up")
   drive_to(tab, 590)
-  expect advice(tab) == "Bump! That would push the bucket into the small bucket."
+  expect advice(tab) == "Bump! That would push the digger's bucket into the small bucket."
 }
 
 test "a tool that has no room to stand up where it lies goes to the nearest gap that has" {

@@ -18,7 +18,7 @@ pub table Job | place: Str | task: Str {
 pub Job is Json
 
 pub table Job.hint(self) -> Str {
-  :farm     => "Curl the bucket and the stick in first. Then the boom can come right down."
+  :farm     => "Curl the digger's bucket and the stick in first. Then the boom can come right down."
   :beach    => "Drive the digger a little at a time, and watch the weight move from wheel to wheel."
   :school   => "A tool that's too long for a gap may fit if you stand it up."
   :quarry   => "Turn the digger round and back it up to the step. Put the tools on the step."
