@@ -27,6 +27,39 @@ pub fn transform_of(tab: BrowserTab, selector: Str) -> Text {
   tab.attribute(css(selector), "transform") else panic("it isn't placed by a transform")
 }
 
+// Where the tracks, the boom, the stick and the bucket are drawn.
+pub fn drawn_digger(tab: BrowserTab) -> List<Text> {
+  [".digger", ".boom", ".stick", ".bucket"].map(part => transform_of(tab, part))
+}
+
+// The numbers in an attribute, such as 10, 20 and 45 in "translate(10 20) rotate(45)".
+pub fn numbers_in(tab: BrowserTab, selector: Str, name: Str) -> List<F64> {
+  text = tab.attribute(css(selector), name) else panic("{selector} has no {name}")
+  text
+    .replace("(", " ")
+    .replace(")", " ")
+    .replace(",", " ")
+    .split(' ')
+    .list()
+    .filter_map(word => word.to_float())
+}
+
+pub fn angle_of(tab: BrowserTab, part: Str) -> F64 { numbers_in(tab, part, "transform")[2] }
+
+// Each slider is at its nearest step to where its part is drawn. A step is 5 cm, or one degree.
+pub fn expect_true_sliders(tab: BrowserTab) {
+  (boom, stick, bucket) = (angle_of(tab, ".boom"), angle_of(tab, ".stick"), angle_of(tab, ".bucket"))
+  for (lever, drawn) in [
+    ("Drive", numbers_in(tab, ".digger", "transform")[0] / 10.0),
+    ("Boom", 4.0 * boom),
+    ("Stick", 4.0 * (stick - boom)),
+    ("Bucket", 4.0 * (bucket - stick)),
+  ] {
+    shown = tab.value(lever).to_float() else panic("a slider holds a number")
+    expect (shown - drawn).abs() <= 2.0
+  }
+}
+
 pub fn curl_arm(tab: BrowserTab, boom: Int) {
   bend(tab, "Bucket", -120)
   bend(tab, "Stick", -150)

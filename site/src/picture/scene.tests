@@ -1,6 +1,6 @@
 // Reads the picture back, and compares it with what the rules treat as solid.
 import test_tabs { BrowserTab, css, wait }
-import ../player { bend, choose_job, drive_to, open_game }
+import ../player { bend, choose_job, drive_to, numbers_in, open_game }
 import ../rules/job { Job }
 import ../rules/load { Load }
 import ../rules/pose { Facing, Pose }
@@ -11,18 +11,6 @@ import ../rules/tools { Tool }
 with test_tabs
 
 type Corners = List<(F64, F64)>
-
-// The numbers in an attribute, such as 10, 20 and 45 in "translate(10 20) rotate(45)".
-fn numbers_in(tab: BrowserTab, selector: Str, name: Str) -> List<F64> {
-  text = tab.attribute(css(selector), name) else panic("{selector} has no {name}")
-  text
-    .replace("(", " ")
-    .replace(")", " ")
-    .replace(",", " ")
-    .split(' ')
-    .list()
-    .filter_map(word => word.to_float())
-}
 
 // Applies an element's transform, as a browser would.
 fn through(tab: BrowserTab, selector: Str, corners: Corners) -> Corners {
