@@ -1,28 +1,21 @@
 // The state of the game. Every change to the load goes through the rules.
 import ./frames
 import ./progress
+import ./rules/controls { Controls, Notice }
 import ./rules/delivery { Delivery }
-import ./rules/job { Job, Missing }
-import ./rules/load { Refusal }
+import ./rules/job { Job }
 import ./rules/pose { Lever }
 import ./rules/solid { Part }
 import ./rules/tools { Spot, Tool }
-import ./rules/trip { Mishap }
-
-// Something to tell the player, until they next change the load.
-pub type Notice =
-  | refused(Refusal)
-  | cannot_swing(Refusal)
-  | no_room(Tool)
-  | missing(Missing)
-  | lesson(Mishap)
-  | hint
 
 var in_hand = as_it_was_left(progress.first_to_do else Job.farm)
 pub live job = @in_hand.job
 pub live route = @job.route()
 pub live load = @in_hand.load
-pub var notice: Notice? = none
+
+var controls = Controls()
+pub live notice = @controls.notice
+pub live is_working = not @controls.goals.is_empty()
 
 // Goes up whenever the whole load is swapped, for another job's or for an empty one.
 pub var loads_begun = 0
@@ -43,79 +36,59 @@ pub live culprits: List<Part> = match (@trip?.mishap, @notice) {
   else => []
 }
 
-// The setting that each moving lever is heading for.
-pub var goals = Map<Lever, Int>()
-
 table notches_per_second(lever: Lever) -> F64 {
   :drive => 280.0
   else   => 180.0
 }
 
-// Where a lever is heading, or else where it is.
-pub fn aim_of(lever: Lever) -> Int { @goals.get(lever) else @load.pose.setting(lever) }
+pub fn aim_of(lever: Lever) -> Int { @controls.aim_of(@load, lever) }
 
-// A goal may be one notch past the limit, so that pushing on it gets an answer.
 pub fn aim(lever: Lever, setting: Int) {
-  if @is_on_road { return }
-  @goals[lever] = setting.clamp(lever.least - 1, lever.most + 1)
+  if not @is_on_road { @controls.aim(lever, setting) }
 }
 
-pub fn halt(lever: Lever) { _ = @goals.swap_remove(lever) }
+pub fn halt(lever: Lever) { @controls.halt(lever) }
 
 task run_hydraulics {
-  run while not @goals.is_empty()
+  run while @is_working
 
   var last_frame = await Window.next_frame()
   loop {
     (now, seconds) = await frames.next(last_frame)
     last_frame = now
-    for lever in @goals.keys() {
-      work(lever, (seconds * notches_per_second(lever)).ceil().to_int_clamped(1, 100))
+    for lever in @controls.goals.keys() {
+      notches = (seconds * notches_per_second(lever)).ceil().to_int_clamped(1, 100)
+      @controls.work(edit @in_hand, lever, notches)
     }
   }
-}
-
-fn work(lever: Lever, most_notches: Int) {
-  gap = aim_of(lever) - @load.pose.setting(lever)
-  for _ in 0..min(gap.abs(), most_notches) {
-    if @in_hand.nudge(lever, gap > 0) is some(refusal) {
-      halt(lever)
-      @notice = :refused(refusal)
-      return
-    }
-
-    @notice = none
-  }
-
-  if gap.abs() <= most_notches { halt(lever) }
 }
 
 pub fn turn() {
-  @notice = @in_hand.turn().map(refusal => Notice.cannot_swing(refusal))
+  @controls.tell(@in_hand.turn().map(refusal => Notice.cannot_swing(refusal)))
 }
 
 // Puts a tool in the spot that was found for it, if there was one.
 pub fn stow(tool: Tool, found: Spot?) {
   spot = found else {
-    @notice = :no_room(tool)
+    @controls.tell(:no_room(tool))
     return
   }
 
-  @notice = @in_hand.stow(tool, spot).map(refusal => Notice.refused(refusal))
+  @controls.tell(@in_hand.stow(tool, spot).map(refusal => Notice.refused(refusal)))
 }
 
 pub fn unload(tool: Tool) {
-  @notice = @in_hand.unload(tool).map(refusal => Notice.refused(refusal))
+  @controls.tell(@in_hand.unload(tool).map(refusal => Notice.refused(refusal)))
 }
 
 pub fn set_off() {
-  @notice = @in_hand.set_off().map(missing => Notice.missing(missing))
-  if @is_on_road { @goals.clear() }
+  @controls.tell(@in_hand.set_off().map(missing => Notice.missing(missing)))
+  if @is_on_road { @controls = Controls() }
 }
 
 // The load comes back just as it left, along with what went wrong.
 pub fn return_to_yard() {
-  @notice = (@trip?.mishap).map(mishap => Notice.lesson(mishap))
+  @controls.tell((@trip?.mishap).map(mishap => Notice.lesson(mishap)))
   @in_hand.return_to_yard()
 }
 
@@ -156,8 +129,7 @@ pub fn start_over() { begin_with(Delivery(@job)) }
 fn begin_with(take fresh: Delivery) {
   @in_hand = fresh
   @loads_begun += 1
-  @goals.clear()
-  @notice = none
+  @controls = Controls()
 }
 
-pub fn show_hint() { @notice = :hint }
+pub fn show_hint() { @controls.tell(:hint) }

@@ -79,3 +79,9 @@ pub fn make_trip(tab: BrowserTab) {
 }
 
 pub fn choose_job(tab: BrowserTab, place: Str) { tab.click(css(".place", text: place)) }
+
+// Moves the pointer to a place in the yard, wherever the picture now has that.
+pub fn point_in_yard(tab: BrowserTab, x: Int, y: Int) {
+  corner = numbers_in(tab, ".world", "transform")
+  tab.point_at(css("#scene"), corner[0] + F64(x), corner[1] - F64(y))
+}

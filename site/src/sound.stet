@@ -39,7 +39,7 @@ pub fn honk() {
 }
 
 task engines {
-  run while game.is_driving or not game.goals.is_empty()
+  run while game.is_driving or game.is_working
 
   loop {
     if game.is_driving { tone(85.0, 60.0, 0.12, 0.14) } else { tone(150.0, 170.0, 0.12, 0.05) }
