@@ -53,6 +53,8 @@ How the truck and the trailer lean on a hump, the shape of a hump, which part ge
 
 **The load on the road is the one that's judged.** It's proved that, whatever a control calls, a trip has the game's own load and its job's route, with the digger and all of the job's tools aboard. That a tool belongs to the job is checked on every call that stows one. That the controls reach these rules, and that the picture shows this load, are only tested.
 
+**After a refusal, the reason stays and the digger stands still until the next move.** It's proved that no lever is heading anywhere while a reason is up, that working the levers then changes neither the load nor the reason, and that it replaces a hint only with a reason. So is that a hint stops nothing, and that a lever which is being worked never gives up short of its goal without a reason. Which presses and drags count as moves, that the levers move at all, and that the page shows the reason, the glow and the sliders, are only tested.
+
 It's also tested that each job can be done by a player's own moves, that the buttons reach every spot, and that a load comes back from a reload as it was. The page's tests cover the controls, dragging, interrupted gestures, the figures and messages, saved progress and small screens. The sounds are run by a test, but nobody has listened to them.
 
 ## What was decided where the brief is silent
@@ -65,6 +67,10 @@ It's also tested that each job can be done by a player's own moves, that the but
 - A ram is a piece of the part that it's mounted on, so it may overlap that part.
 - The first obstacle is the first to stop the truck, which isn't always the first on the map.
 - The front axle keeps its limit, though no load reaches it.
+- When anything is refused in the yard, the whole digger stops, and every slider goes to its nearest step to where the digger is. The reason stays until the next move. A button or an arrow key that's still held does nothing until it's pressed again.
+- A move is sending a lever somewhere, dragging further, picking up or moving a tool, **Turn round**, **Go!**, starting over or changing jobs. Pushing on into the same bump leaves its message up, so that it doesn't flicker.
+- **Hint** stops nothing, and stays until the next move or refusal. Asking for it replaces a reason, and the digger stays stopped.
+- Both parts in a bump glow red, except for the ground.
 - Nobody travels on a load, so the digger's cab is empty from **Go!** until it's back in the yard.
 - Every message calls the bucket on the arm "the digger's bucket".
 - The map gives each bridge's height in meters, and each hump's in centimeters.
@@ -76,7 +82,7 @@ It's also tested that each job can be done by a player's own moves, that the but
 
 | In site/src | |
 |-|-|
-| rules/ | Shapes, the machines, the load, the scales, the trip, the jobs, and the delivery that ties a job to its load and trip. There are no vars or views here. |
+| rules/ | Shapes, the machines, the load, the scales, the trip, the jobs, the delivery that ties a job to its load and trip, and the controls that tie the levers to the page's message. There are no vars or views here. |
 | game.stet, hand.stet, progress.stet | The state: the levers and the trip, dragging, and what's saved. |
 | picture/ | The SVG, whose outlines are the rules' own shapes. |
 | panels/ | The controls and the readouts. |

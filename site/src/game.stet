@@ -15,6 +15,7 @@ pub live load = @in_hand.load
 
 var controls = Controls()
 pub live notice = @controls.notice
+pub live refusals = @controls.refusals
 pub live is_working = not @controls.goals.is_empty()
 
 // Goes up whenever the whole load is swapped, for another job's or for an empty one.
@@ -44,7 +45,11 @@ table notches_per_second(lever: Lever) -> F64 {
 pub fn aim_of(lever: Lever) -> Int { @controls.aim_of(@load, lever) }
 
 pub fn aim(lever: Lever, setting: Int) {
-  if not @is_on_road { @controls.aim(lever, setting) }
+  if not @is_on_road { @controls.aim(@load, lever, setting) }
+}
+
+pub fn carry_on(lever: Lever, setting: Int) {
+  if not @is_on_road { @controls.carry_on(lever, setting) }
 }
 
 pub fn halt(lever: Lever) { @controls.halt(lever) }
@@ -131,5 +136,7 @@ fn begin_with(take fresh: Delivery) {
   @loads_begun += 1
   @controls = Controls()
 }
+
+pub fn clear_notice() { @controls.tell(none) }
 
 pub fn show_hint() { @controls.tell(:hint) }

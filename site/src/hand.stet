@@ -45,12 +45,18 @@ pub fn grab(pointer: Int, at: Point) {
 
 pub fn move(pointer: Int, to: Point) {
   hold = held_by(pointer) else return
+
+  // A finger that only presses harder is reported as having moved.
+  if to == hold.to { return }
   is_near = max((to.x - hold.from.x).abs(), (to.y - hold.from.y).abs()) <= tap_reach
+  is_tap = hold.is_tap and is_near
   if hold.handle is :lever(lever) {
     game.aim(lever, grip.dragged_setting(hold.pose, lever, hold.from, to))
+  } else if not is_tap {
+    game.clear_notice()
   }
 
-  @held = Hold { ..hold, to, is_tap: hold.is_tap and is_near }
+  @held = Hold { ..hold, to, is_tap }
 }
 
 pub fn let_go(pointer: Int) {

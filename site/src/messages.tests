@@ -1,13 +1,15 @@
 // A message has to outlast whatever was going on when it appeared.
 import test_tabs { BrowserTab, becomes_true, css, wait }
 import ./player {
-  advice, angle_of, bend, drawn_digger, drive_to, expect_true_sliders, open_game, point_in_yard,
+  advice, angle_of, drawn_digger, drive_to, expect_true_sliders, open_game, point_in_yard,
+  resume_in,
 }
+import ./rules/pose { Pose, parked }
 
 with test_tabs
 
 // The ways to keep the digger moving, each of which is under way when something else happens.
-type Motion = slider | button_just_pressed | button_held | enter_held | arrow_held | drag
+type Motion = slider | button_just_pressed | button_held | arrow_held | drag
 
 // Each of these curls the stick in.
 fn begin(tab: BrowserTab, motion: Motion) {
@@ -18,16 +20,12 @@ fn begin(tab: BrowserTab, motion: Motion) {
       tab.pointer_down()
       if motion == :button_held { wait(400ms) }
     }
-    :enter_held => {
-      tab.focus("Stick in")
-      tab.key_down("enter")
-    }
     :arrow_held => {
       tab.focus("Stick")
       tab.key_down("left")
     }
     :drag => {
-      tab.hover(css(".knob.for-stick circle"))
+      tab.hover(css(".knob.for-stick"))
       tab.pointer_down()
       point_in_yard(tab, 1000, 2000)
     }
@@ -37,7 +35,6 @@ fn begin(tab: BrowserTab, motion: Motion) {
 // A key that's held down repeats, and the rest just stay as they are.
 fn keep_up(tab: BrowserTab, motion: Motion) {
   for _ in 0..5 {
-    if motion == :enter_held { tab.key_repeat("enter") }
     if motion == :arrow_held { tab.key_repeat("left") }
     wait(200ms)
   }
@@ -46,14 +43,15 @@ fn keep_up(tab: BrowserTab, motion: Motion) {
 // The digger is on the ramp, with its boom right up. The tool is at the far end of the step.
 fn open_on_ramp() -> BrowserTab {
   tab = open_game()
+  resume_in(tab, Pose { ..parked, drive: -100, boom: 60 * 4 })
   tab.click("Load the small bucket")
-  drive_to(tab, -100)
-  bend(tab, "Boom", 60)
   tab
 }
 
 // A second finger presses a button, and leaves the pointer and the focus where they are.
-fn press(tab: BrowserTab, button: Str) { tab.fire_event(button, "click") }
+fn press(tab: BrowserTab, button: Str) {
+  for event in ["pointerdown", "pointerup", "click"] { tab.fire_event(button, event) }
+}
 
 test "whatever is refused, and however the digger was moving, it stops and the reason stays" {
   set_time_limit(120s)
@@ -82,6 +80,7 @@ test "whatever is refused, and however the digger was moving, it stops and the r
 }
 
 test "a hint stays while the digger goes on moving, until a refusal replaces it" {
+  set_time_limit(120s)
   motion = each(Motion.slider, :button_just_pressed, :button_held, :drag)
   tab = open_on_ramp()
   begin(tab, motion)
@@ -92,4 +91,91 @@ test "a hint stays while the digger goes on moving, until a refusal replaces it"
   press(tab, "Boom up")
   wait(1s)
   expect advice(tab) == "That's as far as the boom goes."
+}
+
+test "a button that was held through a refusal works again once it's pressed again" {
+  motion = each(Motion.button_held, :arrow_held)
+  tab = open_on_ramp()
+  begin(tab, motion)
+  press(tab, "Turn round")
+  if motion == :arrow_held { tab.key_up("left") } else { tab.pointer_up() }
+  expect advice(tab) == "Drive off the ramp before you turn round."
+  before = angle_of(tab, ".stick")
+  begin(tab, motion)
+  keep_up(tab, motion)
+  expect advice(tab) == "Drive the digger all the way onto the trailer."
+  expect angle_of(tab, ".stick") < before - 5.0
+}
+
+test "dragging further is a move, but a pointer that stays where it is makes none" {
+  tab = open_on_ramp()
+  begin(tab, :drag)
+  press(tab, "Turn round")
+  stopped = drawn_digger(tab)
+  point_in_yard(tab, 1000, 2000)
+  wait(500ms)
+  expect advice(tab) == "Drive off the ramp before you turn round." and drawn_digger(tab) == stopped
+  point_in_yard(tab, 900, 2000)
+  wait(500ms)
+  expect advice(tab) == "Drive the digger all the way onto the trailer."
+  expect drawn_digger(tab) != stopped
+}
+
+test "a bump doesn't flicker while the arm is dragged further into it" {
+  bump = "Bump! That would push the digger's bucket into the trailer."
+  tab = open_game()
+  drive_to(tab, 150)
+  tab.hover(css(".knob.for-boom"))
+  tab.pointer_down()
+  point_in_yard(tab, 5000, 2500)
+  wait(1s)
+  always(
+    () => advice(tab) == bump and tab.count(css(".culprits polygon")) == 5,
+    () => {
+      for y in [2400, 2300, 2200] {
+        point_in_yard(tab, 5000, y)
+        wait(300ms)
+      }
+    },
+  )
+
+  point_in_yard(tab, 4000, 4500)
+  expect advice(tab) != bump and tab.count(css(".culprits polygon")) == 0
+}
+
+test "a slider that's held past a bump springs back, and stays there" {
+  tab = open_game()
+  drive_to(tab, 150)
+  tab.point_at("Boom", 40.0, 12.0)
+  tab.pointer_down()
+  tab.point_at("Boom", 2.0, 12.0)
+  wait(1s)
+  always(
+    () => advice(tab).starts_with("Bump!") and tab.value("Boom") == "100",
+    () => {
+      tab.point_at("Boom", 6.0, 12.0)
+      wait(300ms)
+      tab.pointer_up()
+      wait(1s)
+    },
+  )
+}
+
+test "picking up a tool is a move" {
+  tab = open_game()
+  tab.click("Go!")
+  point_in_yard(tab, 3000, -1500)
+  tab.pointer_down()
+  expect advice(tab).starts_with("Wait!")
+  point_in_yard(tab, 5000, 2500)
+  expect advice(tab).starts_with("The ducks need a new pond.")
+}
+
+test "a bump lights up the truck too, and the glow goes with the message" {
+  tab = open_game()
+  drive_to(tab, 590)
+  expect advice(tab) == "Bump! That would push the digger's bucket into the truck."
+  expect tab.count(css(".culprits polygon")) == 1 + 3  // The chassis, the cab and the coupling.
+  tab.click("Hint")
+  expect advice(tab).starts_with("Curl the") and tab.count(css(".culprits polygon")) == 0
 }

@@ -1,5 +1,7 @@
 // What a player does and sees, for the page's tests.
+import json
 import test_tabs { BrowserTab, css, open_blank_tab, wait }
+import ./rules/pose { Pose }
 
 // Ten frames a second is enough to move everything at its full speed. The sound is off, since only
 // a real browser has any.
@@ -9,6 +11,13 @@ pub fn open_game() -> BrowserTab {
   tab.visit("/")
   tab.set_frame_rate(10)
   tab
+}
+
+// Reloads the page with the farm's digger in a pose, which is much quicker than driving it there.
+pub fn resume_in(tab: BrowserTab, pose: Pose) {
+  tab.store(:local, "loads", `[["farm",{"pose":POSE}]]`.replace("POSE", json.encode(pose)))
+  tab.reload()
+  tab.set_frame_rate(10)
 }
 
 pub fn advice(tab: BrowserTab) -> Text { tab.texts(css(".coach p")).join("") }
@@ -48,7 +57,8 @@ pub fn angle_of(tab: BrowserTab, part: Str) -> F64 { numbers_in(tab, part, "tran
 
 // Each slider is at its nearest step to where its part is drawn. A step is 5 cm, or one degree.
 pub fn expect_true_sliders(tab: BrowserTab) {
-  (boom, stick, bucket) = (angle_of(tab, ".boom"), angle_of(tab, ".stick"), angle_of(tab, ".bucket"))
+  (boom, stick, bucket) =
+    (angle_of(tab, ".boom"), angle_of(tab, ".stick"), angle_of(tab, ".bucket"))
   for (lever, drawn) in [
     ("Drive", numbers_in(tab, ".digger", "transform")[0] / 10.0),
     ("Boom", 4.0 * boom),

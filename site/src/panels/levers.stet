@@ -1,4 +1,5 @@
 // A slider and two buttons for each lever, and the button that turns the digger round.
+import browser
 import icons { Icon }
 import ../game
 import ../rules/pose { Lever, notches_per_degree }
@@ -40,18 +41,41 @@ view LeverRow(lever: Lever) {
   <div class="lever for-{lever.name}">
     <span class="name" aria-hidden="true">{lever.label}</span>
     <HoldButton lever={lever} is_up={false}/>
-    <input
-      type="range"
-      aria-label={lever.label}
-      aria-valuetext={spoken(lever)}
-      min={lever.least}
-      max={lever.most}
-      step={small_move(lever)}
-      value={game.aim_of(lever)}
-      on.input={game.aim(lever, value)}
-    />
+    <Slider lever={lever}/>
     <HoldButton lever={lever} is_up={true}/>
   </div>
+}
+
+view Slider(lever: Lever) {
+  var input: HTMLInputElement? = none
+  var is_key_overruled = false
+
+  // The page leaves a slider's value alone while it's held, so this puts it back by hand.
+  task spring_back_when_refused {
+    restart on game.refusals
+
+    if @input is some(input) { input.value = "{game.aim_of(lever)}" }
+    @is_key_overruled = true
+  }
+
+  // A key that's held down repeats, which would set the lever going again after a refusal.
+  fn check_key(event: KeyEvent) {
+    if not event.repeat { @is_key_overruled = false }
+    if @is_key_overruled and event.key != "Tab" { event.prevent_default() }
+  }
+
+  <input
+    type="range"
+    aria-label={lever.label}
+    aria-valuetext={spoken(lever)}
+    min={lever.least}
+    max={lever.most}
+    step={small_move(lever)}
+    value={game.aim_of(lever)}
+    on.mount={@input = element}
+    on.keydown={check_key(event)}
+    on.input={game.aim(lever, value)}
+  />
 }
 
 // A press moves the lever a little, and holding it keeps the lever going.
@@ -69,12 +93,19 @@ view HoldButton(lever: Lever, is_up: Bool) {
     tap()
     await sleep(300ms)
     @is_held = true
-    game.aim(lever, (if is_up { lever.most } else { lever.least }) + @sign)
+    game.carry_on(lever, (if is_up { lever.most } else { lever.least }) + @sign)
   }
 
   fn release() {
     hold.stop()
     if @is_held { game.halt(lever) }
+    @is_held = false
+  }
+
+  task give_up_when_refused {
+    restart on game.refusals
+
+    hold.stop()
     @is_held = false
   }
 

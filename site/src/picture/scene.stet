@@ -5,6 +5,7 @@ import ../rules/digger
 import ../rules/placing
 import ../rules/pose { parked }
 import ../rules/rig
+import ../rules/solid { Solid }
 import ./attachment { Attachment }
 import ./camera
 import ./destination { Confetti, Destination }
@@ -74,11 +75,18 @@ view Rig() {
         <Attachment tool={tool} spot={placing.spot_of(game.load, tool)}/>
       </g>
     }
-    <Culprits solids={game.load.cargo().filter(solid => game.culprits.has(solid.part))}/>
+    <Culprits solids={can_glow().filter(solid => game.culprits.has(solid.part))}/>
     if @mishap?.cause is some(:too_heavy(_)) {
       <WheelScales weights={@weights} limits={game.route.limits}/>
     }
   </g>
+}
+
+// In the yard, whatever was bumped into glows too, unless that's the whole of the ground.
+fn can_glow() -> List<Solid> {
+  if game.is_on_road { return game.load.cargo() }
+  fixtures = rig.yard_solids + [Solid { part: :ramp, shape: rig.ramp_shape }]
+  game.load.cargo() + fixtures.filter(solid => solid.part != :ground)
 }
 
 // The tool that's being dragged, and a ghost of it where it would land.
