@@ -1,5 +1,12 @@
+import random
 import test_tabs { BrowserTab, css, wait }
-import ../player { bend, drive_to, open_game }
+import ../player { bend, drive_to, numbers_in, open_game, resume_in }
+import ../rules/digger
+import ../rules/load { Load }
+import ../rules/placing
+import ../rules/pose { Lever, Pose }
+import ../rules/shape { Shape, box }
+import ../rules/tools { Tool }
 
 with test_tabs
 
@@ -43,4 +50,75 @@ test "with the arm stretched up on the ramp, both buckets can be seen and dragge
 
   drag_by(tab, "#scene .for-small_bucket", 20.0, -20.0)
   expect tab.count(css(".carried .for-small_bucket")) == 1
+}
+
+// The part of the yard that the picture shows.
+fn shown(tab: BrowserTab) -> Shape {
+  size = numbers_in(tab, "#scene", "viewBox").map(nearest)
+  corner = numbers_in(tab, ".world", "transform").map(nearest)
+  box(-corner[0], corner[1] - size[3], size[2] - corner[0], corner[1])
+}
+
+fn is_within(inner: Shape, outer: Shape) -> Bool {
+  outer.left <= inner.left
+    and inner.right <= outer.right
+    and outer.bottom <= inner.bottom
+    and inner.top <= outer.top
+}
+
+// With its white rim, a knob reaches 243 from its middle.
+fn drawn_knob(tab: BrowserTab, pose: Pose, lever: Lever) -> Shape {
+  at = numbers_in(tab, ".knob.for-{lever.name}", "transform").map(nearest)
+  middle = digger.in_yard(pose, Point { x: at[0], y: at[1] })
+  box(middle.x - 243, middle.y - 243, middle.x + 243, middle.y + 243)
+}
+
+// Each lever is at its greatest half of the time, since that's where the arm reaches furthest.
+fn random_setting(edit rng: random.Rng, lever: Lever) -> Int {
+  if rng.below(2) == 0 { lever.most } else { rng.between(lever.least, lever.most) }
+}
+
+fn random_empty_load(edit rng: random.Rng) -> Load {
+  loop {
+    pose = Pose {
+      drive: random_setting(edit rng, :drive),
+      boom: random_setting(edit rng, :boom),
+      stick: random_setting(edit rng, :stick),
+      bucket: random_setting(edit rng, :bucket),
+      facing: if rng.below(4) == 0 { :backward } else { :forward },
+    }
+
+    if Load.posed(pose) is some(load) { return load }
+  }
+}
+
+test "in any pose and any window, the whole digger is in view, and as large as it can be" {
+  set_time_limit(120s)
+  (across, down) = each((360, 740), (844, 390), (768, 1024), (1280, 720), (2560, 700))
+  var rng = random.new(across)
+  tab = open_game()
+  tab.resize(across, down)
+  usual = shown(tab)
+  var too_tall = 0
+  for _ in 0..60 {
+    load = random_empty_load(edit rng)
+    resume_in(tab, load.pose)
+    picture = shown(tab)
+    pieces = load.cargo().map(solid => solid.shape)
+      + Lever.all.map(lever => drawn_knob(tab, load.pose, lever))
+    expect pieces.filter(piece => not is_within(piece, picture)) == []
+
+    // The picture keeps its shape, so that the controls under it stay where they are.
+    (wide, high) = (picture.right - picture.left, picture.top - picture.bottom)
+    expect picture.bottom == -1900 and wide == (usual.right - usual.left) * high / 8300
+    if pieces.all(piece => piece.top <= 6400) {
+      expect high == 8300
+    } else {
+      too_tall += 1
+      tools = Tool.all.flat_map(tool => tool.shapes(placing.yard_spot(tool)))
+      expect tools.filter(tool => not is_within(tool, picture)) == []
+    }
+  }
+
+  expect too_tall > 0
 }
