@@ -55,6 +55,8 @@ How the truck and the trailer lean on a hump, the shape of a hump, which part ge
 
 **After a refusal, the reason stays and the digger stands still until the next move.** It's proved that no lever is heading anywhere while a reason is up, that working the levers then changes neither the load nor the reason, and that it replaces a hint only with a reason. So is that a hint stops nothing, and that a lever which is being worked never gives up short of its goal without a reason. Which presses and drags count as moves, that the levers move at all, and that the page shows the reason, the glow and the sliders, are only tested.
 
+**Every part of the digger can be seen and dragged, however high the arm is raised.** It's proved that the height which the picture heads for is at or above every corner of the load, and is the usual 6.4 m whenever the load fits under that. That the picture gets there, that in the yard it takes in the knobs and both ends of the digger, that it keeps the tools, and that a drag takes what's under the pointer, are only tested.
+
 It's also tested that each job can be done by a player's own moves, that the buttons reach every spot, and that a load comes back from a reload as it was. The page's tests cover the controls, dragging, interrupted gestures, the figures and messages, saved progress and small screens. The sounds are run by a test, but nobody has listened to them.
 
 ## What was decided where the brief is silent
@@ -71,6 +73,7 @@ It's also tested that each job can be done by a player's own moves, that the but
 - A move is sending a lever somewhere, dragging further, picking up or moving a tool, **Turn round**, **Go!**, starting over or changing jobs. Pushing on into the same bump leaves its message up, so that it doesn't flicker.
 - **Hint** stops nothing, and stays until the next move or refusal. Asking for it replaces a reason, and the digger stays stopped.
 - Both parts in a bump glow red, except for the ground.
+- The picture goes up to 6.4 m. For a taller arm it zooms out, and for one that reaches past the truck it moves along. It holds still during a drag, and catches up afterward.
 - Nobody travels on a load, so the digger's cab is empty from **Go!** until it's back in the yard.
 - Every message calls the bucket on the arm "the digger's bucket".
 - The map gives each bridge's height in meters, and each hump's in centimeters.

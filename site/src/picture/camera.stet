@@ -5,23 +5,32 @@ import ../hand
 import ../rules/frame { nearest }
 import ../rules/rig
 import ../rules/shape { Point }
+import ./headroom { usual_top }
 
-// The picture always shows these heights, and as much of the road as its width has room for.
-pub const top = 6400
-pub const height = 8300
+// The picture always shows the tools in the yard, and as much of the road as its width has room
+// for.
+const bottom = -1900
+const usual_height = usual_top - bottom
 
 const margin = 600
 
 // The pixels of the window's height that the header and the controls need.
 const room_for_controls = 335
 
-pub var width = width_for(Window.size())
+var usual_width = width_for(Window.size())
+
+// To fit in a tall arm the picture zooms out, and so keeps its size on the page.
+pub var top = usual_top
+pub live height = @top - bottom
+pub live width = @usual_width * @height / usual_height
+
+live wanted_top = headroom.top_for(game.load)
 
 // A phone shows only the truck and its trailer. Anything wider has room for the ramp too.
 fn width_for(window: (Int, Int)) -> Int {
   (across, down) = window
   least = if across < 700 { 14_200 } else { 20_000 }
-  (height * across / max(down - room_for_controls, 260)).clamp(least, 48_000)
+  (usual_height * across / max(down - room_for_controls, 260)).clamp(least, 48_000)
 }
 
 // Where the picture's left edge is, from the tail of the trailer.
@@ -30,10 +39,11 @@ var offset = -7100
 pub live left = game.distance + @offset
 
 live load_left = game.load.cargo().map(solid => solid.shape.left).min() else 0
+live load_right = game.load.cargo().map(solid => solid.shape.right).max() else 0
 
 // In the yard, the digger stays in view even if the truck can't. On the road, what's ahead does.
 live wanted_offset = match game.trip {
-  none => min(framing(-6500, rig.front_x), @load_left - margin)
+  none => min(max(framing(-6500, rig.front_x), @load_right + margin - @width), @load_left - margin)
   some(trip) if trip.has_arrived() => framing(0, rig.front_x + 6500)
   some(_) => min(framing(0, rig.front_x + 6500), min(@load_left, 0) - margin)
 }
@@ -44,26 +54,32 @@ fn framing(from: Int, to: Int) -> Int { max((from + to - @width) / 2, to + margi
 // Where the pointer is in the yard, for an event on the picture.
 pub fn point_at(event: PointerEvent) -> Point {
   scale = F64(@width) / max(event.width, 1.0)
-  Point { x: @left + nearest(event.x * scale), y: top - nearest(event.y * scale) }
+  Point { x: @left + nearest(event.x * scale), y: @top - nearest(event.y * scale) }
 }
 
 task follow_window {
   loop {
+    @top = @wanted_top
     @offset = @wanted_offset
     await Window.wait_for(["resize"])
-    @width = width_for(Window.size())
+    @usual_width = width_for(Window.size())
   }
 }
 
 // The picture holds still during a drag, so that it can't slide out from under the pointer.
 task glide {
-  run while @offset != @wanted_offset and not hand.is_holding
+  run while (@offset != @wanted_offset or @top != @wanted_top) and not hand.is_holding
 
   var last_frame = await Window.next_frame()
   loop {
     (now, seconds) = await frames.next(last_frame)
     last_frame = now
-    gap = F64(@wanted_offset - @offset)
-    @offset += (gap.abs() * seconds * 4.0).ceil().copysign(gap).to_int_clamped()
+    @top = eased(@top, @wanted_top, seconds)
+    @offset = eased(@offset, @wanted_offset, seconds)
   }
+}
+
+fn eased(from: Int, to: Int, seconds: F64) -> Int {
+  gap = F64(to - from)
+  from + (gap.abs() * seconds * 4.0).ceil().copysign(gap).to_int_clamped()
 }

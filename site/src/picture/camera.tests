@@ -1,6 +1,6 @@
 import random
 import test_tabs { BrowserTab, css, wait }
-import ../player { bend, drive_to, numbers_in, open_game, resume_in }
+import ../player { bend, drive_to, numbers_in, open_game, point_in_yard, resume_in, transform_of }
 import ../rules/digger
 import ../rules/load { Load }
 import ../rules/placing
@@ -80,8 +80,9 @@ fn random_setting(edit rng: random.Rng, lever: Lever) -> Int {
 
 fn random_empty_load(edit rng: random.Rng) -> Load {
   loop {
+    is_on_ramp = rng.below(2) == 0
     pose = Pose {
-      drive: random_setting(edit rng, :drive),
+      drive: if is_on_ramp { rng.between(-300, 100) } else { random_setting(edit rng, :drive) },
       boom: random_setting(edit rng, :boom),
       stick: random_setting(edit rng, :stick),
       bucket: random_setting(edit rng, :bucket),
@@ -92,33 +93,68 @@ fn random_empty_load(edit rng: random.Rng) -> Load {
   }
 }
 
+// The arm reaches right up, right out over the cab, and right back along the ground.
+const furthest_poses = [
+  Pose { drive: -100, boom: 60 * 4, stick: -50 * 4, bucket: 10 * 4 },
+  Pose { drive: 590, boom: 33 * 4, stick: -50 * 4, bucket: 10 * 4 },
+  Pose { drive: -460, boom: 25 * 4, stick: -50 * 4, bucket: 10 * 4, facing: :backward },
+]
+
 test "in any pose and any window, the whole digger is in view, and as large as it can be" {
   set_time_limit(120s)
-  (across, down) = each((360, 740), (844, 390), (768, 1024), (1280, 720), (2560, 700))
-  var rng = random.new(across)
+  var rng = random.new(each(1..=3))
   tab = open_game()
-  tab.resize(across, down)
-  usual = shown(tab)
-  var too_tall = 0
-  for _ in 0..60 {
-    load = random_empty_load(edit rng)
+  windows = [(360, 740), (844, 390), (768, 1024), (1280, 720), (2560, 700)].map(
+    ((across, down)) => {
+      tab.resize(across, down)
+      (across, down, shown(tab))
+    }
+  )
+
+  extremes = furthest_poses.map(pose => Load.posed(pose) else panic("there's room"))
+  for load in extremes + List.filled_by(22, _ => random_empty_load(edit rng)) {
     resume_in(tab, load.pose)
-    picture = shown(tab)
     pieces = load.cargo().map(solid => solid.shape)
       + Lever.all.map(lever => drawn_knob(tab, load.pose, lever))
-    expect pieces.filter(piece => not is_within(piece, picture)) == []
+    for (across, down, usual) in windows {
+      tab.resize(across, down)
+      picture = shown(tab)
+      expect pieces.filter(piece => not is_within(piece, picture)) == []
 
-    // The picture keeps its shape, so that the controls under it stay where they are.
-    (wide, high) = (picture.right - picture.left, picture.top - picture.bottom)
-    expect picture.bottom == -1900 and wide == (usual.right - usual.left) * high / 8300
-    if pieces.all(piece => piece.top <= 6400) {
-      expect high == 8300
-    } else {
-      too_tall += 1
-      tools = Tool.all.flat_map(tool => tool.shapes(placing.yard_spot(tool)))
-      expect tools.filter(tool => not is_within(tool, picture)) == []
+      // The picture keeps its shape, so that the controls under it stay where they are.
+      (wide, high) = (picture.right - picture.left, picture.top - picture.bottom)
+      expect picture.bottom == -1900 and wide == (usual.right - usual.left) * high / 8300
+      if pieces.all(piece => piece.top <= 6400) {
+        expect high == 8300
+      } else {
+        tools = Tool.all.flat_map(tool => tool.shapes(placing.yard_spot(tool)))
+        expect tools.filter(tool => not is_within(tool, picture)) == []
+      }
     }
   }
+}
 
-  expect too_tall > 0
+test "the picture holds still during a drag, and zooms out and back in once it's over" {
+  set_time_limit(120s)
+  tab = open_game()
+  resume_in(tab, Pose { drive: -100, boom: 40 * 4, stick: -50 * 4, bucket: 10 * 4 })
+  (usual, coach) = (shown(tab), tab.bounding_box(css(".coach")))
+  expect usual.top == 6400
+  drag_by(tab, ".knob.for-boom", -80.0, -20.0)
+  wait(2s)
+  expect tab.value("Boom") == "240" and shown(tab) == usual
+  tab.pointer_up()
+  wait(3s)
+  expect is_in_picture(tab, ".bucket")
+  expect (tab.bounding_box(css(".coach")).y - coach.y).abs() < 0.1
+
+  // The tool goes just where it does at the usual size.
+  point_in_yard(tab, 3000, -1500)
+  tab.pointer_down()
+  point_in_yard(tab, 5000, 2500)
+  tab.pointer_up()
+  expect transform_of(tab, "#scene .for-small_bucket") == "translate(4700 900) rotate(0.000)"
+
+  bend(tab, "Boom", 40)
+  expect shown(tab) == usual
 }

@@ -36,7 +36,7 @@ pub view Scene() {
   >
     <g class.jolted={@mishap is not none}>
       <g class="world" transform="translate({-camera.left} {camera.top}) scale(1 -1)">
-        <Scenery job={game.job} left={camera.left}/>
+        <Scenery job={game.job} left={camera.left} top={camera.top}/>
         <Destination job={game.job} x={game.route.length + rig.front_x + 600}/>
         <Roadworks
           obstacles={game.route.obstacles}

@@ -6,8 +6,8 @@ const tile = 24_000
 
 const yard_end = 13_600
 
-// `left` is where the picture's left edge is along the road.
-pub view Scenery(job: Job, left: Int) {
+// `left` is where the picture's left edge is along the road, and `top` is how high it goes.
+pub view Scenery(job: Job, left: Int, top: Int) {
   <g class="scenery {job.name}" aria-hidden="true">
     <defs>
       <linearGradient id="sky" x1="0" y1="1" x2="0" y2="0">
@@ -15,7 +15,7 @@ pub view Scenery(job: Job, left: Int) {
         <stop class="sky-bottom" offset="1"/>
       </linearGradient>
     </defs>
-    <rect fill="url(#sky)" x={left} width={3 * tile} height="7000"/>
+    <rect fill="url(#sky)" x={left} width={3 * tile} height={top + 600}/>
     <circle class="sun" cx={left + 2000} cy="5300" r="620"/>
     <Layer left={left} depth={12}><Clouds/></Layer>
     <Layer left={left} depth={6}><FarHills/></Layer>
@@ -33,7 +33,7 @@ pub view Scenery(job: Job, left: Int) {
 // Repeats its children along the road. The deeper a layer is, the more slowly it slides by.
 view Layer(left: Int, depth: Int, children: view()) {
   <g transform="translate({left - (left / depth).floor_mod(tile)} 0)">
-    for x in [0, tile, 2 * tile] { <g transform="translate({x} 0)">children()</g> }
+    for x in [0, tile, 2 * tile, 3 * tile] { <g transform="translate({x} 0)">children()</g> }
   </g>
 }
 
