@@ -3,7 +3,7 @@ import ../rules/digger { Arm, Ram }
 import ../rules/pose { Pose }
 import ./svg { placed, points }
 
-pub view Excavator(pose: Pose) {
+pub view Excavator(pose: Pose, has_driver: Bool) {
   live arm = Arm(pose)
 
   <g class="digger" transform={placed(digger.base(pose))}>
@@ -13,7 +13,7 @@ pub view Excavator(pose: Pose) {
       <g class="bucket" transform={placed(@arm.bucket)}><Bucket/></g>
       <g class="stick" transform={placed(@arm.stick)}><Stick/></g>
       <g class="boom" transform={placed(@arm.boom)}><Boom/></g>
-      <Body/>
+      <Body has_driver={has_driver}/>
     </g>
   </g>
 }
@@ -41,7 +41,7 @@ view Tracks(rolled: Int) {
   </g>
 }
 
-view Body() {
+view Body(has_driver: Bool) {
   <g class="body">
     <polygon class="paint shaded" points={points(digger.mount_shape)}/>
     <polygon class="paint" points={points(digger.engine_shape)}/>
@@ -49,14 +49,14 @@ view Body() {
     <polygon class="paint" points={points(digger.cab_shape)}/>
     <path class="rubber" d="M -1400 680 H 760 V 900 H -1500 V 800 Z"/>
     <path class="glass" d="M -220 1250 H 640 V 1490 L 460 2080 L 400 2120 H -220 Z"/>
-    <Driver x={110} y={1660}/>
+    if has_driver { <Driver x={110} y={1660}/> }
     <path class="vents" d="M -170 1080 H 30"/>
     <circle class="pin" cx={digger.boom_pin.x} cy={digger.boom_pin.y} r="75"/>
   </g>
 }
 
 pub view Driver(x: Int, y: Int) {
-  <g transform="translate({x} {y})">
+  <g class="driver" transform="translate({x} {y})">
     <path fill="#ff7a1a" d="M -230 -395 Q -230 -170 0 -170 Q 230 -170 230 -395 Z"/>
     <circle fill="#c98d5e" r="190"/>
     <path fill="white" d="M -205 60 C -205 320 190 320 205 105 H 290 V 60 Z"/>

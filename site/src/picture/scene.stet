@@ -69,7 +69,7 @@ view Rig() {
   <g class="tractor" transform={placed(@ride.truck)}><Truck rolled={game.distance}/></g>
   <g class="towed" transform={placed(@ride.trailer)}>
     <Trailer rolled={game.distance}/>
-    <Excavator pose={game.load.pose}/>
+    <Excavator pose={game.load.pose} has_driver={not game.is_on_road}/>
     for tool in game.job.tools() {
       <g class.lifted={hand.carried?.tool == tool}>
         <Attachment tool={tool} spot={placing.spot_of(game.load, tool)}/>

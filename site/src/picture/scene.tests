@@ -1,6 +1,6 @@
 // Reads the picture back, and compares it with what the rules treat as solid.
 import test_tabs { BrowserTab, css, wait }
-import ../player { bend, choose_job, drive_to, numbers_in, open_game }
+import ../player { bend, choose_job, drive_to, load_for_farm, make_trip, numbers_in, open_game }
 import ../rules/job { Job }
 import ../rules/load { Load }
 import ../rules/pose { Facing, Pose }
@@ -143,4 +143,31 @@ test "a bridge and a hump are drawn as wide and as high as they're solid" {
   expect_same(polygons_in(tab, ".obstacle[transform='translate(46000 0)']"), [
     hump.moved(-46_000, -420),
   ])
+}
+
+// How many are in the truck, and how many in the digger.
+fn drivers(tab: BrowserTab) -> (Int, Int) {
+  (tab.count(css(".tractor .driver")), tab.count(css(".digger .driver")))
+}
+
+test "nobody rides in the digger, on the road or at the farm" {
+  tab = open_game()
+  load_for_farm(tab)
+  expect drivers(tab) == (1, 1)
+  tab.click("Go!")
+  always(() => drivers(tab) == (1, 0), () => wait(20s))
+  tab.click("Next job")
+  expect drivers(tab) == (1, 1)
+}
+
+test "the digger's driver stays for a Go that's refused, and is back in the yard after a crash" {
+  tab = open_game()
+  drive_to(tab, 300)
+  tab.click("Go!")
+  expect drivers(tab) == (1, 1)
+  tab.click("Load the small bucket")
+  make_trip(tab)
+  expect tab.count(css(".crash")) == 1 and drivers(tab) == (1, 0)
+  tab.click("Back to the yard")
+  expect drivers(tab) == (1, 1)
 }
