@@ -1,4 +1,11 @@
-.route { position: relative; flex: 0 0 22rem; height: 3.2rem; margin-inline: 1rem; }
+/* The labels shrink with the map, so that neighbors never meet. */
+.route {
+  container-type: inline-size;
+  position: relative;
+  flex: 0 0 22rem;
+  height: 3.2rem;
+  margin-inline: 1rem;
+}
 
 .route::before {
   content: "";
@@ -16,12 +23,12 @@ li {
   bottom: 0;
   translate: -50%;
   margin: 0;
-  padding: 0 0.4rem;
+  padding: 0 1cqw;
   border: 1.5px solid var(--tone);
   border-radius: 0.5rem;
   background: var(--card);
   color: var(--tone);
-  font-size: 0.72rem;
+  font-size: min(0.72rem, 3.6cqw);
   font-weight: 700;
   line-height: 1rem;
   white-space: nowrap;

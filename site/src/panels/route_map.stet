@@ -21,10 +21,11 @@ fn percent_along(distance: Int) -> F64 {
   (100.0 * F64(distance) / F64(game.route.length)).round_to(1)
 }
 
-// The marker stands for the middle of the rig, so it's on a stop while the rig is going by it.
+// The marker stands for the middle of the rig, so it's on a stop while the rig is going by it. The
+// humps' labels are the widest, so they have the lower row to themselves.
 view Stop(obstacle: Obstacle) {
   <li
-    class.overhead={obstacle.hazard is :bridge(_)}
+    class.overhead={obstacle.hazard is not :hump(_)}
     class.passed={game.trip is some(trip) and trip.has_passed(obstacle)}
     class.failed={game.trip?.mishap?.obstacle == obstacle}
     style.left="{percent_along(obstacle.x - rig.front_x / 2)}%"
@@ -34,7 +35,7 @@ view Stop(obstacle: Obstacle) {
         <span class="sr-only">"Bridge "</span>
         {meters(clearance)}
       }
-      :hump(_) => "Hump"
+      :hump(height) => "Hump {height / 10} cm"
       :weighbridge => "Weigh"
     }
   </li>
