@@ -90,6 +90,8 @@
   --leaves: #6fb56e;
   --verge: #7fc363;
   --yard: #d6d0c4;
+  --halo: #fffb;
+  --halo-width: 40px;
 }
 
 #scene.at-beach {
@@ -137,6 +139,10 @@
   --leaves: #63528a;
   --verge: #8b7396;
   --yard: #b3abb8;
+
+  /* The dotted line is as dark as this sky, so it gets a pale band to stand on. */
+  --halo: #f4f0ff;
+  --halo-width: 130px;
 }
 
 [role="tabpanel"] { margin: 0; padding: 0; }

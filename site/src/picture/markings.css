@@ -2,7 +2,7 @@
 .over { --tone: #d3271a; }
 .tone { fill: var(--tone); }
 .bridge-line path { stroke: var(--tone); stroke-width: 40; stroke-dasharray: 220 150; }
-.bridge-line .halo { stroke: #fffb; stroke-dasharray: none; }
+.bridge-line .halo { stroke: var(--halo); stroke-width: var(--halo-width); stroke-dasharray: none; }
 
 .culprits {
   fill: #ff2a14;
