@@ -47,10 +47,10 @@
   .panel:last-child { grid-column: 1 / -1; }
 }
 
-/* On a phone the picture stays in view while the controls scroll under it. */
+/* On a phone the picture and the axles stay in view while the controls scroll under them. */
 @media (max-width: 699px) and (min-height: 600px) {
   .stage { position: sticky; top: 0; z-index: 1; }
-  :root { scroll-padding-top: 60vw; }
+  :root { scroll-padding-top: calc(60vw + 3.5rem); }
 }
 
 .panel {

@@ -3,7 +3,7 @@ import widgets/dialog
 import widgets/tabs
 import ./game
 import ./panels/coach { Coach }
-import ./panels/gauges { Gauges }
+import ./panels/gauges { AxleStrip, Gauges }
 import ./panels/levers { Levers }
 import ./panels/toolbox { Toolbox }
 import ./panels/top_bar { TopBar }
@@ -14,7 +14,7 @@ view Page() {
   <main on.pointerup={sound.wake()} on.keydown={sound.wake()}>
     <TopBar/>
     <tabs.Panel id="jobs">
-      <div class="stage"><Scene/></div>
+      <div class="stage"><Scene/><AxleStrip/></div>
       <Coach/>
       <fieldset class="panels" aria-label="Controls" disabled={game.is_on_road}>
         <Levers/>

@@ -30,3 +30,35 @@
   border-radius: 2px;
   background: var(--foreground);
 }
+
+.in-panel { display: contents; }
+.strip { display: none; }
+
+/* A phone may be held either way up. */
+@media (max-width: 699px), (max-height: 499px) {
+  .in-panel { display: none; }
+
+  .strip {
+    display: grid;
+    grid-template-columns: repeat(3, minmax(0, 1fr));
+    gap: 2.5vw;
+    padding: 0.25rem 2.5vw;
+    border-bottom: 1px solid var(--border);
+    background: var(--card);
+    font-size: min(0.8rem, 3.1vw);
+  }
+
+  .strip .gauge { grid-template-columns: minmax(0, 1fr) auto; }
+  .strip .verdict { grid-area: 1 / 2; }
+  .strip .reading { grid-column: 1 / 3; }
+  .strip small { font-size: 0.9em; }
+}
+
+/* On its side, a phone has room for just one line between the picture and the message. */
+@media (min-width: 760px) and (max-height: 499px) {
+  .strip { gap: 0; padding: 0.1rem 0; }
+  .strip .gauge { grid-template-columns: repeat(3, auto); justify-content: center; column-gap: 0.3rem; }
+  .strip .reading { grid-column: 2; }
+  .strip .verdict { grid-area: 1 / 3; }
+  .strip .bar { display: none; }
+}

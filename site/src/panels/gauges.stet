@@ -8,7 +8,6 @@ import ../words { kilograms, meters }
 const percent_at_limit = 80
 
 pub view Gauges() {
-  live weights = game.load.axle_weights()
   live height = game.load.height()
 
   <section class="panel" aria-label="Scales">
@@ -27,17 +26,28 @@ pub view Gauges() {
         limit_text={meters(lowest)}
       />
     }
-    for axle in Axle.all {
-      (amount, limit) = (@weights.on(axle), game.route.limits.on(axle))
-      <Gauge
-        label={axle.label}
-        amount={amount}
-        limit={limit}
-        amount_text={kilograms(amount)}
-        limit_text={limit.with_commas()}
-      />
-    }
+    <div class="in-panel"><AxleGauges/></div>
   </section>
+}
+
+// On a phone the panel is a screen away from the picture, so the axles are shown here instead.
+pub view AxleStrip() {
+  <section class="strip" aria-label="Axles"><AxleGauges/></section>
+}
+
+view AxleGauges() {
+  live weights = game.load.axle_weights()
+
+  for axle in Axle.all {
+    (amount, limit) = (@weights.on(axle), game.route.limits.on(axle))
+    <Gauge
+      label={axle.label}
+      amount={amount}
+      limit={limit}
+      amount_text={kilograms(amount)}
+      limit_text={limit.with_commas()}
+    />
+  }
 }
 
 view Gauge(label: Str, amount: Int, limit: Int, amount_text: Str, limit_text: Str) {
