@@ -77,7 +77,7 @@ It's also tested that each job can be done by a player's own moves, that the but
 - Nobody travels on a load, so the digger's cab is empty from **Go!** until it's back in the yard.
 - Every message calls the bucket on the arm "the digger's bucket".
 - The map gives each bridge's height in meters, and each hump's in centimeters.
-- On a phone, the three axles' weights and limits are just under the picture.
+- On a phone, the three axles' weights and limits are just under the picture. While it's upright, they and the message stay in view as the controls scroll.
 - Every job is open from the start. The page opens at the first that's still to do.
 - A reload ends a trip, and the load is back in the yard. If two tabs play the same job, the last move is the one that's kept.
 

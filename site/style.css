@@ -6,6 +6,7 @@
   --radius: 12px;
   --font-sans: ui-rounded, "SF Pro Rounded", "Nunito", "Varela Round", system-ui, sans-serif;
   --ink: #2b2622;
+  --strip-height: 3.2rem;
   --good: light-dark(#17803f, #4ade80);
   --bad: light-dark(#d3271a, #ff7b6e);
 }
@@ -50,7 +51,7 @@
 /* On a phone the picture and the axles stay in view while the controls scroll under them. */
 @media (max-width: 699px) and (min-height: 600px) {
   .stage { position: sticky; top: 0; z-index: 1; }
-  :root { scroll-padding-top: calc(60vw + 3.5rem); }
+  :root { scroll-padding-top: calc(60vw + var(--strip-height) + 4rem); }
 }
 
 .panel {

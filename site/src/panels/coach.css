@@ -54,3 +54,17 @@ button:last-child { font-size: 1.25rem; }
   p { min-height: 4rem; padding-inline: 0.7rem; font-size: 0.92rem; }
   .buttons { flex-basis: 100%; grid-template-columns: 1fr 1fr; }
 }
+
+/* On an upright phone it stays under the picture, which is 8,300 high to 14,200 wide there. */
+@media (max-width: 479px) and (min-height: 600px) {
+  .coach { display: contents; }
+  .coach > :global(.route) { margin-inline: 1.75rem; }
+  .buttons { margin: 0.5rem 0.75rem 0.6rem; }
+
+  p {
+    position: sticky;
+    top: calc(100vw * 8300 / 14200 + var(--strip-height));
+    z-index: 1;
+    margin: 0.6rem 0.75rem 0.5rem;
+  }
+}

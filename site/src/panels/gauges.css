@@ -42,7 +42,9 @@
     display: grid;
     grid-template-columns: repeat(3, minmax(0, 1fr));
     gap: 2.5vw;
-    padding: 0.25rem 2.5vw;
+    align-content: center;
+    height: var(--strip-height);
+    padding-inline: 2.5vw;
     border-bottom: 1px solid var(--border);
     background: var(--card);
     font-size: min(0.8rem, 3.1vw);
@@ -56,7 +58,7 @@
 
 /* On its side, a phone has room for just one line between the picture and the message. */
 @media (min-width: 760px) and (max-height: 499px) {
-  .strip { gap: 0; padding: 0.1rem 0; }
+  .strip { gap: 0; height: 1.3rem; padding: 0; }
   .strip .gauge { grid-template-columns: repeat(3, auto); justify-content: center; column-gap: 0.3rem; }
   .strip .reading { grid-column: 2; }
   .strip .verdict { grid-area: 1 / 3; }
