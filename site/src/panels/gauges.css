@@ -57,8 +57,8 @@
 }
 
 /* On its side, a phone has room for just one line between the picture and the message. */
-@media (min-width: 760px) and (max-height: 499px) {
-  .strip { gap: 0; height: 1.3rem; padding: 0; }
+@media (min-width: 640px) and (max-height: 499px) {
+  .strip { gap: 0; height: 1.3rem; padding: 0; font-size: min(0.8rem, 1.7vw); }
   .strip .gauge { grid-template-columns: repeat(3, auto); justify-content: center; column-gap: 0.3rem; }
   .strip .reading { grid-column: 2; }
   .strip .verdict { grid-area: 1 / 3; }

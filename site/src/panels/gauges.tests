@@ -132,7 +132,7 @@ test "a phone shows the picture, the three weights and their limits together" {
   drive_to(tab, 300)
   weights: List<Text> = ["6,976 kg of 9,500", "5,514 kg of 5,800", "3,710 kg of 4,500"]
   targets = [css("#scene")] + weights.map(text => css(".reading", text: text))
-  for (across, down) in [(844, 390), (320, 568), (360, 640), (390, 800)] {
+  for (across, down) in [(844, 390), (667, 375), (320, 568), (360, 640), (390, 800)] {
     tab.resize(across, down)
     expect readings(tab) == weights + ["5.22 m of 3.20 m"]
     expect targets.all(target => is_on_screen(tab, target, across, down))
