@@ -57,7 +57,7 @@ How the truck and the trailer lean on a hump, the shape of a hump, which part ge
 
 **Every part of the digger can be seen and dragged, however high the arm is raised.** It's proved that the height which the picture heads for is at or above every corner of the load, and is the usual 6.4 m whenever the load fits under that. That the picture gets there, that in the yard it takes in the knobs and both ends of the digger, that it keeps the tools, and that a drag takes what's under the pointer, are only tested.
 
-It's also tested that each job can be done by a player's own moves, that the buttons reach every spot, and that a load comes back from a reload as it was. The page's tests cover the controls, dragging, interrupted gestures, the figures and messages, saved progress and small screens. The sounds are run by a test, but nobody has listened to them.
+It's also tested that each job can be done by a player's own moves, that the buttons reach every spot, and that a load comes back from a reload as it was. The page's tests cover the controls, dragging, interrupted gestures, the figures and messages, saved progress and small screens. The sounds are run by a test, but nobody has listened to them. The colors, such as the dotted line's against each sky, have only been looked at.
 
 ## What was decided where the brief is silent
 
@@ -77,7 +77,7 @@ It's also tested that each job can be done by a player's own moves, that the but
 - Nobody travels on a load, so the digger's cab is empty from **Go!** until it's back in the yard.
 - Every message calls the bucket on the arm "the digger's bucket".
 - The map gives each bridge's height in meters, and each hump's in centimeters.
-- On a phone, the three axles' weights and limits are just under the picture. While it's upright, they and the message stay in view as the controls scroll.
+- On a phone, the three axles' weights and limits are just under the picture. If it's upright and at least 600 pixels high, they and the message stay in view as the controls scroll.
 - Every job is open from the start. The page opens at the first that's still to do.
 - A reload ends a trip, and the load is back in the yard. If two tabs play the same job, the last move is the one that's kept.
 

@@ -81,6 +81,8 @@ test "whatever is refused, and however the digger was moving, it stops and the r
 
 test "a hint stays while the digger goes on moving, until a refusal replaces it" {
   set_time_limit(120s)
+
+  // A real press on Hint takes the focus from a slider, so no arrow key goes on repeating there.
   motion = each(Motion.slider, :button_just_pressed, :button_held, :drag)
   tab = open_on_ramp()
   begin(tab, motion)
