@@ -1,6 +1,6 @@
 # Load the Excavator
 
-A puzzle for children who love big machines. Drive a digger onto a trailer, fold its arm and tuck its spare tools into the gaps. Then press **Go!**, and watch the truck take it past low bridges, humps and a weighbridge. There are six jobs, from a duck pond to a dinosaur dig.
+A puzzle for children who love big machines. Drive a digger onto a trailer, fold its arm and tuck its spare tools into the gaps. Then press **Go!**, and watch the truck take it past low bridges, humps and a weighbridge. There are sixty jobs, from a duck pond to a dinosaur dig.
 
     stet run --watch    # serves it at http://127.0.0.1:8080
     stet test           # needs Node 22.15 or later, and Chromium
@@ -14,8 +14,20 @@ It's written in Stet, whose pages are experimental. It has only been tried in Ch
 - Drag a tool into a gap, or back down to the yard. Tap it to stand it up or lay it down.
 - Keep under the dotted line, and keep the three scales green.
 - Leave room for humps, which the yard doesn't warn about. They lift the load, dip its tail and rock the cab.
+- If you're stuck, **Show me** draws an outline of an answer and marks its setting on each slider. Arriving then earns a silver star instead of a gold one, until you **Start over** in that job.
+- **More jobs** opens a board of all sixty.
 
 The sliders and buttons work from the keyboard, and can put a tool wherever dragging can. They move a lever by a degree or 5 cm. Dragging is finer, but no job needs that. The stars, each job's load and the sound switch are kept in the browser.
+
+## The jobs
+
+The first six are one for each place. Jobs 7 to 60 borrow those places' scenery, and three kinds take turns:
+
+- **Squeeze** has three or four tools.
+- **Bumps** has a hump under its lowest bridge, which stops some load that's all green in the yard.
+- **Balance** can't be done with the usual fold (Bucket -120 degrees, Stick -150, Boom 6). The weight has to go further forward, or further back.
+
+Their roads have three to five obstacles: one weighbridge, at least one bridge of 3.20 to 4.50 m, and any humps of 20 to 40 cm. No two jobs have the same tools and limits. Every job has an answer that the sliders and buttons can make. From job 7 on, it leaves 50 to 200 kg to spare on the trailer axle and on the drive axle, and 5 cm under every bridge.
 
 ## The rules, and how they're checked
 
@@ -78,7 +90,9 @@ It's also tested that each job can be done by a player's own moves, that the but
 - Every message calls the bucket on the arm "the digger's bucket".
 - The map gives each bridge's height in meters, and each hump's in centimeters.
 - On a phone, the three axles' weights and limits are just under the picture. If it's upright and at least 600 pixels high, they and the message stay in view as the controls scroll.
-- Every job is open from the start. The page opens at the first that's still to do.
+- Every job is open from the start. The page opens at the first that has no star of either kind. No star is ever lost, a gold one never turns silver, and those from before there were two kinds are gold.
+- The outline is only a picture, and isn't shown on the road. Pressing **Show me** isn't a move. The outline goes when it's pressed again, or on **Start over**, a reload or a change of job.
+- A tool's outline turns green when the tool is exactly there. The digger's does when it faces the right way and every slider shows its mark, which allows up to half a step. A bump or a held button leaves a lever between steps, and a tap then moves it by a whole one, so the buttons alone might never get it any closer.
 - A reload ends a trip, and the load is back in the yard. If two tabs play the same job, the last move is the one that's kept.
 
 ## The code
