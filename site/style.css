@@ -79,7 +79,7 @@
 .for-breaker { --tool: #b06ad9; }
 .for-drill { --tool: #8cc63f; }
 
-/* Each job has its own landscape. */
+/* Each place has its own landscape. */
 #scene {
   --bank: color-mix(in srgb, var(--verge) 85%, #333);
   --sky-top: #6cc3f2;

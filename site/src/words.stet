@@ -61,7 +61,7 @@ pub fn explain_no_room(tool: Tool, load: Load) -> Text {
 pub fn next_step(job: Job, load: Load) -> Text {
   route = job.route()
   match job.missing_from(load) {
-    some(:digger) if load.pose == parked => return job.task
+    some(:digger) if load.pose == parked => return job.task()
     some(:digger) => return "Drive the digger all the way onto the trailer."
     some(:tool(tool)) => return "Now find a place on the trailer for {name_of(:tool(tool))}."
     none => {}
@@ -92,7 +92,7 @@ pub fn report(job: Job, trip: Trip) -> Text {
     return "You made it! Everything got there without a scratch."
   }
 
-  mishap = trip.mishap else return "Here we go! Next stop: {job.place}."
+  mishap = trip.mishap else return "Here we go! Next stop: {job.place().label}."
   match (mishap.cause, mishap.obstacle.hazard) {
     (:too_heavy(axle), _) => {
       excess = trip.load.axle_weights().on(axle) - trip.route.limits.on(axle)

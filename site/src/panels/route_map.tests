@@ -31,7 +31,7 @@ test "no two labels of any job's map overlap, or leave the window" {
   tab = open_game()
   for job in Job.all {
     tab.resize(1280, 800)
-    choose_job(tab, job.place)
+    choose_job(tab, job.place().label)
     for width in [320, 360, 390, 700, 1100] {
       tab.resize(width, 800)
       labels = tab.bounding_boxes(css(".route li"))

@@ -48,7 +48,7 @@ view JobLabel(job: Job) {
   } else {
     <span class="number">"{job.number()}"</span>
   }
-  <span class="place">{job.place}</span>
+  <span class="place">{job.place().label}</span>
 }
 
 fn ask_to_start_over() {

@@ -1,10 +1,10 @@
 // What's waiting at the end of each route. Each is about 6 m wide, and starts at x = 0.
-import ../rules/job { Job }
+import ../rules/place { Place }
 import ./svg { Label }
 
-pub view Destination(job: Job, x: Int) {
+pub view Destination(place: Place, x: Int) {
   <g class="destination" transform="translate({x} 420)">
-    match job {
+    match place {
       :farm => <Farm/>
       :beach => <Beach/>
       :school => <School/>

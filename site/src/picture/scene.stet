@@ -23,7 +23,7 @@ live mishap = game.trip?.mishap
 pub view Scene() {
   <svg
     id="scene"
-    class="at-{game.job.name}"
+    class="at-{game.job.place().name}"
     viewBox="0 0 {camera.width} {camera.height}"
     role="img"
     aria-label="The truck and the digger, seen from the side"
@@ -36,8 +36,8 @@ pub view Scene() {
   >
     <g class.jolted={@mishap is not none}>
       <g class="world" transform="translate({-camera.left} {camera.top}) scale(1 -1)">
-        <Scenery job={game.job} left={camera.left} top={camera.top}/>
-        <Destination job={game.job} x={game.route.length + rig.front_x + 600}/>
+        <Scenery place={game.job.place()} left={camera.left} top={camera.top}/>
+        <Destination place={game.job.place()} x={game.route.length + rig.front_x + 600}/>
         <Roadworks
           obstacles={game.route.obstacles}
           nose={game.distance + rig.front_x}

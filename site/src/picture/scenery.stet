@@ -1,5 +1,5 @@
-// The sky, the hills and the road. Their colors come from the job's class, in style.css.
-import ../rules/job { Job }
+// The sky, the hills and the road. Their colors come from the place's class, in style.css.
+import ../rules/place { Place }
 
 // The far layers repeat at this width, and the near ones at a fraction of it.
 const tile = 24_000
@@ -7,8 +7,8 @@ const tile = 24_000
 const yard_end = 13_600
 
 // `left` is where the picture's left edge is along the road, and `top` is how high it goes.
-pub view Scenery(job: Job, left: Int, top: Int) {
-  <g class="scenery {job.name}" aria-hidden="true">
+pub view Scenery(place: Place, left: Int, top: Int) {
+  <g class="scenery {place.name}" aria-hidden="true">
     <defs>
       <linearGradient id="sky" x1="0" y1="1" x2="0" y2="0">
         <stop class="sky-top" offset="0"/>
@@ -19,7 +19,7 @@ pub view Scenery(job: Job, left: Int, top: Int) {
     <circle class="sun" cx={left + 2000} cy="5300" r="620"/>
     <Layer left={left} depth={12}><Clouds/></Layer>
     <Layer left={left} depth={6}><FarHills/></Layer>
-    <Layer left={left} depth={3}><NearHills job={job}/></Layer>
+    <Layer left={left} depth={3}><NearHills place={place}/></Layer>
     <rect class="verge" x={left} y="-2000" width={3 * tile} height="2600"/>
     <rect class="road" x={left} y="-750" width={3 * tile} height="1100"/>
     <Layer left={left} depth={1}><Roadside/></Layer>
@@ -65,7 +65,7 @@ view FarHills() {
   />
 }
 
-view NearHills(job: Job) {
+view NearHills(place: Place) {
   <path
     class="near-hills"
     d="M -20 0 V 1200 C 3000 1200 4000 1750 7000 1750 S 11000 1000 14000 1000 S 17000 1600 19500 1600 S 22000 1200 24020 1200 V 0 Z"
@@ -74,12 +74,12 @@ view NearHills(job: Job) {
     (1500, 1.0), (2600, 0.7), (9500, 0.9), (15_200, 0.75), (16_300, 1.1), (21_800, 0.8),
   ]
       key x {
-    <g transform="translate({x} 650) scale({size})"><Tree job={job}/></g>
+    <g transform="translate({x} 650) scale({size})"><Tree place={place}/></g>
   }
 }
 
-view Tree(job: Job) {
-  match job {
+view Tree(place: Place) {
+  match place {
     :beach => {
       <path class="trunk" d="M -70 0 Q 0 900 200 1600 H 290 Q 130 900 90 0 Z"/>
       <path

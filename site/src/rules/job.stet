@@ -2,20 +2,31 @@
 import json { Json }
 import ./digger
 import ./load { Load }
+import ./place { Place }
 import ./route { Hazard, Obstacle, Route }
 import ./scales { AxleWeights }
 import ./tools { Tool }
 
-pub table Job | place: Str | task: Str {
-  farm        | "Farm"     | "The ducks need a new pond. Drive the digger up the ramp."
-  beach       | "Beach"    | "It's time to dig the biggest sandcastle ever."
-  school      | "School"   | "The school is getting a playground, down a very bumpy road."
-  quarry      | "Quarry"   | "There are rocks to break. The trailer has a worn tire, so go easy on it!"
-  mountain    | "Mountain" | "Snow has blocked the pass. Watch out for the hump under the bridge!"
-  dinosaur    | "Dino dig" | "Someone found bones! Bring everything, but mind the truck's tired springs."
+pub type Job = farm | beach | school | quarry | mountain | dinosaur
+pub Job is Json
+
+pub table Job.place(self) -> Place {
+  :farm     => :farm
+  :beach    => :beach
+  :school   => :school
+  :quarry   => :quarry
+  :mountain => :mountain
+  :dinosaur => :dinosaur
 }
 
-pub Job is Json
+pub table Job.task(self) -> Str {
+  :farm     => "The ducks need a new pond. Drive the digger up the ramp."
+  :beach    => "It's time to dig the biggest sandcastle ever."
+  :school   => "The school is getting a playground, down a very bumpy road."
+  :quarry   => "There are rocks to break. The trailer has a worn tire, so go easy on it!"
+  :mountain => "Snow has blocked the pass. Watch out for the hump under the bridge!"
+  :dinosaur => "Someone found bones! Bring everything, but mind the truck's tired springs."
+}
 
 pub table Job.hint(self) -> Str {
   :farm     => "Curl the digger's bucket and the stick in first. Then the boom can come right down."
