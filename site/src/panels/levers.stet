@@ -2,7 +2,7 @@
 import browser
 import icons { Icon }
 import ../game
-import ../rules/pose { Lever, notches_per_degree }
+import ../rules/pose { Lever }
 
 pub view Levers() {
   <section class="panel" aria-label="Digger">
@@ -14,12 +14,6 @@ pub view Levers() {
     </header>
     for lever in Lever.all { <LeverRow lever={lever}/> }
   </section>
-}
-
-// What one press of a button or an arrow key moves: five centimeters, or one degree.
-table small_move(lever: Lever) -> Int {
-  :drive => 5
-  else   => notches_per_degree
 }
 
 table direction(lever: Lever, is_up: Bool) -> Str {
@@ -70,7 +64,7 @@ view Slider(lever: Lever) {
     aria-valuetext={spoken(lever)}
     min={lever.least}
     max={lever.most}
-    step={small_move(lever)}
+    step={lever.step()}
     value={game.aim_of(lever)}
     on.mount={@input = element}
     on.keydown={check_key(event)}
@@ -84,7 +78,7 @@ view HoldButton(lever: Lever, is_up: Bool) {
   live sign = if is_up { 1 } else { -1 }
 
   fn tap() {
-    game.aim(lever, game.aim_of(lever) + @sign * small_move(lever))
+    game.aim(lever, game.aim_of(lever) + @sign * lever.step())
   }
 
   action hold() {

@@ -1,6 +1,9 @@
+import ./answer { Answer }
 import ./load { Load, Refusal }
+import ./placing
 import ./pose { Lever, notches_per_degree }
 import ./route { Route }
+import ./tools { Spot, Tool }
 import ./trip { Trip }
 
 // Works a lever until it's at a setting, or something stops it.
@@ -34,4 +37,37 @@ pub fn drive_through(load: Load, route: Route) -> Trip {
   var trip = Trip(load, route)
   while not trip.is_over() { trip.advance() }
   trip
+}
+
+// The order in which to send the levers to an answer's marks, from 300 on the deck. One that bumps
+// into something gets there the second time round.
+pub const copying_order: List<Lever> =
+  [:bucket, :stick, :boom, :drive, :bucket, :stick, :boom, :drive]
+
+// Copies an answer by the moves that the sliders and buttons make.
+pub fn made_with_buttons(answer: Answer) -> Load {
+  var load = aboard_at(300)
+  if answer.pose.facing == :backward { expect load.turn() is none }
+  for lever in copying_order {
+    expect (answer.pose.setting(lever) - lever.least) % lever.step() == 0
+    _ = work(edit load, lever, answer.pose.setting(lever))
+  }
+
+  for tool, wanted in answer.spots {
+    var spot = put(edit load, tool, placing.first_spot(load, tool))
+    if spot.is_upright != wanted.is_upright {
+      spot = put(edit load, tool, placing.tipped_spot(load, tool))
+    }
+
+    is_right = spot.x < wanted.x
+    while spot != wanted { spot = put(edit load, tool, placing.next_spot(load, tool, is_right)) }
+  }
+
+  load
+}
+
+fn put(edit load: Load, tool: Tool, found: Spot?) -> Spot {
+  spot = found else panic("the button found no room")
+  expect load.stow(tool, spot) is none
+  spot
 }

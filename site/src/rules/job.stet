@@ -1,5 +1,6 @@
 // The six deliveries, from the easiest to the hardest.
 import json { Json }
+import ./answer { Answer, lying, upright, usual_fold }
 import ./digger
 import ./load { Load }
 import ./place { Place }
@@ -68,6 +69,28 @@ pub fn Job.route(self) -> Route {
     :dinosaur => road(9500, 5800, [
       (28, :hump(400)), (44, :weighbridge), (60, :bridge(3200)), (84, :hump(300)),
       (84, :bridge(3500)),
+    ])
+  }
+}
+
+pub fn Job.answer(self) -> Answer {
+  match self {
+    :farm => Answer(:forward, 300, usual_fold, [lying(:small_bucket, 8450)])
+    :beach => Answer(:forward, 350, usual_fold, [
+      upright(:big_bucket, 8300), lying(:small_bucket, 850),
+    ])
+    :school => Answer(:forward, 350, usual_fold, [
+      upright(:big_bucket, 1000), lying(:small_bucket, 5150), upright(:drill, 8750),
+    ])
+    :quarry => Answer(:backward, 580, usual_fold, [
+      upright(:big_bucket, 8150), upright(:breaker, 7500),
+    ])
+    :mountain => Answer(:backward, 520, usual_fold, [
+      lying(:big_bucket, 100), lying(:breaker, 7400), upright(:drill, 6800),
+    ])
+    :dinosaur => Answer(:forward, 155, usual_fold, [
+      upright(:big_bucket, 5700), lying(:small_bucket, 3250), upright(:breaker, 6750),
+      lying(:drill, 7500),
     ])
   }
 }
