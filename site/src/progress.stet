@@ -2,7 +2,7 @@
 import json { Json }
 import storage
 import ./rules/delivery { Layout }
-import ./rules/job { Job }
+import ./rules/job { Job, first_jobs }
 
 data Progress { done: List<Job> = [] }
 Progress is Json
@@ -11,11 +11,11 @@ live saved = storage.slot("progress", Progress {})
 
 pub fn is_done(job: Job) -> Bool { @saved.value.done.has(job) }
 
-pub live first_to_do = Job.all.first_where(job => not is_done(job))
+pub live first_to_do = first_jobs.first_where(job => not is_done(job))
 
 // The next job that's still to do after this one, going round to the start if need be.
 pub fn job_after(job: Job) -> Job? {
-  Job.all.first_where(later => later.number() > job.number() and not is_done(later))
+  first_jobs.first_where(later => later.number() > job.number() and not is_done(later))
     else try @first_to_do
 }
 

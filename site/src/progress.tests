@@ -74,14 +74,14 @@ test "a load is still there after a reload" {
 
 // Where everything on the trailer is drawn, and what it weighs.
 fn drawn_load(tab: BrowserTab, job: Job) -> List<Text> {
-  choose_job(tab, job.place().label)
+  choose_job(tab, job.label())
   parts = [".digger", ".boom", ".stick", ".bucket"].map(part => transform_of(tab, part))
   tools = job.tools().map(tool => transform_of(tab, "#scene .for-{tool.name}"))
   parts + tools + tab.texts(css(".gauge .reading")) + ["{tab.count(css(".upper.backward"))}"]
 }
 
 fn make_random_move(tab: BrowserTab, job: Job, edit rng: random.Rng) {
-  choose_job(tab, job.place().label)
+  choose_job(tab, job.label())
   match rng.below(12) {
     0 => {
       tab.click("Start over")

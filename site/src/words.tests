@@ -1,4 +1,5 @@
 import random
+import ./rules/job { all_jobs }
 import ./rules/load { random_load }
 import ./rules/pose { Lever }
 import ./rules/route { Obstacle }
@@ -32,6 +33,6 @@ test "every message says which bucket it means" {
   expect explain(:at_limit(:bucket)) == "That's as far as the digger's bucket goes."
 
   var messages = [explain_swing(:blocked(hit))] + Lever.all.map(lever => explain(:at_limit(lever)))
-  for job in Job.all { messages.append(["{job.task()}", "{job.hint()}"]) }
+  for job in all_jobs { messages.append(["{job.task()}", "{job.hint()}"]) }
   expect messages.filter(message => message.lower_ascii().contains("the bucket")) == []
 }

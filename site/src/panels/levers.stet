@@ -77,9 +77,7 @@ view HoldButton(lever: Lever, is_up: Bool) {
   var is_held = false
   live sign = if is_up { 1 } else { -1 }
 
-  fn tap() {
-    game.aim(lever, game.aim_of(lever) + @sign * lever.step())
-  }
+  fn tap() { game.aim(lever, game.aim_of(lever) + @sign * lever.step()) }
 
   action hold() {
     restart if running

@@ -4,7 +4,7 @@ import widgets/dialog
 import widgets/tabs
 import ../game
 import ../progress
-import ../rules/job { Job }
+import ../rules/job { Job, first_jobs }
 import ../sound
 import ./help { Help }
 
@@ -16,7 +16,7 @@ pub view TopBar() {
     <tabs.Tabs
       id="jobs"
       aria-label="Jobs"
-      items={Job.all}
+      items={first_jobs}
       selected={game.job}
       on.select={game.choose(value)}
     >
@@ -48,7 +48,7 @@ view JobLabel(job: Job) {
   } else {
     <span class="number">"{job.number()}"</span>
   }
-  <span class="place">{job.place().label}</span>
+  <span class="place">{job.label()}</span>
 }
 
 fn ask_to_start_over() {

@@ -1,11 +1,11 @@
 import random
 import ./helpers { drive_through, made_with_buttons }
-import ./job { Job }
+import ./job { all_jobs }
 import ./load { Load }
 
 test "every job's answer can be made with the sliders and buttons, and arrives" {
   set_time_limit(120s)
-  job = each(Job.all)
+  job = each(all_jobs)
   load = made_with_buttons(job.answer())
   expect load.pose == job.answer().pose and load.spots == job.answer().spots
   expect job.missing_from(load) is none and load.spots.size == job.tools().size
@@ -32,7 +32,7 @@ pub fn copies_of(answer: Answer) -> List<Load> {
 
 test "every copy of an answer is all green in the yard, and one that's picked at random arrives" {
   set_time_limit(120s)
-  job = each(Job.all)
+  job = each(all_jobs)
   (copies, route) = (copies_of(job.answer()), job.route())
   for load in copies {
     expect job.missing_from(load) is none

@@ -41,8 +41,9 @@ pub fn drive_through(load: Load, route: Route) -> Trip {
 
 // The order in which to send the levers to an answer's marks, from 300 on the deck. One that bumps
 // into something gets there the second time round.
-pub const copying_order: List<Lever> =
-  [:bucket, :stick, :boom, :drive, :bucket, :stick, :boom, :drive]
+pub const copying_order: List<Lever> = [
+  :bucket, :stick, :boom, :drive, :bucket, :stick, :boom, :drive,
+]
 
 // Copies an answer by the moves that the sliders and buttons make.
 pub fn made_with_buttons(answer: Answer) -> Load {
@@ -60,7 +61,9 @@ pub fn made_with_buttons(answer: Answer) -> Load {
     }
 
     is_right = spot.x < wanted.x
-    while spot != wanted { spot = put(edit load, tool, placing.next_spot(load, tool, is_right)) }
+    while spot != wanted {
+      spot = put(edit load, tool, placing.next_spot(load, tool, is_right))
+    }
   }
 
   load

@@ -1,44 +1,67 @@
-// The six deliveries, from the easiest to the hardest.
+// The sixty deliveries. The first six are one for each place, from the easiest to the hardest.
 import json { Json }
 import ./answer { Answer, lying, upright, usual_fold }
+import ./brief { Kind }
+import ./catalog { Number, brief_of }
 import ./digger
 import ./load { Load }
 import ./place { Place }
-import ./route { Hazard, Obstacle, Route }
-import ./scales { AxleWeights }
+import ./route { Route, road }
 import ./tools { Tool }
 
-pub type Job = farm | beach | school | quarry | mountain | dinosaur
+pub type Job = farm | beach | school | quarry | mountain | dinosaur | later(Number)
 pub Job is Json
 
+pub const first_jobs: List<Job> = [:farm, :beach, :school, :quarry, :mountain, :dinosaur]
+pub const all_jobs = first_jobs + List.filled_by(54, i => Job.later(7 + i))
+
+pub table Job.number(self) -> Int {
+  :farm          => 1
+  :beach         => 2
+  :school        => 3
+  :quarry        => 4
+  :mountain      => 5
+  :dinosaur      => 6
+  :later(number) => number
+}
+
+// The three kinds take turns.
+fn kind_of(number: Number) -> Kind { Kind.all[(number - 7) % 3] }
+
+// One of the first jobs goes by its place, and a later one by its kind.
+pub fn Job.label(self) -> Text {
+  if self is :later(number) { kind_of(number).label } else { @place().label }
+}
+
 pub table Job.place(self) -> Place {
-  :farm     => :farm
-  :beach    => :beach
-  :school   => :school
-  :quarry   => :quarry
-  :mountain => :mountain
-  :dinosaur => :dinosaur
+  :farm          => :farm
+  :beach         => :beach
+  :school        => :school
+  :quarry        => :quarry
+  :mountain      => :mountain
+  :dinosaur      => :dinosaur
+  :later(number) => brief_of(number).place
 }
 
-pub table Job.task(self) -> Str {
-  :farm     => "The ducks need a new pond. Drive the digger up the ramp."
-  :beach    => "It's time to dig the biggest sandcastle ever."
-  :school   => "The school is getting a playground, down a very bumpy road."
-  :quarry   => "There are rocks to break. The trailer has a worn tire, so go easy on it!"
-  :mountain => "Snow has blocked the pass. Watch out for the hump under the bridge!"
-  :dinosaur => "Someone found bones! Bring everything, but mind the truck's tired springs."
+pub table Job.task(self) -> Text {
+  :farm          => "The ducks need a new pond. Drive the digger up the ramp."
+  :beach         => "It's time to dig the biggest sandcastle ever."
+  :school        => "The school is getting a playground, down a very bumpy road."
+  :quarry        => "There are rocks to break. The trailer has a worn tire, so go easy on it!"
+  :mountain      => "Snow has blocked the pass. Watch out for the hump under the bridge!"
+  :dinosaur      => "Someone found bones! Bring everything, but mind the truck's tired springs."
+  :later(number) => brief_of(number).task(kind_of(number))
 }
 
-pub table Job.hint(self) -> Str {
-  :farm     => "Curl the digger's bucket and the stick in first. Then the boom can come right down."
-  :beach    => "Drive the digger a little at a time, and watch the weight move from wheel to wheel."
-  :school   => "A tool that's too long for a gap may fit if you stand it up."
-  :quarry   => "Turn the digger round and back it up to the step. Put the tools on the step."
-  :mountain => "A hump lifts whatever is over the wheels. Keep tall things in the middle."
-  :dinosaur => "Park at the very back, facing the truck. There are gaps under the curled arm."
+pub table Job.hint(self) -> Text {
+  :farm          => "Curl the digger's bucket and the stick in first. Then the boom can come right down."
+  :beach         => "Drive the digger a little at a time, and watch the weight move from wheel to wheel."
+  :school        => "A tool that's too long for a gap may fit if you stand it up."
+  :quarry        => "Turn the digger round and back it up to the step. Put the tools on the step."
+  :mountain      => "A hump lifts whatever is over the wheels. Keep tall things in the middle."
+  :dinosaur      => "Park at the very back, facing the truck. There are gaps under the curled arm."
+  :later(number) => brief_of(number).hint(kind_of(number))
 }
-
-pub fn Job.number(self) -> Int { Int(self) + 1 }
 
 pub fn Job.tools(self) -> List<Tool> {
   match self {
@@ -48,6 +71,7 @@ pub fn Job.tools(self) -> List<Tool> {
     :quarry => [:big_bucket, :breaker]
     :mountain => [:big_bucket, :breaker, :drill]
     :dinosaur => [:big_bucket, :small_bucket, :breaker, :drill]
+    :later(number) => brief_of(number).tools()
   }
 }
 
@@ -70,21 +94,20 @@ pub fn Job.route(self) -> Route {
       (28, :hump(400)), (44, :weighbridge), (60, :bridge(3200)), (84, :hump(300)),
       (84, :bridge(3500)),
     ])
+    :later(number) => brief_of(number).route
   }
 }
 
 pub fn Job.answer(self) -> Answer {
   match self {
     :farm => Answer(:forward, 300, usual_fold, [lying(:small_bucket, 8450)])
-    :beach => Answer(:forward, 350, usual_fold, [
-      upright(:big_bucket, 8300), lying(:small_bucket, 850),
-    ])
+    :beach =>
+      Answer(:forward, 350, usual_fold, [upright(:big_bucket, 8300), lying(:small_bucket, 850)])
     :school => Answer(:forward, 350, usual_fold, [
       upright(:big_bucket, 1000), lying(:small_bucket, 5150), upright(:drill, 8750),
     ])
-    :quarry => Answer(:backward, 580, usual_fold, [
-      upright(:big_bucket, 8150), upright(:breaker, 7500),
-    ])
+    :quarry =>
+      Answer(:backward, 580, usual_fold, [upright(:big_bucket, 8150), upright(:breaker, 7500)])
     :mountain => Answer(:backward, 520, usual_fold, [
       lying(:big_bucket, 100), lying(:breaker, 7400), upright(:drill, 6800),
     ])
@@ -92,16 +115,7 @@ pub fn Job.answer(self) -> Answer {
       upright(:big_bucket, 5700), lying(:small_bucket, 3250), upright(:breaker, 6750),
       lying(:drill, 7500),
     ])
-  }
-}
-
-// Each hazard comes with its distance in meters. The road goes on until the whole rig is past them.
-fn road(trailer_limit: Int, drive_limit: Int, hazards: [(Int, Hazard)]) -> Route {
-  obstacles = hazards.map(((meters, hazard)) => Obstacle { x: meters * 1000, hazard })
-  Route {
-    obstacles,
-    limits: AxleWeights { trailer: trailer_limit, drive: drive_limit, front: 4500 },
-    length: (obstacles.last()?.x else 0) + 10_000,
+    :later(number) => brief_of(number).answer
   }
 }
 

@@ -13,6 +13,16 @@ pub data Obstacle { x: Int, hazard: Hazard }
 // `length` is how far the truck has to drive.
 pub data Route { obstacles: List<Obstacle>, limits: AxleWeights, length: Int }
 
+// Each hazard comes with its distance in meters. The road goes on until the whole rig is past them.
+pub fn road(trailer_limit: Int, drive_limit: Int, hazards: [(Int, Hazard)]) -> Route {
+  obstacles = hazards.map(((meters, hazard)) => Obstacle { x: meters * 1000, hazard })
+  Route {
+    obstacles,
+    limits: AxleWeights { trailer: trailer_limit, drive: drive_limit, front: 4500 },
+    length: (obstacles.last()?.x else 0) + 10_000,
+  }
+}
+
 pub const bridge_half_width = 1700
 pub const bridge_thickness = 2000
 
