@@ -48,6 +48,8 @@
   .panel:last-child { grid-column: 1 / -1; }
 }
 
+.stage { position: relative; }
+
 /* On a phone the picture and the axles stay in view while the controls scroll under them. */
 @media (max-width: 699px) and (min-height: 600px) {
   .stage { position: sticky; top: 0; z-index: 1; }

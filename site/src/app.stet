@@ -4,6 +4,7 @@ import widgets/tabs
 import ./game
 import ./panels/coach { Coach }
 import ./panels/gauges { AxleStrip, Gauges }
+import ./panels/job_tag { JobTag }
 import ./panels/levers { Levers }
 import ./panels/toolbox { Toolbox }
 import ./panels/top_bar { TopBar }
@@ -13,8 +14,8 @@ import ./sound
 view Page() {
   <main on.pointerup={sound.wake()} on.keydown={sound.wake()}>
     <TopBar/>
-    <tabs.Panel id="jobs">
-      <div class="stage"><Scene/><AxleStrip/></div>
+    <tabs.Panel id="jobs" aria-label="Job {game.job.number()}">
+      <div class="stage"><Scene/><JobTag/><AxleStrip/></div>
       <Coach/>
       <fieldset class="panels" aria-label="Controls" disabled={game.is_on_road}>
         <Levers/>

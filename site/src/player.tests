@@ -1,7 +1,10 @@
 // What a player does and sees, for the page's tests.
 import json
 import test_tabs { BrowserTab, css, open_blank_tab, wait }
+import ./rules/answer { Answer }
+import ./rules/helpers { copying_order }
 import ./rules/pose { Pose }
+import ./rules/tools { Tool }
 
 // Ten frames a second is enough to move everything at its full speed. The sound is off, since only
 // a real browser has any.
@@ -89,6 +92,42 @@ pub fn make_trip(tab: BrowserTab) {
 }
 
 pub fn choose_job(tab: BrowserTab, place: Str) { tab.click(css(".place", text: place)) }
+
+pub fn choose_from_board(tab: BrowserTab, number: Int) {
+  tab.click("More jobs")
+  tab.click(css("#job-{number}"))
+}
+
+pub fn job_tag(tab: BrowserTab) -> Text { tab.texts(css(".job-tag")).join("") }
+
+// Loads a tool and takes it to a place along the trailer, with the buttons alone.
+pub fn put_tool(tab: BrowserTab, tool: Tool, x: Int, is_upright: Bool = false) {
+  name = tool.label.lower_ascii()
+  tab.click("Load the {name}")
+  if tab.is_visible("Lay the {name} down") != is_upright {
+    tab.click(if is_upright { "Stand the {name} up" } else { "Lay the {name} down" })
+  }
+
+  // An upright tool is drawn from its right end.
+  wanted = F64(if is_upright { x + tool.width(true) } else { x })
+  drawn = "#scene .towed .for-{tool.name}"
+  way = if numbers_in(tab, drawn, "transform")[0] < wanted { "right" } else { "left" }
+  while numbers_in(tab, drawn, "transform")[0] != wanted {
+    tab.click(css("[aria-label='Slide the {name} {way}']"))
+    expect not advice(tab).starts_with("There's no room")
+  }
+}
+
+pub fn copy_answer(tab: BrowserTab, answer: Answer) {
+  drive_to(tab, 300)
+  if answer.pose.facing == :backward { tab.click("Turn round") }
+  for lever in copying_order {
+    tab.type(lever.label, "{answer.pose.setting(lever)}")
+    wait(3s)
+  }
+
+  for tool, spot in answer.spots { put_tool(tab, tool, spot.x, is_upright: spot.is_upright) }
+}
 
 // Moves the pointer to a place in the yard, wherever the picture now has that.
 pub fn point_in_yard(tab: BrowserTab, x: Int, y: Int) {

@@ -1,6 +1,11 @@
+import json
 import random
 import test_tabs { BrowserTab, css, wait }
-import ./player { advice, choose_job, drive_to, load_for_farm, make_trip, open_game, transform_of }
+import ./player {
+  advice, copy_answer, choose_from_board, job_tag, choose_job, drive_to, load_for_farm, make_trip,
+  open_game, transform_of,
+}
+import ./rules/job { first_jobs }
 import ./rules/pose { Lever }
 
 with test_tabs
@@ -42,12 +47,59 @@ test "a crash earns nothing, and nor does a trip that's left for another job" {
 
 test "the last job to be done says that they all are" {
   tab = open_game()
-  tab.store(:local, "progress", `{"done":["beach","school","quarry","mountain","dinosaur"]}`)
+  tab.store(:local, "stars", json.encode(Progress { done: all_jobs[1..] }))
   load_for_farm(tab)
   make_trip(tab)
   expect advice(tab).contains("every job done") and not tab.is_visible("Next job")
   tab.reload()
   expect current_job(tab) == ["Farm"] and done_jobs(tab).size == 6
+}
+
+test "the six-job page's stars and loads are kept, and play goes on through all sixty" {
+  set_time_limit(120s)
+  tab = open_game()
+  names = ["farm", "beach", "school", "quarry", "mountain", "dinosaur"]
+  tab.store(:local, "progress", `{"done":["farm","beach","school","quarry","mountain","dinosaur"]}`)
+  load = `["NAME",{"pose":{"drive":DRIVE,"boom":24,"stick":-600,"bucket":-480,"facing":"forward"},`
+    + `"spots":[["TOOL",{"x":8000,"y":1500,"is_upright":true}]]}]`
+  loads = List.filled_by(6, i => {
+    tool = if i == 0 { "small_bucket" } else { "big_bucket" }
+    load.replace("NAME", names[i]).replace("DRIVE", "{200 + 10 * i}").replace("TOOL", tool)
+  })
+
+  tab.store(:local, "loads", "[{loads.join(",")}]")
+  before = ["progress", "loads"].map(key => tab.stored(:local, key))
+  tab.reload()
+  expect job_tag(tab) == "Job 7: Squeeze" and done_jobs(tab).size == 6
+  for i, job in first_jobs {
+    choose_job(tab, job.label())
+    expect tab.value("Drive") == "{200 + 10 * i}" and tab.value("Boom") == "24"
+    expect tab.is_visible("1 of {job.tools().size} aboard")
+  }
+
+  tab.set_frame_rate(10)
+  choose_from_board(tab, 60)
+  copy_answer(tab, Job.later(60).answer())
+  made = tab.texts(css(".gauge .reading"))
+  make_trip(tab)
+  tab.click("Next job")
+  expect job_tag(tab) == "Job 7: Squeeze"
+  tab.reload()
+  choose_from_board(tab, 60)
+  expect job_tag(tab) == "Job 60: Balance" and tab.count(css(".job-tag .done")) == 1
+  expect tab.texts(css(".gauge .reading")) == made and tab.is_visible("2 of 2 aboard")
+
+  // A tab that still has the old page can read these, and so won't save over them.
+  expect ["progress", "loads"].map(key => tab.stored(:local, key)) == before
+}
+
+test "the job after the sixth is the seventh" {
+  tab = open_game()
+  choose_job(tab, "Dino dig")
+  copy_answer(tab, Job.dinosaur.answer())
+  make_trip(tab)
+  tab.click("Next job")
+  expect job_tag(tab) == "Job 7: Squeeze" and current_job(tab) == []
 }
 
 test "each job keeps its own load, and a moving lever doesn't carry over" {

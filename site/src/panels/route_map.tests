@@ -1,8 +1,9 @@
 import test_tabs { BrowserTab, css }
 import ../player {
-  advice, bend, choose_job, curl_arm, drive_to, load_for_farm, make_trip, open_game, transform_of,
+  advice, bend, choose_from_board, choose_job, curl_arm, drive_to, load_for_farm, make_trip,
+  open_game, transform_of,
 }
-import ../rules/job { first_jobs }
+import ../rules/job { all_jobs }
 
 with test_tabs
 
@@ -29,9 +30,8 @@ test "the map gives the height of each hump" {
 test "no two labels of any job's map overlap, or leave the window" {
   set_time_limit(120s)
   tab = open_game()
-  for job in first_jobs {
-    tab.resize(1280, 800)
-    choose_job(tab, job.label())
+  for job in each(all_jobs.chunks(10).map(jobs => jobs.map(job => job))) {
+    choose_from_board(tab, job.number())
     for width in [320, 360, 390, 700, 1100] {
       tab.resize(width, 800)
       labels = tab.bounding_boxes(css(".route li"))

@@ -10,7 +10,7 @@ header {
   color: var(--ink);
 }
 
-h1 { margin: 0; font-size: 1.35rem; font-weight: 900; white-space: nowrap; }
+h1 { margin: 0 auto 0 0; font-size: 1.35rem; font-weight: 900; white-space: nowrap; }
 
 header :global([role="tablist"]) { gap: 0.15rem; margin: 0; border: 0; box-shadow: none; }
 
@@ -38,15 +38,27 @@ header :global([role="tab"][aria-selected="true"]) { background: var(--ink); col
   color: var(--ink);
 }
 
-.done { background: #17803f; color: white; }
-.done :global(svg) { fill: currentColor; }
+.more {
+  flex: none;
+  height: 2.25rem;
+  margin-right: auto;
+  padding-inline: 0.6rem;
+  border: 2px solid var(--ink);
+  border-radius: 2rem;
+  background: none;
+  color: var(--ink);
+  font-weight: 700;
+}
+
+.more:hover { background: #fff6; }
+.more.playing { background: var(--ink); color: white; }
 
 .extras { display: flex; }
 .extras button { padding-inline: 0.55rem; background: none; color: var(--ink); font-weight: 700; }
 .extras button:hover { background: #fff6; }
 
 /* When room is short, only the job in hand shows its name. */
-@media (max-width: 1199px) {
+@media (max-width: 1259px) {
   .extras span, header :global([aria-selected="false"]) .place {
     position: absolute;
     width: 1px;
@@ -54,11 +66,26 @@ header :global([role="tab"][aria-selected="true"]) { background: var(--ink); col
     clip-path: inset(50%);
   }
 
+  header { column-gap: 0.25rem; }
   header :global([role="tab"][aria-selected="false"]) { padding-inline: 0.35rem; }
 }
 
-@media (max-width: 759px) {
+@media (max-width: 799px) {
   header { flex-wrap: wrap; column-gap: 0; }
   h1 { font-size: 1.15rem; }
-  header > :global([role="tablist"]) { order: 1; flex-basis: 100%; justify-content: space-between; }
+
+  header > :global([role="tablist"]) {
+    order: 1;
+    flex: 1 1 calc(100% - 6rem);
+    justify-content: space-between;
+  }
+
+  .more { order: 2; width: 5.6rem; margin: 0 0 0 0.4rem; padding: 0; }
+}
+
+/* A narrow phone leaves that name to the tag on the picture. */
+@media (max-width: 429px) {
+  .place { position: absolute; width: 1px; overflow: hidden; clip-path: inset(50%); }
+  header > :global([role="tablist"]) { gap: 0; }
+  header :global([role="tab"][aria-selected]) { padding-inline: 0.25rem; }
 }

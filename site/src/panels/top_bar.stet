@@ -1,4 +1,4 @@
-// The title, a tab for each job, and the buttons that aren't part of the loading.
+// The title, a tab for each of the first six jobs, and the buttons that aren't part of the loading.
 import icons { Icon }
 import widgets/dialog
 import widgets/tabs
@@ -6,10 +6,13 @@ import ../game
 import ../progress
 import ../rules/job { Job, first_jobs }
 import ../sound
+import ./board { Board }
 import ./help { Help }
+import ./job_tag { StarOf }
 
 pub view TopBar() {
   var shows_help = false
+  var shows_board = false
 
   <header>
     <h1>"Load the Excavator"</h1>
@@ -22,6 +25,9 @@ pub view TopBar() {
     >
       view label(job) { <JobLabel job={job}/> }
     </tabs.Tabs>
+    <button class="more" class.playing={game.job is :later(_)} on.click={@shows_board = true}>
+      "More jobs"
+    </button>
     <div class="extras">
       <button class="ghost" aria-label="Start over" on.click={await ask_to_start_over()}>
         <Icon name={icons.rotate_ccw}/><span>"Start over"</span>
@@ -40,11 +46,12 @@ pub view TopBar() {
     </div>
   </header>
   if @shows_help { <Help on.close={@shows_help = false}/> }
+  if @shows_board { <Board on.close={@shows_board = false}/> }
 }
 
 view JobLabel(job: Job) {
   if progress.is_done(job) {
-    <span class="number done" role="img" aria-label="Done"><Icon name={icons.star}/></span>
+    <StarOf job={job}/>
   } else {
     <span class="number">"{job.number()}"</span>
   }

@@ -59,8 +59,8 @@ pub fn brief_of(number: Number) -> Brief {
       place: :beach,
       story: "The lifeguard needs a new tower.",
       route: road(8700, 6000, [
-        (28, :weighbridge), (46, :bridge(3500)), (64, :hump(350)), (82, :bridge(3700)),
-        (100, :bridge(3900)),
+        (28, :weighbridge), (50, :bridge(3500)), (68, :hump(350)), (86, :bridge(3700)),
+        (108, :bridge(3900)),
       ]),
       answer: Answer(:forward, 290, (16, -150, -100), [
         lying(:big_bucket, 4500), upright(:breaker, 500), upright(:drill, 8200),
@@ -76,8 +76,8 @@ pub fn brief_of(number: Number) -> Brief {
       place: :quarry,
       story: "The dump trucks are waiting for gravel.",
       route: road(5600, 7400, [
-        (28, :hump(250)), (46, :bridge(4200)), (64, :bridge(4500)), (82, :weighbridge),
-        (100, :hump(200)),
+        (28, :hump(250)), (46, :bridge(4200)), (68, :bridge(4500)), (90, :weighbridge),
+        (108, :hump(200)),
       ]),
       answer: Answer(:forward, 500, (27, -150, -100), [upright(:drill, 1050)]),
     }
@@ -113,8 +113,8 @@ pub fn brief_of(number: Number) -> Brief {
       place: :school,
       story: "The new slide needs a hill.",
       route: road(7700, 7200, [
-        (28, :bridge(3700)), (46, :bridge(3500)), (64, :hump(350)), (82, :weighbridge),
-        (100, :bridge(3800)),
+        (28, :bridge(3700)), (50, :bridge(3500)), (68, :hump(350)), (86, :weighbridge),
+        (108, :bridge(3800)),
       ]),
       answer: Answer(:forward, 390, (15, -150, -110), [
         upright(:big_bucket, 8400), upright(:small_bucket, 5500), upright(:breaker, 1750),
@@ -137,7 +137,7 @@ pub fn brief_of(number: Number) -> Brief {
       story: "A cabin is snowed in up to its roof.",
       route: road(5700, 7800, [
         (28, :hump(200)), (46, :weighbridge), (64, :hump(300)), (82, :bridge(4400)),
-        (100, :bridge(4500)),
+        (104, :bridge(4500)),
       ]),
       answer: Answer(:forward, 520, (29, -145, -100), [lying(:breaker, 1900)]),
     }
@@ -165,8 +165,8 @@ pub fn brief_of(number: Number) -> Brief {
       place: :quarry,
       story: "The rain has flooded the pit.",
       route: road(7400, 7200, [
-        (28, :bridge(3500)), (46, :bridge(3700)), (64, :hump(200)), (82, :bridge(4100)),
-        (100, :weighbridge),
+        (28, :bridge(3500)), (50, :bridge(3700)), (68, :hump(200)), (86, :bridge(4100)),
+        (108, :weighbridge),
       ]),
       answer: Answer(:backward, 550, (8, -150, -120), [
         upright(:big_bucket, 8050), lying(:breaker, 400), upright(:drill, 7450),
@@ -306,8 +306,8 @@ pub fn brief_of(number: Number) -> Brief {
       place: :school,
       story: "The frogs need a pond by the library.",
       route: road(9000, 6000, [
-        (28, :bridge(3900)), (46, :bridge(3500)), (64, :weighbridge), (82, :bridge(3600)),
-        (100, :hump(200)),
+        (28, :bridge(3900)), (50, :bridge(3500)), (72, :weighbridge), (94, :bridge(3600)),
+        (112, :hump(200)),
       ]),
       answer: Answer(:forward, 180, (12, -150, -110), [
         lying(:big_bucket, 6050), upright(:small_bucket, 3450), upright(:breaker, 7850),
@@ -326,8 +326,8 @@ pub fn brief_of(number: Number) -> Brief {
       place: :mountain,
       story: "It's time to build the biggest snowman ever.",
       route: road(11_600, 2400, [
-        (28, :bridge(3400)), (46, :weighbridge), (64, :bridge(3300)), (82, :bridge(3600)),
-        (100, :hump(350)),
+        (28, :bridge(3400)), (50, :weighbridge), (72, :bridge(3300)), (94, :bridge(3600)),
+        (112, :hump(350)),
       ]),
       answer: Answer(:backward, 155, (8, -50, 10), [
         lying(:big_bucket, 3200), lying(:small_bucket, 6300),
@@ -367,8 +367,8 @@ pub fn brief_of(number: Number) -> Brief {
       place: :quarry,
       story: "The trucks need a new ramp.",
       route: road(9500, 5300, [
-        (28, :bridge(3500)), (46, :bridge(4000)), (64, :bridge(3900)), (82, :weighbridge),
-        (100, :bridge(3700)),
+        (28, :bridge(3500)), (50, :bridge(4000)), (72, :bridge(3900)), (94, :weighbridge),
+        (116, :bridge(3700)),
       ]),
       answer: Answer(:backward, 320, (15, -150, -100), [
         upright(:big_bucket, 7550), upright(:breaker, 4950), upright(:drill, 5700),
@@ -389,8 +389,8 @@ pub fn brief_of(number: Number) -> Brief {
       place: :dinosaur,
       story: "The bone hunters need a new camp.",
       route: road(11_700, 2400, [
-        (28, :weighbridge), (46, :hump(400)), (64, :bridge(3800)), (82, :bridge(3600)),
-        (100, :hump(200)),
+        (28, :weighbridge), (46, :hump(400)), (64, :bridge(3800)), (86, :bridge(3600)),
+        (104, :hump(200)),
       ]),
       answer: Answer(:backward, 155, (14, -60, 10), [
         upright(:big_bucket, 3300), lying(:drill, 4550),
@@ -425,8 +425,8 @@ pub fn brief_of(number: Number) -> Brief {
       place: :mountain,
       story: "The rescue dogs need a new kennel.",
       route: road(7700, 6600, [
-        (28, :hump(250)), (46, :weighbridge), (64, :bridge(3500)), (82, :hump(350)),
-        (100, :bridge(3700)),
+        (28, :hump(250)), (46, :weighbridge), (68, :bridge(3500)), (86, :hump(350)),
+        (104, :bridge(3700)),
       ]),
       answer: Answer(:backward, 470, (7, -150, -120), [
         lying(:small_bucket, 350), upright(:breaker, 7800), upright(:drill, 8700),
@@ -446,8 +446,8 @@ pub fn brief_of(number: Number) -> Brief {
       place: :farm,
       story: "A giant pumpkin needs digging up.",
       route: road(11_800, 2500, [
-        (28, :bridge(3700)), (46, :bridge(3900)), (64, :bridge(3800)), (82, :hump(300)),
-        (100, :weighbridge),
+        (28, :bridge(3700)), (50, :bridge(3900)), (72, :bridge(3800)), (90, :hump(300)),
+        (108, :weighbridge),
       ]),
       answer: Answer(:backward, 155, (14, -65, -80), [
         lying(:small_bucket, 4900), upright(:breaker, 3150),

@@ -1,0 +1,53 @@
+// The board of all sixty jobs.
+import icons { Icon }
+import widgets/dialog
+import ../game
+import ../rules/job { Job, all_jobs }
+import ./job_tag { StarOf }
+
+pub view Board(on.close) {
+  <dialog.Dialog class="board" aria-label="All the jobs" on.close={on.close()}>
+    <header>
+      <h2>"All the jobs"</h2>
+      <button class="ghost icon" aria-label="Close" on.click={on.close()}>
+        <Icon name={icons.x}/>
+      </button>
+    </header>
+    <div class="tiles">
+      for job in all_jobs key job.number() {
+        <button
+          id="job-{job.number()}"
+          class="tile"
+          aria-current={job == game.job}
+          autofocus={job == game.job}
+          on.keydown={move_focus(job, event)}
+          on.click={
+            game.choose(job)
+            on.close()
+          }
+        >
+          <strong>"{job.number()} "</strong>
+          <span class="label">{job.label()}</span>
+          <StarOf job={job}/>
+        </button>
+      }
+    </div>
+  </dialog.Dialog>
+}
+
+// Up and Down move by a row, which is as long as board.css makes it.
+fn move_focus(job: Job, event: KeyEvent) {
+  row = if Window.matches_media("(max-width: 699px)") { 3 } else { 6 }
+  number = match event.key {
+    "ArrowLeft" => job.number() - 1
+    "ArrowRight" => job.number() + 1
+    "ArrowUp" => job.number() - row
+    "ArrowDown" => job.number() + row
+    "Home" => 1
+    "End" => all_jobs.size
+    else => return
+  }
+
+  event.prevent_default()
+  if 1 <= number <= all_jobs.size { Window.focus("job-{number}") }
+}

@@ -1,0 +1,75 @@
+import test_tabs { BrowserTab, css }
+import ../player { advice, choose_from_board, drive_to, job_tag, open_game }
+
+with test_tabs
+
+test "the board has all sixty jobs, each with its number, its place or kind, and any star" {
+  tab = open_game()
+  tab.store(:local, "progress", `{"done":["beach"]}`)
+  tab.store(:local, "stars", `{"done":[{"later":59}]}`)
+  tab.click("More jobs")
+  tiles = tab.texts(css(".tile"))
+  expect tiles.size == 60 and tiles[..2] == ["1 Farm", "2 Beach"] and tiles[59] == "60 Balance"
+  expect tiles[5..10] == ["6 Dino dig", "7 Squeeze", "8 Bumps", "9 Balance", "10 Squeeze"]
+  expect tab.texts(css(".tile:has(.done)")) == ["2 Beach", "59 Bumps"]
+  tab.click("Close")
+  expect tab.count(css(".tile")) == 0 and job_tag(tab) == "Job 1: Farm"
+}
+
+test "a later job has its own task, hint, scenery and load" {
+  tab = open_game()
+  choose_from_board(tab, 8)
+  expect job_tag(tab) == "Job 8: Bumps" and tab.count(css(".tile")) == 0
+  expect advice(tab) == "A storm has buried the beach huts. Mind the hump under the lowest bridge!"
+  expect tab.attribute(css("#scene"), "class") is some(names) and names.contains("at-beach")
+  tab.click("Hint")
+  expect advice(tab).ends_with("Face the truck, and park in the middle.")
+  drive_to(tab, 200)
+  choose_from_board(tab, 11)
+  expect tab.value("Drive") == "-460"
+  choose_from_board(tab, 8)
+  expect tab.value("Drive") == "200"
+}
+
+fn press_all(tab: BrowserTab, keys: [Str]) {
+  for key in keys { tab.press(key) }
+}
+
+test "the board works by keyboard, and opens at the job in hand" {
+  tab = open_game()
+  tab.press_in("More jobs", "enter")
+  press_all(tab, ["left", "up", "tab", "right", "down", "down", "left", "up", "enter"])
+  expect job_tag(tab) == "Job 8: Bumps" and tab.is_focused("More jobs")
+  tab.press("enter")
+  expect tab.is_focused("8 Bumps") and tab.texts(css("[aria-current=true]")) == ["8 Bumps"]
+  press_all(tab, ["end", "down", "right"])
+  expect tab.is_focused("60 Balance")
+  press_all(tab, ["home", "escape"])
+  expect tab.count(css(".tile")) == 0 and job_tag(tab) == "Job 8: Bumps"
+}
+
+fn is_in_window(tab: BrowserTab, target: Str, across: Int, down: Int) -> Bool {
+  it = tab.bounding_box(target)
+  0.0 <= it.x and it.x + it.width <= F64(across) and 0.0 <= it.y and it.y + it.height <= F64(down)
+}
+
+test "the board and its button fit any window, and Down goes to the tile below" {
+  set_time_limit(120s)
+  tab = open_game()
+  choose_from_board(tab, 50)
+  for (across, down) in [(320, 568), (390, 800), (667, 375), (800, 600), (1260, 720)] {
+    tab.resize(across, down)
+    expect is_in_window(tab, "More jobs", across, down)
+    expect not tab.overflows_horizontally(css("html"))
+    tab.click("More jobs")
+    targets = [css("dialog"), css("#job-50"), "Close"]
+    expect targets.all(target => is_in_window(tab, target, across, down))
+    expect not tab.overflows_horizontally(css("dialog"))
+    expect not tab.overflows_horizontally(css("#job-5"))
+    tab.press("down")
+    (above, below) = (tab.bounding_box(css("#job-50")), tab.bounding_box(css(".tile:focus")))
+    expect above.height >= 44.0 and below.x == above.x
+    expect above.height < below.y - above.y < 2.0 * above.height
+    tab.click("Close")
+  }
+}

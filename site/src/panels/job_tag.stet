@@ -1,0 +1,16 @@
+// Which job is being played, and a job's star.
+import icons { Icon }
+import ../game
+import ../progress
+import ../rules/job { Job }
+
+// It's in a corner of the picture, which stays in view on a phone when the tabs have scrolled away.
+pub view JobTag() {
+  <p class="job-tag">"Job {game.job.number()}: {game.job.label()}"<StarOf job={game.job}/></p>
+}
+
+pub view StarOf(job: Job) {
+  if progress.is_done(job) {
+    <span class="done" role="img" aria-label="Done"><Icon name={icons.star}/></span>
+  }
+}
