@@ -8,8 +8,8 @@ import ./rules/tools { Tool }
 
 // Ten frames a second is enough to move everything at its full speed. The sound is off, since only
 // a real browser has any.
-pub fn open_game() -> BrowserTab {
-  tab = open_blank_tab()
+pub fn open_game(browser: Str = "tab") -> BrowserTab {
+  tab = open_blank_tab(browser: browser)
   tab.store(:local, "muted", "true")
   tab.visit("/")
   tab.set_frame_rate(10)
@@ -122,7 +122,9 @@ pub fn copy_answer(tab: BrowserTab, answer: Answer) {
   drive_to(tab, 300)
   if answer.pose.facing == :backward { tab.click("Turn round") }
   for lever in copying_order {
-    tab.type(lever.label, "{answer.pose.setting(lever)}")
+    setting = "{answer.pose.setting(lever)}"
+    if tab.value(lever.label) == setting { continue }
+    tab.type(lever.label, setting)
     wait(3s)
   }
 

@@ -27,7 +27,7 @@ p {
   text-wrap: wrap;
 }
 
-.buttons { display: grid; grid-template-columns: 10.5rem 8.5rem; gap: 0.5rem; }
+.buttons { display: grid; grid-template-columns: 8.2rem 7.2rem 7.2rem; gap: 0.5rem; }
 
 button {
   height: 3rem;
@@ -35,10 +35,14 @@ button {
   border-radius: 16px;
   font-size: 1rem;
   font-weight: 800;
+  line-height: 1.1;
+  white-space: normal;
 }
 
+button:first-child { white-space: nowrap; }
 button:last-child { font-size: 1.25rem; }
 
+button[aria-pressed="true"] { background: var(--foreground); color: var(--background); }
 .go, .horn { border: 0; box-shadow: inset 0 -4px #0004; }
 .go:hover, .horn:hover { filter: brightness(0.92); }
 .go { background: #17803f; color: white; }
@@ -52,7 +56,9 @@ button:last-child { font-size: 1.25rem; }
 /* The message has room for three lines, so that the controls below it stay still. */
 @media (max-width: 699px) {
   p { min-height: 4rem; padding-inline: 0.7rem; font-size: 0.92rem; }
-  .buttons { flex-basis: 100%; grid-template-columns: 1fr 1fr; }
+  .buttons { flex-basis: 100%; grid-template-columns: 1.15fr 1fr 1fr; }
+  button { gap: 0.25rem; padding-inline: 0.25rem; font-size: min(1rem, 4.2vw); }
+  button:last-child { font-size: min(1.25rem, 5.2vw); }
 }
 
 /* On an upright phone it stays under the picture, which is 8,300 high to 14,200 wide there. */

@@ -2,6 +2,7 @@
 import icons { Icon }
 import ../game
 import ../progress
+import ../show_me
 import ../sound
 import ../words
 import ./route_map { RouteMap }
@@ -19,10 +20,18 @@ pub view Coach() {
     <p role="status">{advice()}</p>
     <RouteMap/>
     <div class="buttons">
+      <ShowMeButton/>
       <NextButton/>
       <GoButton/>
     </div>
   </div>
+}
+
+// This keeps its place on the road, so that a second press on Next job can't land on it.
+view ShowMeButton() {
+  <button aria-pressed={show_me.is_on} disabled={game.is_on_road} on.click={show_me.toggle()}>
+    <Icon name={icons.eye}/>"Show me"
+  </button>
 }
 
 // This becomes the horn on the road, so that pressing it again and again does no harm.

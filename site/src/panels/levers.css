@@ -17,6 +17,23 @@
   background: var(--lever);
 }
 
+.track { position: relative; display: grid; min-width: 0; }
+
+/* This is the path of the thumb's middle. */
+.rail { position: absolute; inset: 0 0.75rem; z-index: 0; pointer-events: none; }
+
+.mark {
+  position: absolute;
+  inset-block: -0.15rem;
+  width: 6px;
+  translate: -50%;
+  border: 1px solid var(--card);
+  border-radius: 3px;
+  background: var(--foreground);
+}
+
+.mark.matched { inset-block: 0.3rem; width: 1rem; border: 2px solid white; border-radius: 50%; background: #0e9a45; }
+
 .lever input {
   width: 100%;
   min-width: 0;

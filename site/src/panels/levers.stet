@@ -2,7 +2,9 @@
 import browser
 import icons { Icon }
 import ../game
-import ../rules/pose { Lever }
+import ../rules/answer { Answer }
+import ../rules/pose { Lever, Pose }
+import ../show_me
 
 pub view Levers() {
   <section class="panel" aria-label="Digger">
@@ -25,8 +27,7 @@ table direction(lever: Lever, is_up: Bool) -> Str {
   _      | true  => "out"
 }
 
-fn spoken(lever: Lever) -> Text {
-  pose = game.load.pose
+fn spoken(pose: Pose, lever: Lever) -> Text {
   if lever != :drive { return "{pose.degrees(lever).to_fixed(0)} degrees" }
   "{pose.drive} centimeters along the trailer"
 }
@@ -35,9 +36,27 @@ view LeverRow(lever: Lever) {
   <div class="lever for-{lever.name}">
     <span class="name" aria-hidden="true">{lever.label}</span>
     <HoldButton lever={lever} is_up={false}/>
-    <Slider lever={lever}/>
+    <span class="track">
+      if show_me.answer is some(answer) { <Mark lever={lever} answer={answer}/> }
+      <Slider lever={lever}/>
+    </span>
     <HoldButton lever={lever} is_up={true}/>
   </div>
+}
+
+// A step is less than a pixel on some sliders, so the mark turns green when the lever is on it.
+view Mark(lever: Lever, answer: Answer) {
+  live along = F64(answer.pose.setting(lever) - lever.least) / F64(lever.most - lever.least)
+
+  <span class="rail">
+    <span
+      class="mark"
+      class.matched={answer.is_on_mark(game.load.pose, lever)}
+      role="img"
+      aria-label="{lever.label} mark: {spoken(answer.pose, lever)}"
+      style.left="{(100.0 * @along).round_to(2)}%"
+    ></span>
+  </span>
 }
 
 view Slider(lever: Lever) {
@@ -61,7 +80,7 @@ view Slider(lever: Lever) {
   <input
     type="range"
     aria-label={lever.label}
-    aria-valuetext={spoken(lever)}
+    aria-valuetext={spoken(game.load.pose, lever)}
     min={lever.least}
     max={lever.most}
     step={lever.step()}

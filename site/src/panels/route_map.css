@@ -2,7 +2,7 @@
 .route {
   container-type: inline-size;
   position: relative;
-  flex: 0 0 22rem;
+  flex: 0 0 min(22rem, 28vw);
   height: 3.2rem;
   margin-inline: 1rem;
 }

@@ -6,12 +6,14 @@ import ../rules/placing
 import ../rules/pose { parked }
 import ../rules/rig
 import ../rules/solid { Solid }
+import ../show_me
 import ./attachment { Attachment }
 import ./camera
 import ./destination { Confetti, Destination }
 import ./excavator { Excavator }
 import ./knobs { Knobs }
 import ./markings { BridgeLine, Crash, Culprits, DragMe, WheelScales }
+import ./outline { Outline }
 import ./roadworks { Roadworks }
 import ./scenery { Scenery }
 import ./svg { placed }
@@ -45,6 +47,7 @@ pub view Scene() {
         />
         if not game.is_on_road { <Yard/> }
         <Rig key={game.job}/>
+        if show_me.answer is some(answer) { <Outline answer={answer} load={game.load}/> }
         if not game.is_on_road { <Knobs pose={game.load.pose}/> }
         if not hand.is_holding { <FirstSteps/> }
         if hand.carried is some(carried) { <InHand carried={carried}/> }

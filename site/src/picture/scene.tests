@@ -1,6 +1,9 @@
 // Reads the picture back, and compares it with what the rules treat as solid.
 import test_tabs { BrowserTab, css, wait }
-import ../player { bend, choose_job, drive_to, load_for_farm, make_trip, numbers_in, open_game }
+import ../player {
+  bend, choose_from_board, choose_job, drive_to, load_for_farm, make_trip, numbers_in, open_game,
+}
+import ../rules/helpers { made_with_buttons }
 import ../rules/job { Job }
 import ../rules/load { Load }
 import ../rules/pose { Facing, Pose }
@@ -125,6 +128,19 @@ test "each tool is drawn just where it's solid, lying or upright" {
   tab.click("Stand the {name} up")
   expect load.stow(tool, placing.tipped_spot(load, tool) else panic("there's room")) is none
   expect_same(placed_polygons_in(tab, group), shapes_of(load.cargo(), :tool(tool)))
+}
+
+test "the outline is drawn just where the answer's digger and tools would be solid" {
+  job = Job.later(each(12, 19))
+  tab = open_game()
+  choose_from_board(tab, job.number())
+  tab.click("Show me")
+  cargo = made_with_buttons(job.answer()).cargo()
+  pieces = cargo.filter(solid => solid.part is not :tool(_)).map(solid => solid.shape)
+  expect_same(polygons_in(tab, "#outline-digger"), pieces)
+  for tool in job.tools() {
+    expect_same(polygons_in(tab, "#outline-{tool.name}"), shapes_of(cargo, :tool(tool)))
+  }
 }
 
 test "a bridge and a hump are drawn as wide and as high as they're solid" {

@@ -1,6 +1,8 @@
 // A load that does a job, and whether the player's load is a copy of it.
+import ./digger
 import ./pose { Facing, Lever, Pose, notches_per_degree }
 import ./rig
+import ./shape { Shape }
 import ./tools { Spot, Tool }
 
 // It only describes a load, so it weighs nothing and blocks nothing.
@@ -36,6 +38,8 @@ pub fn upright(tool: Tool, x: Int) -> (Tool, Spot) {
 fn shelf_height(x: Int) -> Int {
   if x < rig.neck.left { rig.deck.height } else { rig.neck.height }
 }
+
+pub fn Answer.digger_shapes(self) -> List<Shape> { digger.solids(@pose).map(solid => solid.shape) }
 
 // Whether a lever's slider shows the answer's setting. A slider shows its nearest step, or the
 // upper of two that are as near. Asking for more would shut out a lever that has stopped between
