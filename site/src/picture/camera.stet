@@ -4,13 +4,9 @@ import ../game
 import ../hand
 import ../rules/frame { nearest }
 import ../rules/rig
-import ../rules/shape { Point }
-import ./headroom { usual_top }
-
-// The picture always shows the tools in the yard, and as much of the road as its width has room
-// for.
-const bottom = -1900
-const usual_height = usual_top - bottom
+import ../rules/shape { Point, Shape }
+import ../show_me
+import ./headroom { bottom, usual_height, usual_top }
 
 const margin = 600
 
@@ -19,12 +15,17 @@ const room_for_controls = 335
 
 var usual_width = width_for(Window.size())
 
-// To fit in a tall arm the picture zooms out, and so keeps its size on the page.
+// To fit in a tall arm or a wide outline, the picture zooms out, and so keeps its size on the page.
 pub var top = usual_top
 pub live height = @top - bottom
 pub live width = @usual_width * @height / usual_height
 
-live wanted_top = headroom.top_for(game.load)
+live wanted_top = if show_me.answer is none {
+  headroom.top_for(game.load)
+} else {
+  across = @load_right - @load_left + 2 * margin
+  max(headroom.top_for(game.load), headroom.top_to_span(across, @usual_width))
+}
 
 // A phone shows only the truck and its trailer. Anything wider has room for the ramp too.
 fn width_for(window: (Int, Int)) -> Int {
@@ -38,8 +39,12 @@ var offset = -7100
 
 pub live left = game.distance + @offset
 
-live load_left = game.load.cargo().map(solid => solid.shape.left).min() else 0
-live load_right = game.load.cargo().map(solid => solid.shape.right).max() else 0
+live load_left = @in_view.map(shape => shape.left).min() else 0
+live load_right = @in_view.map(shape => shape.right).max() else 0
+
+// An outline's tools are all on the trailer, and the real ones lie in front of it.
+live in_view: List<Shape> = game.load.cargo().map(solid => solid.shape)
+  + if show_me.answer is some(answer) { answer.digger_shapes() + rig.trailer_shapes } else { [] }
 
 // In the yard, the digger stays in view even if the truck can't. On the road, what's ahead does.
 live wanted_offset = match game.trip {

@@ -1,10 +1,16 @@
+import json
 import random
 import test_tabs { BrowserTab, css, wait }
-import ../player { bend, drive_to, numbers_in, open_game, point_in_yard, resume_in, transform_of }
+import ../player {
+  bend, choose_from_board, job_tag, drive_to, numbers_in, open_game, point_in_yard, resume_in,
+  transform_of,
+}
+import ../rules/delivery { Layout }
 import ../rules/digger
+import ../rules/job { all_jobs }
 import ../rules/load { Load }
 import ../rules/placing
-import ../rules/pose { Lever, Pose }
+import ../rules/pose { Lever, Pose, parked }
 import ../rules/shape { Shape, box }
 import ../rules/tools { Tool }
 
@@ -157,4 +163,52 @@ test "the picture holds still during a drag, and zooms out and back in once it's
 
   bend(tab, "Boom", 40)
   expect shown(tab) == usual
+}
+
+test "on a phone, job 12's whole outline and its axles show without scrolling" {
+  set_time_limit(120s)
+  tab = open_game()
+  tab.resize(390, 800)
+  choose_from_board(tab, 12)
+  wait(3s)
+  usual = shown(tab)
+  tab.click("Show me")
+  wait(3s)
+  expect job_tag(tab) == "Job 12: Balance" and tab.count(css(".silhouette")) == 2
+  expect [".job-tag", ".silhouette", ".digger", "#scene .tool"].all(it => is_in_picture(tab, it))
+  expect tab.bounding_box(css("#outline-digger")).x < tab.bounding_box(css(".trailer")).x - 50.0
+
+  expect tab.texts(css(".strip .reading"))
+    == ["1,800 kg of 11,500", "2,908 kg of 2,100", "3,492 kg of 4,500"]
+  strip = tab.bounding_box(css(".strip"))
+  expect tab.bounding_box(css("h1")).y >= 0.0 and strip.y + strip.height < 800.0
+  expect not tab.overflows_horizontally(css("html"))
+
+  tab.click("Show me")
+  wait(3s)
+  expect shown(tab) == usual
+}
+
+test "every job's outline is in view, with the tools and the digger, wherever that is" {
+  set_time_limit(120s)
+  pose = each(parked, furthest_poses[0], furthest_poses[1], furthest_poses[2])
+  tab = open_game()
+  loads = json.encode(Map.of(all_jobs, job => (job, Layout { pose })))
+  for key in ["loads", "later_loads"] { tab.store(:local, key, loads) }
+  tab.reload()
+  for job in all_jobs {
+    choose_from_board(tab, job.number())
+    tab.click("Show me")
+    expect tab.value("Drive") == "{pose.drive}"
+    var pieces = (digger.solids(pose) + digger.solids(job.answer().pose)).map(solid => solid.shape)
+    for tool, spot in job.answer().spots {
+      pieces.append(tool.shapes(spot) + tool.shapes(placing.yard_spot(tool)))
+    }
+
+    for (across, down) in [(360, 740), (768, 1024)] {
+      tab.resize(across, down)
+      picture = shown(tab)
+      expect pieces.filter(piece => not is_within(piece, picture)) == []
+    }
+  }
 }

@@ -3,6 +3,11 @@ import ../rules/load { Load }
 
 pub const usual_top = 6400
 
+// The picture always shows the tools in the yard, and as much of the road as its width has room
+// for.
+pub const bottom = -1900
+pub const usual_height = usual_top - bottom
+
 // The sky above a tall arm comes in gradually, so that one more notch never makes the picture jump.
 const most_sky = 600
 
@@ -15,4 +20,13 @@ pub fn top_for(load: Load) -> Int {
 
   excess = max(load.height() - usual_top, 0)
   usual_top + excess + min(excess, most_sky)
+}
+
+// The picture keeps its shape as it zooms out, so it has to go this high to be this wide.
+pub fn top_to_span(across: Int, usual_width: Int) -> Int {
+  require usual_width > 0
+  claim usual_width * (result + 1900) >= across * 8300
+  claim usual_width * (result - 1 + 1900) < across * 8300
+
+  bottom + (across * usual_height).ceil_div(usual_width)
 }
