@@ -129,7 +129,10 @@ task keep_load {
   progress.keep(@job, @in_hand.layout())
 }
 
-pub fn start_over() { begin_with(Delivery(@job)) }
+pub fn start_over() {
+  progress.forget_help(@job)
+  begin_with(Delivery(@job))
+}
 
 fn begin_with(take fresh: Delivery) {
   @in_hand = fresh

@@ -1,18 +1,25 @@
-// What's kept after a reload: which jobs have been done, and how each one's load was left.
+// What's kept after a reload: the stars, where there was help, and how each one's load was left.
 import json { Json }
 import storage
 import ./rules/delivery { Layout }
 import ./rules/job { Job, all_jobs }
+import ./rules/stars { Star, Stars }
 
 // A tab that's still running the six-job page can't read a later job's name, and would save over
-// any slot that had one. So "progress" and "loads" hold only the first six.
+// any slot that had one. So its two slots, "progress" and "loads", never do.
 data Progress { done: List<Job> = [] }
 Progress is Json
 
+// These are that page's stars, which are all gold. They're only read.
 live saved = storage.slot("progress", Progress {})
-live stars = storage.slot("stars", Progress {})
 
-pub fn is_done(job: Job) -> Bool { @saved.value.done.has(job) or @stars.value.done.has(job) }
+live stars = storage.slot("stars", Stars())
+
+pub fn star_of(job: Job) -> Star? {
+  if @saved.value.done.has(job) { :gold } else { @stars.value.earned.get(job) }
+}
+
+fn is_done(job: Job) -> Bool { star_of(job) is not none }
 
 pub live first_to_do = all_jobs.first_where(job => not is_done(job))
 
@@ -22,8 +29,14 @@ pub fn job_after(job: Job) -> Job? {
     else try @first_to_do
 }
 
-pub fn record(job: Job) {
-  @stars.change(it => if not it.done.has(job) { it.done.push(job) })
+pub fn record(job: Job) { @stars.change(it => it.arrive(job)) }
+
+pub fn had_help(job: Job) -> Bool { @stars.value.helped.has(job) }
+
+pub fn note_help(job: Job) { @stars.change(it => it.note_help(job)) }
+
+pub fn forget_help(job: Job) {
+  if had_help(job) { @stars.change(it => it.start_over(job)) }
 }
 
 // The loads have slots of their own, so that one which can't be read doesn't cost any stars.

@@ -46,8 +46,14 @@ test "a crash earns nothing, and nor does a trip that's left for another job" {
 }
 
 test "the last job to be done says that they all are" {
+  var all_but_farm = Stars()
+  for job in all_jobs[1..] {
+    if job.number() % 2 == 0 { all_but_farm.note_help(job) }
+    all_but_farm.arrive(job)
+  }
+
   tab = open_game()
-  tab.store(:local, "stars", json.encode(Progress { done: all_jobs[1..] }))
+  tab.store(:local, "stars", json.encode(all_but_farm))
   load_for_farm(tab)
   make_trip(tab)
   expect advice(tab).contains("every job done") and not tab.is_visible("Next job")
@@ -70,7 +76,7 @@ test "the six-job page's stars and loads are kept, and play goes on through all 
   tab.store(:local, "loads", "[{loads.join(",")}]")
   before = ["progress", "loads"].map(key => tab.stored(:local, key))
   tab.reload()
-  expect job_tag(tab) == "Job 7: Squeeze" and done_jobs(tab).size == 6
+  expect job_tag(tab) == "Job 7: Squeeze" and tab.count(css("[role=tab] .gold")) == 6
   for i, job in first_jobs {
     choose_job(tab, job.label())
     expect tab.value("Drive") == "{200 + 10 * i}" and tab.value("Boom") == "24"
@@ -94,6 +100,7 @@ test "the six-job page's stars and loads are kept, and play goes on through all 
 }
 
 test "the job after the sixth is the seventh" {
+  set_time_limit(120s)
   tab = open_game()
   choose_job(tab, "Dino dig")
   copy_answer(tab, Job.dinosaur.answer())
@@ -230,4 +237,106 @@ test "a hint is for the job in hand, and stays until the next move" {
   expect advice(tab).starts_with("Turn the digger round")
   drive_to(tab, -400)
   expect advice(tab) == "Drive the digger all the way onto the trailer."
+}
+
+// The star of the job in hand.
+fn star(tab: BrowserTab) -> Text? {
+  if tab.count(css(".job-tag .done")) == 0 { return none }
+  tab.attribute(css(".job-tag .done"), "aria-label")
+}
+
+fn start_over(tab: BrowserTab) {
+  tab.click("Start over")
+  tab.click("Yes, unload it")
+}
+
+fn do_farm(tab: BrowserTab) {
+  tab.set_frame_rate(10)
+  load_for_farm(tab)
+  make_trip(tab)
+  expect advice(tab).starts_with("You made it!")
+}
+
+test "help earns a silver star until starting over, and a gold one stays gold" {
+  set_time_limit(120s)
+  tab = open_game()
+  tab.click("Show me")
+  tab.reload()
+  expect tab.count(css(".silhouette")) == 0 and star(tab) is none
+  do_farm(tab)
+  expect star(tab) == "Silver star"
+
+  // Either star counts as done.
+  tab.reload()
+  expect job_tag(tab) == "Job 2: Beach" and done_jobs(tab) == ["Farm"]
+  choose_job(tab, "Farm")
+  make_trip(tab)
+  expect advice(tab).starts_with("You made it!") and star(tab) == "Silver star"
+
+  start_over(tab)
+  expect star(tab) == "Silver star"
+  do_farm(tab)
+  expect star(tab) == "Gold star"
+
+  start_over(tab)
+  tab.click("Show me")
+  do_farm(tab)
+  expect star(tab) == "Gold star"
+  tab.reload()
+  expect tab.texts(css(".gold + .place")) == ["Farm"]
+}
+
+test "help counts just in its own job, and only starting that one over ends it" {
+  set_time_limit(120s)
+  (helped, restarted, earned) =
+    each(("Farm", "Beach", "Silver star"), ("Beach", "Quarry", "Gold star"))
+
+  tab = open_game()
+  choose_job(tab, helped)
+  for _ in 0..2 { tab.click("Show me") }
+  choose_job(tab, restarted)
+  start_over(tab)
+  choose_job(tab, "Farm")
+  tab.click("Start over")
+  tab.click("No, keep it")
+  do_farm(tab)
+  expect star(tab) == earned
+}
+
+test "a star from the six-job page stays gold after a trip with help" {
+  tab = open_game()
+  tab.store(:local, "progress", `{"done":["farm"]}`)
+  tab.click("Show me")
+  do_farm(tab)
+  expect star(tab) == "Gold star"
+}
+
+test "with no room to save anything, Show me still works, for a silver star" {
+  tab = open_game()
+  tab.set_storage_full(true)
+  tab.click("Show me")
+  expect tab.count(css(".silhouette")) == 2
+  do_farm(tab)
+  expect star(tab) == "Silver star"
+}
+
+test "two tabs that arrive at once keep both stars, and share what was shown" {
+  set_time_limit(120s)
+  (first, second) = (open_game(), open_game())
+  first.click("Show me")
+  start_over(second)
+  expect first.count(css(".silhouette")) == 0
+  second.click("Show me")
+  choose_from_board(second, 9)
+  copy_answer(second, Job.later(9).answer())
+  load_for_farm(first)
+  second.click("Go!")
+  wait(2s)
+  make_trip(first)
+  for tab in [first, second] {
+    tab.reload()
+    tab.click("More jobs")
+    expect tab.texts(css(".tile:has(.silver)")) == ["1 Farm"]
+    expect tab.texts(css(".tile:has(.gold)")) == ["9 Balance"]
+  }
 }

@@ -6,12 +6,13 @@ with test_tabs
 test "the board has all sixty jobs, each with its number, its place or kind, and any star" {
   tab = open_game()
   tab.store(:local, "progress", `{"done":["beach"]}`)
-  tab.store(:local, "stars", `{"done":[{"later":59}]}`)
+  tab.store(:local, "stars", `{"earned":[[{"later":59},"silver"]]}`)
   tab.click("More jobs")
   tiles = tab.texts(css(".tile"))
   expect tiles.size == 60 and tiles[..2] == ["1 Farm", "2 Beach"] and tiles[59] == "60 Balance"
   expect tiles[5..10] == ["6 Dino dig", "7 Squeeze", "8 Bumps", "9 Balance", "10 Squeeze"]
-  expect tab.texts(css(".tile:has(.done)")) == ["2 Beach", "59 Bumps"]
+  expect tab.texts(css(".tile:has(.gold)")) == ["2 Beach"]
+  expect tab.texts(css(".tile:has(.silver)")) == ["59 Bumps"] and tab.count(css(".tile .done")) == 2
   tab.click("Close")
   expect tab.count(css(".tile")) == 0 and job_tag(tab) == "Job 1: Farm"
 }

@@ -21,6 +21,10 @@ pub view Help(on.close) {
         "Humps lift the load and make its tail dip, so leave a little room."
       </Step>
     </ol>
+    <p>
+      "Stuck? " <strong>"Show me"</strong>
+      " draws a load to copy, for a silver star. Start over and do it by yourself for a gold one."
+    </p>
     <button class="primary" on.click={on.close()}>"Let's play"</button>
   </dialog.Dialog>
 }

@@ -24,10 +24,10 @@
   place-items: center;
   width: 1.55rem;
   height: 1.55rem;
-  border-radius: 50%;
-  background: #17803f;
-  color: white;
-  font-size: 1rem;
+  font-size: 1.1rem;
 }
 
-.done :global(svg) { fill: currentColor; }
+/* A gold star is solid, on a disc. A silver one is hollow, on a square. */
+.gold { border-radius: 50%; background: #17803f; color: #ffd83d; }
+.gold :global(svg) { fill: currentColor; }
+.silver { border-radius: 0.3rem; background: #566070; color: #e9edf2; }

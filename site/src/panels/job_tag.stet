@@ -10,7 +10,13 @@ pub view JobTag() {
 }
 
 pub view StarOf(job: Job) {
-  if progress.is_done(job) {
-    <span class="done" role="img" aria-label="Done"><Icon name={icons.star}/></span>
+  if progress.star_of(job) is some(star) {
+    <span
+      class="done {star.name}"
+      role="img"
+      aria-label={if star == :gold { "Gold star" } else { "Silver star" }}
+    >
+      <Icon name={icons.star}/>
+    </span>
   }
 }

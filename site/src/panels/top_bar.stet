@@ -50,7 +50,7 @@ pub view TopBar() {
 }
 
 view JobLabel(job: Job) {
-  if progress.is_done(job) {
+  if progress.star_of(job) is not none {
     <StarOf job={job}/>
   } else {
     <span class="number">"{job.number()}"</span>
