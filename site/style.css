@@ -7,6 +7,7 @@
   --font-sans: ui-rounded, "SF Pro Rounded", "Nunito", "Varela Round", system-ui, sans-serif;
   --ink: #2b2622;
   --strip-height: 3.2rem;
+  --tag-height: 1.7rem;
   --good: light-dark(#17803f, #4ade80);
   --bad: light-dark(#d3271a, #ff7b6e);
 }
@@ -48,12 +49,12 @@
   .panel:last-child { grid-column: 1 / -1; }
 }
 
-.stage { position: relative; }
+.tagged { position: relative; }
 
 /* On a phone the picture and the axles stay in view while the controls scroll under them. */
 @media (max-width: 699px) and (min-height: 600px) {
   .stage { position: sticky; top: 0; z-index: 1; }
-  :root { scroll-padding-top: calc(60vw + var(--strip-height) + 4rem); }
+  :root { scroll-padding-top: calc(60vw + var(--tag-height) + var(--strip-height) + 4rem); }
 }
 
 .panel {

@@ -15,7 +15,10 @@ view Page() {
   <main on.pointerup={sound.wake()} on.keydown={sound.wake()}>
     <TopBar/>
     <tabs.Panel id="jobs" aria-label="Job {game.job.number()}">
-      <div class="stage"><Scene/><JobTag/><AxleStrip/></div>
+      <div class="stage">
+        <div class="tagged"><JobTag/><Scene/></div>
+        <AxleStrip/>
+      </div>
       <Coach/>
       <fieldset class="panels" aria-label="Controls" disabled={game.is_on_road}>
         <Levers/>

@@ -69,7 +69,7 @@ button[aria-pressed="true"] { background: var(--foreground); color: var(--backgr
 
   p {
     position: sticky;
-    top: calc(100vw * 8300 / 14200 + var(--strip-height));
+    top: calc(100vw * 8300 / 14200 + var(--tag-height) + var(--strip-height));
     z-index: 1;
     margin: 0.6rem 0.75rem 0.5rem;
   }

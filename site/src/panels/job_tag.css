@@ -1,22 +1,35 @@
+/* Nothing is ever in this corner of a wide picture. */
 .job-tag {
   position: absolute;
-  top: 0.35rem;
-  right: 0.5rem;
+  bottom: 0.2rem;
+  left: 0.3rem;
   display: flex;
   align-items: center;
   gap: 0.35rem;
-  height: 1.7rem;
+  height: var(--tag-height);
   margin: 0;
   padding: 0 0.6rem;
   border-radius: 1rem;
   background: #fffc;
   color: var(--ink);
-  font-size: min(1rem, 3.4vw);
+  font-size: min(1rem, 1.9vw);
   font-weight: 800;
   pointer-events: none;
 }
 
-.job-tag .done { margin-right: -0.5rem; }
+.job-tag .done { width: 1.3rem; height: 1.3rem; font-size: 0.95rem; }
+
+/* A phone's picture has no corner to spare, so the tag goes above it. */
+@media (max-width: 639px), (max-width: 699px) and (min-height: 500px) {
+  .job-tag {
+    position: static;
+    justify-content: center;
+    border-radius: 0;
+    background: var(--card);
+    color: var(--foreground);
+    font-size: 0.92rem;
+  }
+}
 
 .done {
   display: grid;

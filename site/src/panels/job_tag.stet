@@ -4,7 +4,7 @@ import ../game
 import ../progress
 import ../rules/job { Job }
 
-// It's in a corner of the picture, which stays in view on a phone when the tabs have scrolled away.
+// It goes with the picture, which stays in view on a phone when the tabs have scrolled away.
 pub view JobTag() {
   <p class="job-tag">"Job {game.job.number()}: {game.job.label()}"<StarOf job={game.job}/></p>
 }

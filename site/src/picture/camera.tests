@@ -7,7 +7,7 @@ import ../player {
 }
 import ../rules/delivery { Layout }
 import ../rules/digger
-import ../rules/job { all_jobs }
+import ../rules/job { Job, all_jobs }
 import ../rules/load { Load }
 import ../rules/placing
 import ../rules/pose { Lever, Pose, parked }
@@ -175,7 +175,7 @@ test "on a phone, job 12's whole outline and its axles show without scrolling" {
   tab.click("Show me")
   wait(3s)
   expect job_tag(tab) == "Job 12: Balance" and tab.count(css(".silhouette")) == 2
-  expect [".job-tag", ".silhouette", ".digger", "#scene .tool"].all(it => is_in_picture(tab, it))
+  expect [".silhouette", ".digger", "#scene .tool"].all(it => is_in_picture(tab, it))
   expect tab.bounding_box(css("#outline-digger")).x < tab.bounding_box(css(".trailer")).x - 50.0
 
   expect tab.texts(css(".strip .reading"))
@@ -209,6 +209,34 @@ test "every job's outline is in view, with the tools and the digger, wherever th
       tab.resize(across, down)
       picture = shown(tab)
       expect pieces.filter(piece => not is_within(piece, picture)) == []
+    }
+  }
+}
+
+test "the job's tag is in the window, and never covers the digger or a tool" {
+  set_time_limit(120s)
+  tab = open_game()
+  tab.store(:local, "progress", `{"done":["dinosaur"]}`)
+  for pose in [
+    parked,
+    Pose { ..furthest_poses[0], drive: 300 },
+    furthest_poses[1],
+    furthest_poses[2],
+  ] {
+    tab.store(:local, "loads", json.encode(Map.of([Job.dinosaur], job => (job, Layout { pose }))))
+    tab.reload()
+    choose_from_board(tab, 6)
+    for (across, down) in [
+      (320, 568), (390, 800), (568, 320), (667, 375), (700, 1000), (1280, 720),
+    ] {
+      tab.resize(across, down)
+      tag = tab.bounding_box(css(".job-tag"))
+      expect tag.y >= 0.0 and tag.y + tag.height <= F64(down)
+
+      // A group's box is looser than what's drawn, and nothing is drawn outside the picture.
+      if tag.y + tag.height <= tab.bounding_box(css("#scene")).y { continue }
+      covered = tab.bounding_boxes(css(".digger, #scene .tool")).filter(it => it.overlaps(tag))
+      expect (pose, across, covered) == (pose, across, [])
     }
   }
 }
