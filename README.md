@@ -17,7 +17,7 @@ It's written in Stet, whose pages are experimental. It has only been tried in Ch
 - If you're stuck, **Show me** draws an outline of an answer and marks its setting on each slider. Arriving then earns a silver star instead of a gold one, until you **Start over** in that job.
 - **More jobs** opens a board of all sixty.
 
-The sliders and buttons work from the keyboard, and can put a tool wherever dragging can. They move a lever by a degree or 5 cm. Dragging is finer, but no job needs that. The stars, each job's load and the sound switch are kept in the browser.
+The sliders and buttons work from the keyboard, and can put a tool wherever dragging can. They move a lever by a degree or 5 cm. Dragging is finer, but no job needs that. The stars, where **Show me** was pressed, each job's load and the sound switch are kept in the browser.
 
 ## The jobs
 
@@ -69,7 +69,13 @@ How the truck and the trailer lean on a hump, the shape of a hump, which part ge
 
 **Every part of the digger can be seen and dragged, however high the arm is raised.** It's proved that the height which the picture heads for is at or above every corner of the load, and is the usual 6.4 m whenever the load fits under that. That the picture gets there, that in the yard it takes in the knobs and both ends of the digger, that it keeps the tools, and that a drag takes what's under the pointer, are only tested.
 
-It's also tested that each job can be done by a player's own moves, that the buttons reach every spot, and that a load comes back from a reload as it was. The page's tests cover the controls, dragging, interrupted gestures, the figures and messages, saved progress and small screens. The sounds are run by a test, but nobody has listened to them. The colors, such as the dotted line's against each sky, have only been looked at.
+**Every job can be done, and a copy of what Show me draws arrives.** That's tested for each of the sixty, by the rules and again through the page's sliders and buttons. So is each rule under "The jobs". A Balance job is tried with the usual fold at every centimeter, either way round. It's proved that the digger counts as a copy just when it faces the answer's way and each lever is within half a step of its mark. The gate checks that every such load is all green in the yard, and drives one for each job. slow/every_copy.stet drives all of them, some 11,000, in about ten minutes. That the outline, its colors and the marks are drawn from the answer is only tested.
+
+**Show me changes nothing but the picture.** That's only tested, by playing the same random game with it and without it. It's proved that the zoom which the picture heads for is wide enough for the stretch that it's asked to show. That this takes in the outline, the digger and the tools is tested for every job.
+
+**No star is ever lost, and a gold one never turns silver.** It's proved of every change that the page can make to the stars. So is that arriving earns gold unless the job has had help, that it leaves other jobs' stars alone, and that starting over forgets the help in just that job. That the buttons reach these rules, that the stars are saved, and that the six-job page's stars count as gold, are only tested. The browser has no lock on its storage, so if two tabs save within a few milliseconds, one's change can be missed.
+
+It's also tested that the buttons reach every spot, and that a load comes back from a reload as it was. The page's tests cover the controls, dragging, interrupted gestures, the figures and messages, saved progress and small screens. The sounds are run by a test, but nobody has listened to them. The colors, such as the dotted line's against each sky, have only been looked at.
 
 ## What was decided where the brief is silent
 
@@ -91,18 +97,21 @@ It's also tested that each job can be done by a player's own moves, that the but
 - The map gives each bridge's height in meters, and each hump's in centimeters.
 - On a phone, the three axles' weights and limits are just under the picture. If it's upright and at least 600 pixels high, they and the message stay in view as the controls scroll.
 - Every job is open from the start. The page opens at the first that has no star of either kind. No star is ever lost, a gold one never turns silver, and those from before there were two kinds are gold.
-- The outline is only a picture, and isn't shown on the road. Pressing **Show me** isn't a move. The outline goes when it's pressed again, or on **Start over**, a reload or a change of job.
-- A tool's outline turns green when the tool is exactly there. The digger's does when it faces the right way and every slider shows its mark, which allows up to half a step. A bump or a held button leaves a lever between steps, and a tap then moves it by a whole one, so the buttons alone might never get it any closer.
+- The tabs are the first six jobs. A tag with the picture gives the number, the place or kind, and the star of the job that's being played. On the board, a later job goes by its kind, and the arrow keys move between jobs.
+- A gold star is solid, on a disc. A silver one is hollow, on a square.
+- The outline is only a picture, and isn't shown on the road. Pressing **Show me** isn't a move. The outline goes when it's pressed again, or on **Start over**, a reload or a change of job. The button is disabled on the road. Starting over in another tab hides the outline too.
+- While there's an outline, the picture zooms out as far as it must to show that, the digger, the trailer and the tools. A phone may leave out the truck.
+- A tool's outline turns green when the tool is exactly there. The digger's does when it faces the right way and every slider shows its mark, which allows up to half a step. A bump or a held button leaves a lever between steps, and a tap then moves it by a whole one, so the buttons alone might never get it any closer. A mark turns green when its slider is on it.
 - A reload ends a trip, and the load is back in the yard. If two tabs play the same job, the last move is the one that's kept.
 
 ## The code
 
 | In site/src | |
 |-|-|
-| rules/ | Shapes, the machines, the load, the scales, the trip, the jobs, the delivery that ties a job to its load and trip, and the controls that tie the levers to the page's message. There are no vars or views here. |
-| game.stet, hand.stet, progress.stet | The state: the levers and the trip, dragging, and what's saved. |
+| rules/ | Shapes, the machines, the load, the scales, the trip, the jobs and their answers, the stars, the delivery that ties a job to its load and trip, and the controls that tie the levers to the page's message. Jobs 7 to 60 are in catalog.stet. There are no vars or views here. |
+| game.stet, hand.stet, show_me.stet, progress.stet | The state: the levers and the trip, dragging, the outline, and what's saved. |
 | picture/ | The SVG, whose outlines are the rules' own shapes. |
 | panels/ | The controls and the readouts. |
 | words.stet, sound.stet | What the page says, and its noises. |
 
-The page uses Stet's look, icons, tabs and dialogs. It leaves out toasts, because advice has to stay until a slow reader has finished it; shortcuts, because the sliders already take the arrow keys; tooltips, because a finger can't hover; extra/zoomable, because a drag in the picture moves the digger; and extra/undo, because any move can simply be made backward.
+The page uses Stet's look, icons, tabs and dialogs. It leaves out toasts, because advice has to stay until a slow reader has finished it; shortcuts, because the sliders already take the arrow keys; tooltips, because a finger can't hover; extra/zoomable, because a drag in the picture moves the digger; widgets/list_keys, because the board is a grid and not a list; and extra/undo, because any move can simply be made backward.
