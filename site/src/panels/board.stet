@@ -37,7 +37,7 @@ pub view Board(on.close) {
 
 // Up and Down move by a row, which is as long as board.css makes it.
 fn move_focus(job: Job, event: KeyEvent) {
-  row = if Window.matches_media("(max-width: 699px)") { 3 } else { 6 }
+  row = if Window.size().0 < 700 { 3 } else { 6 }
   number = match event.key {
     "ArrowLeft" => job.number() - 1
     "ArrowRight" => job.number() + 1
