@@ -69,11 +69,11 @@ How the truck and the trailer lean on a hump, the shape of a hump, which part ge
 
 **Every part of the digger can be seen and dragged, however high the arm is raised.** It's proved that the height which the picture heads for is at or above every corner of the load, and is the usual 6.4 m whenever the load fits under that. That the picture gets there, that in the yard it takes in the knobs and both ends of the digger, that it keeps the tools, and that a drag takes what's under the pointer, are only tested.
 
-**Every job can be done, and a copy of what Show me draws arrives.** That's tested for each of the sixty, by the rules and again through the page's sliders and buttons. So is each rule under "The jobs". A Balance job is tried with the usual fold at every centimeter, either way round. It's proved that the digger counts as a copy just when it faces the answer's way and each lever is within half a step of its mark. The gate checks that every such load is all green in the yard, and drives one for each job. slow/every_copy.stet drives all of them, some 11,000, in about ten minutes. That the outline, its colors and the marks are drawn from the answer is only tested.
+**Every job can be done, and a copy of what Show me draws arrives.** That's tested for each of the sixty, by the rules and again through the page's sliders and buttons. So is each rule under "The jobs". A Balance job is tried with the usual fold at every centimeter, either way round. It's proved that the digger counts as a copy just when it faces the answer's way and each lever is within half a step of its mark. The gate checks that every such load is all green in the yard, and drives one for each job. slow/every_copy.stet drives all of them, some 10,500, in about ten minutes. That the outline, its colors and the marks are drawn from the answer is only tested.
 
-**Show me changes nothing but the picture.** That's only tested, by playing the same random game with it and without it. It's proved that the zoom which the picture heads for is wide enough for the stretch that it's asked to show. That this takes in the outline, the digger and the tools is tested for every job.
+**Show me never changes the load, the readings, what's refused or where a trip stops.** That's only tested, by playing the same random game with it and without it. It's proved that the zoom which the picture heads for is wide enough for the stretch that it's asked to show. That this takes in the outline, the digger and the tools is tested for every job.
 
-**No star is ever lost, and a gold one never turns silver.** It's proved of every change that the page can make to the stars. So is that arriving earns gold unless the job has had help, that it leaves other jobs' stars alone, and that starting over forgets the help in just that job. That the buttons reach these rules, that the stars are saved, and that the six-job page's stars count as gold, are only tested. The browser has no lock on its storage, so if two tabs save within a few milliseconds, one's change can be missed.
+**No star is ever lost, and a gold one never turns silver.** It's proved of every rule that changes the stars. So is that arriving earns gold unless the job has had help, that it leaves other jobs' stars alone, and that starting over forgets the help in just that job. That the buttons reach these rules, that the stars are saved, and that the six-job page's stars count as gold, are only tested. The browser has no lock on its storage, so if two tabs save within a few milliseconds, one's change can be missed.
 
 It's also tested that the buttons reach every spot, and that a load comes back from a reload as it was. The page's tests cover the controls, dragging, interrupted gestures, the figures and messages, saved progress and small screens. The sounds are run by a test, but nobody has listened to them. The colors, such as the dotted line's against each sky, have only been looked at.
 
