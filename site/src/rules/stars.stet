@@ -19,14 +19,20 @@ pub Stars is Json
 pub fn Stars.new() -> Stars { Stars {} }
 
 pub fn Stars.note_help(edit self, job: Job) {
-  claim every other: Job { @helped.has(other) == (other == job or (old @helped).has(other)) }
+  claim every other: Job {
+    @helped.has(other) == (other == job or (old @helped).has(other))
+  }
+
   claim identical(@earned, old @earned)
 
   _ = @helped.add(job)
 }
 
 pub fn Stars.start_over(edit self, job: Job) {
-  claim every other: Job { @helped.has(other) == (other != job and (old @helped).has(other)) }
+  claim every other: Job {
+    @helped.has(other) == (other != job and (old @helped).has(other))
+  }
+
   claim identical(@earned, old @earned)
 
   _ = @helped.swap_remove(job)
@@ -35,7 +41,10 @@ pub fn Stars.start_over(edit self, job: Job) {
 pub fn Stars.arrive(edit self, job: Job) {
   spec was_gold = (old @earned).get(job) == :gold
   claim @earned.get(job) == if @helped.has(job) and not was_gold { Star.silver } else { Star.gold }
-  claim every other: Job { other == job or @earned.get(other) == (old @earned).get(other) }
+  claim every other: Job {
+    other == job or @earned.get(other) == (old @earned).get(other)
+  }
+
   claim identical(@helped, old @helped)
 
   if not @helped.has(job) {
