@@ -12,12 +12,12 @@ It's written in Stet, whose pages are experimental. It has only been tried in Ch
 
 - Drag the tracks to drive, and the boom, the stick or the bucket to bend the arm. **Turn round** faces the digger the other way.
 - Drag a tool into a gap, or back down to the yard. Tap it to stand it up or lay it down.
-- Keep under the dotted line, and keep the three scales green.
+- Keep under the dotted line, and keep the three scales green. The **kg** and **lb** switch on the Scales panel puts every weight in kilograms or in pounds.
 - Leave room for humps, which the yard doesn't warn about. They lift the load, dip its tail and rock the cab.
 - If you're stuck, **Show me** draws an outline of an answer and marks its setting on each slider. Arriving then earns a silver star instead of a gold one, until you **Start over** in that job.
 - **More jobs** opens a board of all sixty.
 
-The sliders and buttons work from the keyboard, and can put a tool wherever dragging can. They move a lever by a degree or 5 cm. Dragging is finer, but no job needs that. The stars, where **Show me** was pressed, each job's load and the sound switch are kept in the browser.
+The sliders and buttons work from the keyboard, and can put a tool wherever dragging can. They move a lever by a degree or 5 cm. Dragging is finer, but no job needs that. The stars, where **Show me** was pressed, each job's load, the unit and the sound switch are kept in the browser.
 
 ## The jobs
 
@@ -95,13 +95,17 @@ It's also tested that the buttons reach every spot, and that a load comes back f
 - Nobody travels on a load, so the digger's cab is empty from **Go!** until it's back in the yard.
 - Every message calls the bucket on the arm "the digger's bucket".
 - The map gives each bridge's height in meters, and each hump's in centimeters.
+- The page starts in kg. The unit is for every job and every open tab, and lasts through reloads and **Start over**. Switching works in the yard and on the road. It isn't a move or help, and a message that's up stays up, in the new unit. Heights stay in meters.
+- A kilogram is 2.20462 pounds, and every weight shown is less than a pound from the exact figure. The total, the limits and the tools are rounded to the nearest pound, so the total holds still while weight shifts. So is each axle, unless the three then wouldn't add up to the total. In that case one is rounded the other way, but never the one with the least to spare. The weighbridge's figure is that axle's reading less its limit, as the scales show them.
 - On a phone, the three axles' weights and limits are just under the picture. If it's upright and at least 600 pixels high, they and the message stay in view as the controls scroll.
 - Every job is open from the start. The page opens at the first that has no star of either kind. No star is ever lost, a gold one never turns silver, and those from before there were two kinds are gold.
 - The tabs are the first six jobs. A tag with the picture gives the number, the place or kind, and the star of the job that's being played. On the board, a later job goes by its kind, and the arrow keys move between jobs.
+- On the board, each of the first six jobs, and each kind of later one, has its own color and small picture. The job that's being played is yellow, with a thick ring.
 - A gold star is solid, on a disc. A silver one is hollow, on a square.
 - The outline is only a picture, and isn't shown on the road. Pressing **Show me** isn't a move. The outline goes when it's pressed again, or on **Start over**, a reload or a change of job. The button is disabled on the road. Starting over in another tab hides the outline too.
 - While there's an outline, the picture zooms out as far as it must to show that, the digger, the trailer and the tools. A phone may leave out the truck.
-- A tool's outline turns green when the tool is exactly there. The digger's does when it faces the right way and every slider shows its mark, which allows up to half a step. A bump or a held button leaves a lever between steps, and a tap then moves it by a whole one, so the buttons alone might never get it any closer. A mark turns green when its slider is on it.
+- The sliders are in the order Drive, Bucket, Stick, Boom. Sending them to their marks from the top down, with **Turn round** after Drive if it's needed, copies any job's digger from a fresh start within two rounds.
+- A tool's outline is dashed, in the tool's own color, and turns solid green when the tool is exactly there. The digger's does when it faces the right way and every slider shows its mark, which allows up to half a step. A bump or a held button leaves a lever between steps, and a tap then moves it by a whole one, so the buttons alone might never get it any closer. A mark turns green when its slider is on it.
 - A reload ends a trip, and the load is back in the yard. If two tabs play the same job, the last move is the one that's kept.
 
 ## The code
