@@ -41,12 +41,13 @@
   max-width: 90rem;
   margin: 0 auto;
   padding: 0 0.75rem 0.75rem;
-  border: 0;
-  min-width: 0;
 }
 
+/* These panels are disabled on the road, where the Scales panel's switch still works. */
+.panels > fieldset { display: contents; }
+
 @media (min-width: 740px) and (max-width: 1103px) {
-  .panel:last-child { grid-column: 1 / -1; }
+  .panels > .panel:last-child { grid-column: 1 / -1; }
 }
 
 .tagged { position: relative; }

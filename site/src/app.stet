@@ -20,11 +20,13 @@ view Page() {
         <AxleStrip/>
       </div>
       <Coach/>
-      <fieldset class="panels" aria-label="Controls" disabled={game.is_on_road}>
-        <Levers/>
-        <Toolbox/>
+      <div class="panels">
+        <fieldset aria-label="Controls" disabled={game.is_on_road}>
+          <Levers/>
+          <Toolbox/>
+        </fieldset>
         <Gauges/>
-      </fieldset>
+      </div>
     </tabs.Panel>
     <dialog.ConfirmDialog/>
   </main>

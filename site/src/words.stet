@@ -7,6 +7,7 @@ import ./rules/scales { Axle }
 import ./rules/solid { Part }
 import ./rules/tools { Tool }
 import ./rules/trip { Mishap, Trip }
+import ./rules/units { Unit }
 
 // A height is rounded up, so a load that's too tall never shows the same number as the bridge.
 pub fn meters(millimeters: Int) -> Text {
@@ -16,7 +17,10 @@ pub fn meters(millimeters: Int) -> Text {
 
 expect [3200, 3201, 3050, 400].map(meters) == ["3.20 m", "3.21 m", "3.05 m", "0.40 m"]
 
-pub fn kilograms(kg: Int) -> Text { "{kg.with_commas()} kg" }
+// A figure that's already in this unit.
+pub fn with_unit(figure: Int, unit: Unit) -> Text { "{figure.with_commas()} {unit.name}" }
+
+pub fn weight(kg: Int, unit: Unit) -> Text { with_unit(unit.figure(kg), unit) }
 
 pub fn name_of(part: Part) -> Text {
   match part {
@@ -87,7 +91,7 @@ pub fn explain_wait(missing: Missing) -> Text {
   }
 }
 
-pub fn report(job: Job, trip: Trip) -> Text {
+pub fn report(job: Job, trip: Trip, unit: Unit) -> Text {
   if trip.has_arrived() {
     return "You made it! Everything got there without a scratch."
   }
@@ -95,8 +99,8 @@ pub fn report(job: Job, trip: Trip) -> Text {
   mishap = trip.mishap else return "Here we go! Next stop: {job.place().label}."
   match (mishap.cause, mishap.obstacle.hazard) {
     (:too_heavy(axle), _) => {
-      excess = trip.load.axle_weights().on(axle) - trip.route.limits.on(axle)
-      "Stop! The {axle.label.lower_ascii()} has {kilograms(excess)} too much on it."
+      excess = unit.excess(trip.load.axle_weights().on(axle), trip.route.limits.on(axle))
+      "Stop! The {axle.label.lower_ascii()} has {with_unit(excess, unit)} too much on it."
     }
     (:struck(part, _), :bridge(clearance)) =>
       "Bonk! The {meters(clearance)} bridge caught {name_of(part)}."

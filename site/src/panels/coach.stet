@@ -4,6 +4,7 @@ import ../game
 import ../progress
 import ../show_me
 import ../sound
+import ../unit_choice
 import ../words
 import ./route_map { RouteMap }
 
@@ -72,7 +73,7 @@ fn advice() -> Text {
     return "You made it! That's every job done. You're a real heavy hauler!"
   }
 
-  if game.trip is some(trip) { return words.report(game.job, trip) }
+  if game.trip is some(trip) { return words.report(game.job, trip, unit_choice.unit) }
   notice = game.notice else return words.next_step(game.job, game.load)
   match notice {
     :refused(refusal) => words.explain(refusal)

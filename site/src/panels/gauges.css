@@ -31,6 +31,11 @@
   background: var(--foreground);
 }
 
+/* The switch stays by the heading, so that it doesn't move when the total changes width. */
+.segmented { margin-inline: 0.4rem auto; }
+.segmented button { font-weight: 700; }
+.segmented button[aria-pressed="true"] { background: var(--foreground); color: var(--background); }
+
 .in-panel { display: contents; }
 .strip { display: none; }
 

@@ -2,7 +2,9 @@
 import icons { Icon }
 import ../game
 import ../rules/scales { Axle }
-import ../words { kilograms, meters }
+import ../rules/units { Unit }
+import ../unit_choice
+import ../words { meters, weight, with_unit }
 
 // A bar has reached its limit when it's this full, which leaves room to show going over.
 const percent_at_limit = 80
@@ -13,8 +15,9 @@ pub view Gauges() {
   <section class="panel" aria-label="Scales">
     <header>
       <h2>"Scales"</h2>
+      <UnitSwitch/>
       <span class="muted">
-        "Total " <strong class="total">{kilograms(game.load.total_kg())}</strong>
+        "Total " <strong class="total">{weight(game.load.total_kg(), unit_choice.unit)}</strong>
       </span>
     </header>
     if game.route.lowest_bridge() is some(lowest) {
@@ -30,6 +33,16 @@ pub view Gauges() {
   </section>
 }
 
+view UnitSwitch() {
+  <div class="segmented" role="group" aria-label="Weights in">
+    for unit in Unit.all {
+      <button aria-pressed={unit == unit_choice.unit} on.click={unit_choice.choose(unit)}>
+        {unit.name}
+      </button>
+    }
+  </div>
+}
+
 // On a phone the panel is a screen away from the picture, so the axles are shown here instead.
 pub view AxleStrip() {
   <section class="strip" aria-label="Axles"><AxleGauges/></section>
@@ -37,6 +50,7 @@ pub view AxleStrip() {
 
 view AxleGauges() {
   live weights = game.load.axle_weights()
+  live figures = unit_choice.unit.axle_figures(@weights, game.route.limits)
 
   for axle in Axle.all {
     (amount, limit) = (@weights.on(axle), game.route.limits.on(axle))
@@ -44,8 +58,8 @@ view AxleGauges() {
       label={axle.label}
       amount={amount}
       limit={limit}
-      amount_text={kilograms(amount)}
-      limit_text={limit.with_commas()}
+      amount_text={with_unit(@figures.on(axle), unit_choice.unit)}
+      limit_text={unit_choice.unit.figure(limit).with_commas()}
     />
   }
 }

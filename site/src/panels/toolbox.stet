@@ -4,6 +4,8 @@ import ../game
 import ../picture/attachment { Attachment }
 import ../rules/placing
 import ../rules/tools { Spot, Tool }
+import ../unit_choice
+import ../words { weight }
 
 pub view Toolbox() {
   live tools = game.job.tools()
@@ -36,7 +38,9 @@ view ToolRow(tool: Tool) {
         />
       </g>
     </svg>
-    <span><strong>{tool.label}</strong><small class="muted">"{tool.kg} kg"</small></span>
+    <span>
+      <strong>{tool.label}</strong><small class="muted">{weight(tool.kg, unit_choice.unit)}</small>
+    </span>
     <button
       class="small icon"
       aria-label="Slide the {@name} left"

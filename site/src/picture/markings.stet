@@ -3,11 +3,14 @@ import ../rules/rig
 import ../rules/scales { Axle, AxleWeights }
 import ../rules/solid { Solid }
 import ../rules/trip { Mishap }
-import ../words { kilograms, meters }
+import ../rules/units { Unit }
+import ../words { meters, with_unit }
 import ./svg { Label, points }
 
 // A scale under each wheel.
-pub view WheelScales(weights: AxleWeights, limits: AxleWeights) {
+pub view WheelScales(weights: AxleWeights, limits: AxleWeights, unit: Unit) {
+  live figures = unit.axle_figures(weights, limits)
+
   for axle in Axle.all {
     <g
       class="scale"
@@ -16,7 +19,7 @@ pub view WheelScales(weights: AxleWeights, limits: AxleWeights) {
     >
       <path class="tone" d="M -520 0 H 520 L 640 -130 H -640 Z"/>
       <rect class="tone" x="-950" y="-720" width="1900" height="540" rx="160"/>
-      <Label x={0} y={-570} size={330}>{kilograms(weights.on(axle))}</Label>
+      <Label x={0} y={-570} size={330}>{with_unit(@figures.on(axle), unit)}</Label>
     </g>
   }
 }

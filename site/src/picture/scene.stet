@@ -7,6 +7,7 @@ import ../rules/pose { parked }
 import ../rules/rig
 import ../rules/solid { Solid }
 import ../show_me
+import ../unit_choice
 import ./attachment { Attachment }
 import ./camera
 import ./destination { Confetti, Destination }
@@ -59,7 +60,7 @@ pub view Scene() {
 }
 
 view Yard() {
-  <WheelScales weights={@weights} limits={game.route.limits}/>
+  <WheelScales weights={@weights} limits={game.route.limits} unit={unit_choice.unit}/>
   if game.route.lowest_bridge() is some(lowest) {
     <BridgeLine clearance={lowest} is_over={game.load.height() > lowest}/>
   }
@@ -80,7 +81,7 @@ view Rig() {
     }
     <Culprits solids={can_glow().filter(solid => game.culprits.has(solid.part))}/>
     if @mishap?.cause is some(:too_heavy(_)) {
-      <WheelScales weights={@weights} limits={game.route.limits}/>
+      <WheelScales weights={@weights} limits={game.route.limits} unit={unit_choice.unit}/>
     }
   </g>
 }

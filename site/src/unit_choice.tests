@@ -1,0 +1,173 @@
+import random
+import test_tabs { BrowserTab, css, open_tab, wait }
+import ./player {
+  advice, choose_from_board, choose_job, curl_arm, drawn_digger, drive_to, make_trip, open_game,
+  put_tool, transform_of,
+}
+import ./rules/pose { Lever }
+
+with test_tabs
+
+fn readings(tab: BrowserTab) -> List<Text> { tab.texts(css(".gauge .reading")) }
+
+fn chosen(tab: BrowserTab) -> List<Text> { tab.texts(css(".segmented [aria-pressed=true]")) }
+
+// Whether any weight on the page or in the picture is in this unit.
+fn has_weight_in(tab: BrowserTab, unit: Str) -> Bool {
+  text = tab.texts(css("main, .scale")).join(" ")
+  List.filled_by(10, digit => "{digit} {unit}").any(ending => text.contains(ending))
+}
+
+test "the farm reads in pounds, and then just as it did in kilograms" {
+  tab = open_game()
+  before = tab.screen()
+  expect chosen(tab) == ["kg"] and has_weight_in(tab, "kg") and not has_weight_in(tab, "lb")
+  tab.click("lb")
+  expect chosen(tab) == ["lb"] and has_weight_in(tab, "lb") and not has_weight_in(tab, "kg")
+  expect readings(tab)
+    == ["4.32 m of 4.20 m", "3,968 lb of 19,842", "6,411 lb of 17,637", "7,699 lb of 9,921"]
+  expect tab.texts(css(".scale")) == ["3,968 lb", "6,411 lb", "7,699 lb"]
+  expect tab.texts(css(".total")) == ["18,078 lb"]
+  tab.click("kg")
+  expect tab.screen() == before
+  expect tab.texts(css(".scale")) == ["1,800 kg", "2,908 kg", "3,492 kg"]
+}
+
+test "a reason stays up, and the choice lasts through other jobs, starting over and a reload" {
+  tab = open_game()
+  tab.click("Go!")
+  tab.click("lb")
+  wait(1s)
+  expect advice(tab) == "Wait! The digger has to be all the way on the trailer."
+  choose_job(tab, "Dino dig")
+  tab.click("Start over")
+  tab.click("Yes, unload it")
+  tab.reload()
+  choose_job(tab, "Dino dig")
+  expect tab.texts(css(".tool-row strong"))
+    == ["Big bucket", "Small bucket", "Rock breaker", "Drill"]
+  expect tab.texts(css(".tool-row small")) == ["1,433 lb", "772 lb", "1,984 lb", "992 lb"]
+}
+
+test "the switch works by keyboard, in the yard and on the road, and the star is still gold" {
+  set_time_limit(120s)
+  tab = open_game()
+  choose_from_board(tab, 9)
+  tab.focus("Load the small bucket")
+  for key in ["tab", "tab", "enter"] { tab.press(key) }
+  drive_to(tab, 300)
+  curl_arm(tab, 25)
+  drive_to(tab, 520)
+  put_tool(tab, :small_bucket, 2500)
+  expect readings(tab)
+    == ["4.01 m of 4.20 m", "11,263 lb of 11,464", "16,669 lb of 16,976", "8,554 lb of 9,921"]
+  expect tab.texts(css(".total")) == ["36,486 lb"] and tab.count(css(".over")) == 0
+
+  tab.click("Go!")
+  for (key, total) in [("space", "16,550 kg"), ("enter", "36,486 lb")] {
+    wait(2s)
+    tab.press("tab")
+    tab.press(key)
+    expect tab.texts(css(".total")) == [total] and advice(tab).starts_with("Here we go!")
+  }
+
+  wait(20s)
+  expect advice(tab).starts_with("You made it!") and tab.count(css(".job-tag .gold")) == 1
+}
+
+test "the weighbridge's message changes unit, and the truck stays where it is" {
+  set_time_limit(120s)
+  tab = open_game()
+  choose_from_board(tab, 9)
+  drive_to(tab, 300)
+  tab.click("Turn round")
+  drive_to(tab, 590)
+  curl_arm(tab, 6)
+  put_tool(tab, :small_bucket, 8450)
+  make_trip(tab)
+  expect advice(tab) == "Stop! The trailer axle has 665 kg too much on it."
+  stopped_at = transform_of(tab, ".towed")
+  tab.click("lb")
+  wait(1s)
+  expect advice(tab) == "Stop! The trailer axle has 1,466 lb too much on it."
+  expect transform_of(tab, ".towed") == stopped_at and not has_weight_in(tab, "kg")
+  expect tab.texts(css(".scale.over")) == ["12,930 lb"]
+    and readings(tab)[1] == "12,930 lb of 11,464"
+}
+
+fn figures(tab: BrowserTab, selector: Str) -> List<Int> {
+  tab.texts(css(selector))
+    .filter(text => not text.ends_with(" m"))
+    .map(text => text.replace(",", "").cut(' ').0.to_int() else panic("it's a whole number"))
+}
+
+// All that's judged, and none of the weights' figures.
+fn judged(tab: BrowserTab) -> List<Text> {
+  red_scales =
+    [1300, 8700, 11_300].map(x => "{tab.count(css(".scale.over[transform='translate({x} 0)']"))}")
+  [transform_of(tab, ".towed")] + drawn_digger(tab) + tab.texts(css(".over .name")) + red_scales
+}
+
+test "a game goes the same way while the unit is switched, and its pounds always add up" {
+  set_time_limit(120s)
+  var rng = random.new(each(1..=3))
+  (switched, plain) = (open_game(), open_game(browser: "other"))
+  for tab in [switched, plain] {
+    choose_from_board(tab, 8)
+    drive_to(tab, 300)
+    for name in ["drill", "big bucket"] { tab.click("Load the {name}") }
+  }
+
+  // They play side by side, so that their frames match. A lever is often still moving.
+  buttons = ["Turn round", "Hint", "Slide the drill left", "Slide the big bucket right", "Boom up"]
+  for round in 0..25 {
+    if rng.below(2) == 0 {
+      lever = rng.choice(Lever.all) else panic("there are levers")
+      least = if lever == :drive { 160 } else { lever.least }
+      setting = rng.between(least / 20, lever.most / 20) * 20
+      for tab in [switched, plain] { tab.type(lever.label, "{setting}") }
+    } else {
+      button = rng.choice(buttons) else panic("there are buttons")
+      for tab in [switched, plain] { tab.click(button) }
+    }
+
+    // The test's browser runs a frame after any click, so the other tab gets a harmless one.
+    wait(200ms)
+    is_in_pounds = round % 3 != 2
+    switched.click(if is_in_pounds { "lb" } else { "kg" })
+    plain.click(css("h1"))
+    wait(200ms)
+    expect judged(switched) == judged(plain) and advice(switched) == advice(plain)
+    expect not has_weight_in(switched, if is_in_pounds { "kg" } else { "lb" })
+    if not is_in_pounds { continue }
+
+    (pounds, kilograms) = (figures(switched, ".scale"), figures(plain, ".scale"))
+    expect figures(switched, ".gauge strong") == pounds
+    expect pounds.sum() == 38_140 and figures(switched, ".total") == [38_140]  // That's 17,300 kg.
+    expect [0, 1, 2].all(i => (F64(pounds[i]) - F64(kilograms[i]) * 2.20462).abs() < 1.0)
+  }
+
+  for tab in [switched, plain] { tab.click("Go!") }
+  wait(20s)
+  expect not switched.is_visible("Go!") and judged(switched) == judged(plain)
+}
+
+test "another tab follows the choice, and keeps its own message" {
+  tab = open_game()
+  other = open_tab("/")
+  other.click("Hint")
+  hint = advice(other)
+  tab.click("lb")
+  wait(1s)
+  expect chosen(other) == ["lb"] and not has_weight_in(other, "kg") and advice(other) == hint
+}
+
+test "a choice that can't be read counts as kilograms, and one that can't be saved still works" {
+  tab = open_game()
+  tab.store(:local, "unit", `"stone"`)
+  tab.reload()
+  expect chosen(tab) == ["kg"]
+  tab.set_storage_full(true)
+  tab.click("lb")
+  expect chosen(tab) == ["lb"] and tab.texts(css(".total")) == ["18,078 lb"]
+}
