@@ -59,6 +59,9 @@
   .strip .verdict { grid-area: 1 / 2; }
   .strip .reading { grid-column: 1 / 3; }
   .strip small { font-size: 0.9em; }
+
+  /* In pounds, a weight and its limit often both have five figures. */
+  .in-lb .reading { font-size: min(1em, 2.9vw); }
 }
 
 /* On its side, a phone has room for just one line between the picture and the message. */

@@ -45,7 +45,7 @@ view UnitSwitch() {
 
 // On a phone the panel is a screen away from the picture, so the axles are shown here instead.
 pub view AxleStrip() {
-  <section class="strip" aria-label="Axles"><AxleGauges/></section>
+  <section class="strip in-{unit_choice.unit.name}" aria-label="Axles"><AxleGauges/></section>
 }
 
 view AxleGauges() {

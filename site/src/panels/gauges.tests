@@ -1,5 +1,9 @@
 import test_tabs { BrowserTab, css, wait }
-import ../player { advice, bend, choose_job, curl_arm, drive_to, open_game, resume_in }
+import ../player {
+  advice, bend, choose_from_board, choose_job, copy_answer, curl_arm, drive_to, open_game,
+  resume_in,
+}
+import ../rules/job { Job }
 import ../rules/pose { Pose }
 
 with test_tabs
@@ -152,4 +156,41 @@ test "on the narrowest phone, a weight of five figures is marked and still fits"
   expect kg_shown(tab.texts(css(".strip strong"))[0]) > 9999
   expect tab.texts(css(".strip .over .name")) == ["Trailer axle"]
   expect not tab.overflows_horizontally(css(".strip .gauge"))
+}
+
+// Each reading is whole, in the window and under its own name, and the page doesn't scroll
+// sideways.
+fn expect_strip_fits(tab: BrowserTab, across: Int, down: Int) {
+  tab.resize(across, down)
+  expect not tab.overflows_horizontally(css("html, .strip .gauge, .strip .reading"))
+  expect not tab.overflows_horizontally(css("[aria-label=Scales]"))
+  boxes = tab.bounding_boxes(css(".strip .gauge"))
+  expect boxes.size == 3 and boxes.all(it => it.y + it.height <= F64(down))
+  expect 0.0 <= boxes[0].x and boxes[2].x + boxes[2].width <= F64(across)
+  figures = tab.bounding_boxes(css(".strip .reading"))
+  expect [0, 1].all(i => figures[i].x + figures[i].width + 6.0 <= boxes[i + 1].x)
+}
+
+test "on a phone, the heaviest answer's pounds fit under the picture" {
+  set_time_limit(120s)
+  tab = open_game()
+  choose_from_board(tab, 60)
+  copy_answer(tab, Job.later(60).answer())
+  tab.click("lb")
+  expect_strip_fits(tab, 390, 800)
+  expect tab.texts(css(".strip .reading"))
+    == ["25,746 lb of 26,015", "5,335 lb of 5,512", "7,610 lb of 9,921"]
+}
+
+test "on any phone, two axles whose pounds and limits all have five figures still fit" {
+  set_time_limit(120s)
+  tab = open_game()
+  drive_to(tab, 300)
+  tab.click("lb")
+
+  // They're 15,379.43, 12,156.27 and 8,179.14 lb, and the total is 35,714.84.
+  expect readings(tab)[1..] == ["15,380 lb of 19,842", "12,156 lb of 17,637", "8,179 lb of 9,921"]
+  for (across, down) in [(844, 390), (667, 375), (640, 375), (320, 568), (360, 640), (430, 930)] {
+    expect_strip_fits(tab, across, down)
+  }
 }
