@@ -77,6 +77,29 @@ test "in each of the sixty jobs, a copy of the answer is all green, and arrives"
   expect advice(tab).starts_with("You made it!")
 }
 
+test "in each of the sixty jobs, two rounds of the sliders from the top down copy the digger" {
+  set_time_limit(120s)
+  job = each(all_jobs)
+  pose = job.answer().pose
+  tab = open_game()
+  choose_from_board(tab, job.number())
+  tab.click("Show me")
+  for _ in 0..2 {
+    for name in tab.texts(css(".lever .name")) {
+      lever = Lever.from_name(name.lower_ascii()) else panic("it's a lever")
+      if tab.value(name) != "{pose.setting(lever)}" {
+        tab.type(name, "{pose.setting(lever)}")
+        wait(5s)
+      }
+
+      is_backward = tab.count(css(".upper.backward")) == 1
+      if lever == :drive and is_backward != (pose.facing == :backward) { tab.click("Turn round") }
+    }
+  }
+
+  expect is_green(tab, "digger")
+}
+
 test "an outline isn't green when the real thing is a step away, or the wrong way round" {
   tab = open_game()
   tab.click("Show me")

@@ -6,6 +6,10 @@ import ../rules/answer { Answer }
 import ../rules/pose { Lever, Pose }
 import ../show_me
 
+// This is the order in which to copy an answer, since the boom can't come down until the arm is
+// curled.
+const top_to_bottom: List<Lever> = [:drive, :bucket, :stick, :boom]
+
 pub view Levers() {
   <section class="panel" aria-label="Digger">
     <header>
@@ -14,7 +18,7 @@ pub view Levers() {
         <Icon name={icons.refresh_ccw}/>"Turn round"
       </button>
     </header>
-    for lever in Lever.all { <LeverRow lever={lever}/> }
+    for lever in top_to_bottom { <LeverRow lever={lever}/> }
   </section>
 }
 

@@ -15,6 +15,10 @@ test "the digger drives from the ground, up the ramp and onto the deck" {
   expect tab.count(css(".ramp.stowed")) == 1
 }
 
+test "the sliders are in the order Drive, Bucket, Stick, Boom" {
+  expect open_game().texts(css(".lever .name")) == ["Drive", "Bucket", "Stick", "Boom"]
+}
+
 test "each part of the arm is drawn at the end of the one before" {
   tab = open_game()
   bend(tab, "Boom", 60)
