@@ -78,10 +78,10 @@
 
 .panel h2 { margin: 0; font-size: 1.05rem; font-weight: 800; }
 
-.for-big_bucket { --tool: #f58634; }
-.for-small_bucket { --tool: #2fb8a6; }
-.for-breaker { --tool: #b06ad9; }
-.for-drill { --tool: #8cc63f; }
+.for-big_bucket, #outline-big_bucket { --tool: #f58634; }
+.for-small_bucket, #outline-small_bucket { --tool: #2fb8a6; }
+.for-breaker, #outline-breaker { --tool: #b06ad9; }
+.for-drill, #outline-drill { --tool: #8cc63f; }
 
 /* Each place has its own landscape. */
 #scene {

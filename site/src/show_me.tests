@@ -2,7 +2,7 @@ import random
 import test_tabs { BrowserTab, css, wait }
 import ./player {
   advice, bend, choose_from_board, choose_job, copy_answer, curl_arm, drawn_digger, drive_to,
-  load_for_farm, make_trip, open_game, point_in_yard, resume_in, transform_of,
+  load_for_farm, make_trip, open_game, point_in_yard, put_tool, resume_in, transform_of,
 }
 import ./rules/job { Job, all_jobs }
 import ./rules/pose { Lever }
@@ -98,6 +98,21 @@ test "in each of the sixty jobs, two rounds of the sliders from the top down cop
   }
 
   expect is_green(tab, "digger")
+}
+
+// A test can't read a style, so this checks the names by which the style sheets color them.
+test "in job 40, each tool's outline is marked as that tool's, and turns green by itself" {
+  tab = open_game()
+  choose_from_board(tab, 40)
+  tab.click("Show me")
+  waiting = ["big_bucket", "small_bucket", "breaker", "drill"].map(
+    name => tab.count(css("#outline-{name}.of-tool:not(.matched)"))
+  )
+  expect waiting == [1, 1, 1, 1] and tab.count(css(".of-tool")) == 4
+
+  spot = Job.later(40).answer().spots.get(:drill) else panic("it has a drill")
+  put_tool(tab, :drill, spot.x, is_upright: spot.is_upright)
+  expect is_green(tab, "drill") and tab.count(css(".of-tool.matched")) == 1
 }
 
 test "an outline isn't green when the real thing is a step away, or the wrong way round" {

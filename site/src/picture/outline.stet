@@ -14,6 +14,7 @@ pub view Outline(answer: Answer, load: Load) {
     for tool, spot in answer.spots {
       <Silhouette
         id="outline-{tool.name}"
+        class="of-tool"
         shapes={tool.shapes(spot)}
         is_matched={load.spots.get(tool) == spot}
       />
