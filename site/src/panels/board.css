@@ -23,14 +23,26 @@ h2 { margin: 0; }
 
 .tile {
   display: grid;
-  grid-template: "number star" 1.55rem "label label" / 1fr auto;
+  grid-template: "number picture star" 1.55rem "label label label" / 1.95rem 1fr auto;
   gap: 0;
   justify-items: start;
   height: auto;
   padding: 0.25rem 0.45rem;
+  background: var(--tile);
+  color: var(--ink);
   line-height: 1.2;
 }
 
+.tile:hover { filter: brightness(0.93); }
+.picture { grid-area: picture; width: 1.3rem; height: 1.3rem; }
+
 .tile strong { grid-area: number; font-size: 1.15rem; font-weight: 900; }
 .label { grid-area: label; font-size: 0.85rem; }
-.tile[aria-current="true"] { border-color: var(--ink); background: #ffc21a; color: var(--ink); }
+.tile[aria-current="true"] { background: #ffc21a; box-shadow: inset 0 0 0 3px var(--ink), 0 0 0 3px #ffc21a; }
+
+/* The narrowest phones' tiles have only just room for a number, a picture and a star. */
+@media (max-width: 374px) {
+  .tile { grid-template-columns: 1.5rem 1fr auto; padding-inline: 0.3rem; }
+  .tile strong { font-size: 1rem; }
+  .picture { width: 1.1rem; height: 1.1rem; }
+}

@@ -2,8 +2,26 @@
 import icons { Icon }
 import widgets/dialog
 import ../game
-import ../rules/job { Job, all_jobs }
+import ../rules/job { Job, all_jobs, kind_of }
 import ./job_tag { StarOf }
+
+// The colors are all pale, in dark mode too, so that the words and both stars show on them. Yellow
+// is kept for the job that's being played.
+fn look_of(job: Job) -> (Literal, icons.Drawing) {
+  match job {
+    :farm => ("#c3e88d", icons.tractor)
+    :beach => ("#8fe8e0", icons.tree_palm)
+    :school => ("#ffbba8", icons.school)
+    :quarry => ("#e3cdae", icons.pickaxe)
+    :mountain => ("#c5cdff", icons.mountain_snow)
+    :dinosaur => ("#e4bff9", icons.bone)
+    :later(number) => match kind_of(number) {
+      :squeeze => ("#ffcce3", icons.puzzle)
+      :bumps => ("#a9dcff", icons.activity)
+      :balance => ("#b9f0cb", icons.scale)
+    }
+  }
+}
 
 pub view Board(on.close) {
   <dialog.Dialog class="board" aria-label="All the jobs" on.close={on.close()}>
@@ -15,9 +33,11 @@ pub view Board(on.close) {
     </header>
     <div class="tiles">
       for job in all_jobs key job.number() {
+        (color, picture) = look_of(job)
         <button
           id="job-{job.number()}"
           class="tile"
+          style.--tile={color}
           aria-current={job == game.job}
           autofocus={job == game.job}
           on.keydown={move_focus(job, event)}
@@ -27,6 +47,7 @@ pub view Board(on.close) {
           }
         >
           <strong>"{job.number()} "</strong>
+          <Icon class="picture" name={picture}/>
           <span class="label">{job.label()}</span>
           <StarOf job={job}/>
         </button>

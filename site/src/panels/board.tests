@@ -1,5 +1,10 @@
+import colors
+import json
+import palette
 import test_tabs { BrowserTab, css }
 import ../player { advice, choose_from_board, drive_to, job_tag, open_game }
+import ../rules/job { all_jobs }
+import ../rules/stars { Stars }
 
 with test_tabs
 
@@ -15,6 +20,50 @@ test "the board has all sixty jobs, each with its number, its place or kind, and
   expect tab.texts(css(".tile:has(.silver)")) == ["59 Bumps"] and tab.count(css(".tile .done")) == 2
   tab.click("Close")
   expect tab.count(css(".tile")) == 0 and job_tag(tab) == "Job 1: Farm"
+}
+
+test "each of the first six jobs and each kind has its own color and picture" {
+  tab = open_game()
+  tab.click("More jobs")
+  styles = List.filled_by(60, i => tab.attribute(css("#job-{i + 1}"), "style") else "")
+  pictures = all_jobs.map(job => look_of(job).1)
+  for i in 0..60 {
+    expect styles[i].contains(look_of(all_jobs[i]).0)
+    for j in 0..i {
+      are_alike = j >= 6 and (i - j) % 3 == 0
+      expect (styles[i] == styles[j]) == are_alike and (pictures[i] == pictures[j]) == are_alike
+    }
+  }
+
+  expect tab.count(css(".tile > svg.picture")) == 60
+}
+
+// The gold star's disc and the silver one's square are in job_tag.css.
+test "both kinds of star stand out on every tile's color" {
+  tile = colors.parse(look_of(each(all_jobs[..9])).0) else panic("it's a color")
+  for badge in [colors.rgb(0x17, 0x80, 0x3f), colors.rgb(0x56, 0x60, 0x70)] {
+    expect palette.contrast(tile, badge) >= 3.0
+  }
+}
+
+test "on any tile, the number, the picture and the star each have their own room" {
+  set_time_limit(120s)
+  var stars = Stars()
+  for job in all_jobs { stars.arrive(job) }
+  tab = open_game()
+  tab.store(:local, "stars", json.encode(stars))
+  tab.click("More jobs")
+  for across in [320, 375, 700] {
+    tab.resize(across, 800)
+    tiles = tab.bounding_boxes(css(".tile"))
+    parts = tab.bounding_boxes(css(".tile > :is(strong, .picture, .done)"))
+    expect parts.size == 180
+    for i, tile in tiles {
+      (number, picture, star) = (parts[3 * i], parts[3 * i + 1], parts[3 * i + 2])
+      expect tile.x < number.x and number.x + number.width < picture.x
+      expect picture.x + picture.width < star.x and star.x + star.width < tile.x + tile.width
+    }
+  }
 }
 
 test "a later job has its own task, hint, scenery and load" {

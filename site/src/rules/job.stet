@@ -26,7 +26,7 @@ pub table Job.number(self) -> Int {
 }
 
 // The three kinds take turns.
-fn kind_of(number: Number) -> Kind { Kind.all[(number - 7) % 3] }
+pub fn kind_of(number: Number) -> Kind { Kind.all[(number - 7) % 3] }
 
 // One of the first jobs goes by its place, and a later one by its kind.
 pub fn Job.label(self) -> Text {
