@@ -52,6 +52,14 @@ That nothing overlaps in the first load, in one that was saved, or in one that h
 
 **The axle loads are whole numbers that add up exactly to the total.** That's proved. So is that, once the digger is aboard, the total is the truck, the trailer, the digger and each loaded tool. And so is that the axle loads which the rules give for a load obey the law of the lever, to within half a kilogram: the trailer's weight between its axle and the kingpin, and the truck's between its two axles. Where each weight sits, the share of a digger that's partly aboard, and that the page shows these numbers, are only tested.
 
+**They add up in pounds too, and every weight is less than a pound from the exact figure.** It's proved of the figures that the rules give, and so is that in kilograms they're the weights themselves. It's also proved that:
+- an axle that's over its limit reads more than the limit does, and one that's under it reads less
+- if just one axle has reached its limit, its reading less the limit's is the excess that the weighbridge would name, or nothing if it's exactly on it
+
+That no job's load takes two axles to their limits at once is only tested. So is that the page shows these figures, all in one unit, and that they fit on a phone.
+
+**Switching units never changes the load, what's green or red, what's refused, where a trip stops or any star.** The game never reads the unit. That's only tested, by playing the same random game with and without switching, and by switching on the way to a gold star.
+
 **The trip stops at the first obstacle that the loaded outline fails to clear.** The outline is checked at every millimeter of the road while a wheel is on a hump, and every 2 cm on the level. It's proved that:
 - the outline is every piece of the digger, the loaded tools and the trailer, with the truck's chassis and cab. The wheels and the coupling are left out
 - it was clear of every bridge and hump at each of those places so far, and the load was clear of the chassis and the cab whenever a wheel was on a hump
@@ -69,13 +77,13 @@ How the truck and the trailer lean on a hump, the shape of a hump, which part ge
 
 **Every part of the digger can be seen and dragged, however high the arm is raised.** It's proved that the height which the picture heads for is at or above every corner of the load, and is the usual 6.4 m whenever the load fits under that. That the picture gets there, that in the yard it takes in the knobs and both ends of the digger, that it keeps the tools, and that a drag takes what's under the pointer, are only tested.
 
-**Every job can be done, and a copy of what Show me draws arrives.** That's tested for each of the sixty, by the rules and again through the page's sliders and buttons. So is each rule under "The jobs". A Balance job is tried with the usual fold at every centimeter, either way round. It's proved that the digger counts as a copy just when it faces the answer's way and each lever is within half a step of its mark. The gate checks that every such load is all green in the yard, and drives one for each job. slow/every_copy.stet drives all of them, some 10,500, in about ten minutes. That the outline, its colors and the marks are drawn from the answer is only tested.
+**Every job can be done, and a copy of what Show me draws arrives.** That's tested for each of the sixty, by the rules and again through the page's sliders and buttons. So is each rule under "The jobs". A Balance job is tried with the usual fold at every centimeter, either way round. It's proved that the digger counts as a copy just when it faces the answer's way and each lever is within half a step of its mark. The gate checks that every such load is all green in the yard, and drives one for each job. slow/every_copy.stet drives all of them, some 10,500, in about ten minutes. That the outline and the marks are drawn from the answer, and turn green when they should, is only tested. So is that two rounds of the sliders copy each job's digger.
 
 **Show me never changes the load, the readings, what's refused or where a trip stops.** That's only tested, by playing the same random game with it and without it. It's proved that the zoom which the picture heads for is wide enough for the stretch that it's asked to show. That this takes in the outline, the digger and the tools is tested for every job.
 
 **No star is ever lost, and a gold one never turns silver.** It's proved of every rule that changes the stars. So is that arriving earns gold unless the job has had help, that it leaves other jobs' stars alone, and that starting over forgets the help in just that job. That the buttons reach these rules, that the stars are saved, and that the six-job page's stars count as gold, are only tested. The browser has no lock on its storage, so if two tabs save within a few milliseconds, one's change can be missed.
 
-It's also tested that the buttons reach every spot, and that a load comes back from a reload as it was. The page's tests cover the controls, dragging, interrupted gestures, the figures and messages, saved progress and small screens. The sounds are run by a test, but nobody has listened to them. The colors, such as the dotted line's against each sky, have only been looked at.
+It's also tested that the buttons reach every spot, and that a load comes back from a reload as it was. The page's tests cover the controls, dragging, interrupted gestures, the figures and messages, saved progress and small screens. The sounds are run by a test, but nobody has listened to them. The tiles' colors are tested to differ, and to contrast with both stars. The other colors, such as the tools' outlines and the dotted line against each sky, have only been looked at.
 
 ## What was decided where the brief is silent
 
@@ -104,7 +112,7 @@ It's also tested that the buttons reach every spot, and that a load comes back f
 - A gold star is solid, on a disc. A silver one is hollow, on a square.
 - The outline is only a picture, and isn't shown on the road. Pressing **Show me** isn't a move. The outline goes when it's pressed again, or on **Start over**, a reload or a change of job. The button is disabled on the road. Starting over in another tab hides the outline too.
 - While there's an outline, the picture zooms out as far as it must to show that, the digger, the trailer and the tools. A phone may leave out the truck.
-- The sliders are in the order Drive, Bucket, Stick, Boom. Sending them to their marks from the top down, with **Turn round** after Drive if it's needed, copies any job's digger from a fresh start within two rounds.
+- The sliders are in the order Drive, Bucket, Stick, Boom. Sending them to their marks from the top down, each once the last has stopped, with **Turn round** after Drive if it's needed, copies any job's digger from a fresh start within two rounds.
 - A tool's outline is dashed, in the tool's own color, and turns solid green when the tool is exactly there. The digger's does when it faces the right way and every slider shows its mark, which allows up to half a step. A bump or a held button leaves a lever between steps, and a tap then moves it by a whole one, so the buttons alone might never get it any closer. A mark turns green when its slider is on it.
 - A reload ends a trip, and the load is back in the yard. If two tabs play the same job, the last move is the one that's kept.
 
@@ -112,8 +120,8 @@ It's also tested that the buttons reach every spot, and that a load comes back f
 
 | In site/src | |
 |-|-|
-| rules/ | Shapes, the machines, the load, the scales, the trip, the jobs and their answers, the stars, the delivery that ties a job to its load and trip, and the controls that tie the levers to the page's message. Jobs 7 to 60 are in catalog.stet. There are no vars or views here. |
-| game.stet, hand.stet, show_me.stet, progress.stet | The state: the levers and the trip, dragging, the outline, and what's saved. |
+| rules/ | Shapes, the machines, the load, the scales and their units, the trip, the jobs and their answers, the stars, the delivery that ties a job to its load and trip, and the controls that tie the levers to the page's message. Jobs 7 to 60 are in catalog.stet. There are no vars or views here. |
+| game.stet, hand.stet, show_me.stet, unit_choice.stet, progress.stet | The state: the levers and the trip, dragging, the outline, the unit, and what's saved. |
 | picture/ | The SVG, whose outlines are the rules' own shapes. |
 | panels/ | The controls and the readouts. |
 | words.stet, sound.stet | What the page says, and its noises. |
