@@ -31,32 +31,40 @@ Their roads have three to five obstacles: one weighbridge, at least one bridge o
 
 ## The rules, and how they're checked
 
-The rules are in site/src/rules, in whole millimeters and kilograms. The proofs are about calls that return, so they leave out arithmetic that overflows, which would panic. They take the pieces as they're given: none says where an angle puts a piece, or what's drawn.
+The rules are in site/src/rules, in whole millimeters and kilograms. The proofs are about those rules, and all have the same gaps:
+- That the controls reach the rules, and that the page draws and shows what the rules say, are only tested.
+- So is that each piece is where the angles put it. The proofs take the pieces as they're given.
+- The proofs leave out arithmetic that overflows, which would panic.
 
-**Joints stay within their limits.** A pose with a joint out of range can't be made. It's proved that, in the yard, a lever moves by just one notch at a time, and is refused just when it's at its limit or two pieces would overlap. The limits' own values are only tested.
+**Joints stay within their limits.** A pose with a joint out of range can't be made. It's proved that, in the yard, a lever moves one notch at a time, and is refused just when it's at its limit or two pieces would overlap. A notch is a quarter of a degree or a centimeter. The limits' own values are only tested.
 
 **No part passes through another.** Parts may touch. The pieces of one part may overlap, and so may those on one pin, as a hinge's leaves do. It's proved that:
-- in every load, a straight line separates each two other pieces of different parts. That takes in every piece of the digger, of each loaded tool and of the yard, and the ramp while it's out
+- no other two pieces overlap, in any load. That takes in every piece of the digger, of each loaded tool and of the yard, and the ramp while it's out
 - two shapes are only said to overlap if no line that's parallel to one of their edges separates them
-- every loaded tool stands wholly on the deck or the step, and a spot is refused just when the tool wouldn't, or would overlap something
+- every loaded tool stands wholly on the deck or the step, and a given spot is refused just when the tool wouldn't stand there, or would overlap something
 - stowing or unloading a tool moves nothing else
-- turning round is refused just when the digger is on the ramp, or wouldn't fit afterward, or the band that an edge of its body or arm sweeps out meets something else
+- turning round is refused just when the digger is on the ramp, or wouldn't fit afterward, or its body or arm would sweep across something else, as seen from the side
 
 That nothing overlaps in the first load, in one that was saved, or in one that has just lost a tool, is checked on every call. These are only tested:
-- that the pieces are where the angles put them, and that the digger, the tools, the truck, the trailer, its wheel and the ramp are drawn just where they're solid
+- the search for a spot when a tool is dropped, slid or tipped, and so that "no room" is true
 - that every piece is convex, which is what makes it enough to try their edges
-- that a notch, which is a quarter of a degree or a centimeter, is too small to jump anything
+- that a notch is too small to jump anything
 - that each hinge overlaps only near its pin
-- that the swept bands agree with a turn that's made half a degree at a time
+- that the sweep agrees with a turn that's made half a degree at a time
 - that nothing can reach the truck's own wheels, which aren't solid
 
-**The axle loads are whole numbers that add up exactly to the total.** That's proved. So is that, once the digger is aboard, the total is the truck, the trailer, the digger and each loaded tool. And so is that the axle loads which the rules give for a load obey the law of the lever, to within half a kilogram: the trailer's weight between its axle and the kingpin, and the truck's between its two axles. Where each weight sits, the share of a digger that's partly aboard, and that the page shows these numbers, are only tested.
+**The axle loads are whole numbers that add up exactly to the total.** That's proved, and so are these:
+- once the digger is aboard, the total is the truck, the trailer, the digger and each loaded tool
+- the weight is shared by the law of the lever, to within half a kilogram: the trailer's between its axle and the coupling, and the truck's between its two axles
 
-**They add up in pounds too, and every weight is less than a pound from the exact figure.** It's proved of the figures that the rules give, and so is that in kilograms they're the weights themselves. It's also proved that:
-- an axle that's over its limit reads more than the limit does, and one that's under it reads less
-- if just one axle has reached its limit, its reading less the limit's is the excess that the weighbridge would name, or nothing if it's exactly on it
+Where each weight sits, and the share of a digger that's partly aboard, are only tested.
 
-That no job's load takes two axles to their limits at once is only tested. So is that the page shows these figures, all in one unit, and that they fit on a phone.
+**They add up in pounds too, and every weight is less than a pound from the exact figure,** which is its whole kilograms times 2.20462. That's proved, and so are these:
+- in kilograms, each figure is just the weight that the rules go by
+- an overloaded axle reads more than its limit, and one with room to spare reads less
+- an axle that's exactly full reads the same as its limit, and the weighbridge's figure is the overloaded axle's reading less its limit
+
+The last of those is proved only while the other two axles are under their limits. That they always are is only tested, and so is that the page never mixes units.
 
 **Switching units never changes the load, what's green or red, what's refused, where a trip stops or any star.** The game never reads the unit. That's only tested, by playing the same random game with and without switching, and by switching on the way to a gold star.
 
@@ -71,19 +79,27 @@ That no job's load takes two axles to their limits at once is only tested. So is
 
 How the truck and the trailer lean on a hump, the shape of a hump, which part gets the blame, and that each route is long enough to take the whole load past everything, are only tested. So is that 2 cm is close enough on the level, that random loads stop where a slow model says, and that they're never carried through the road or the coupling.
 
-**The load on the road is the one that's judged.** It's proved that, whatever a control calls, a trip has the game's own load and its job's route, with the digger and all of the job's tools aboard. That a tool belongs to the job is checked on every call that stows one. That the controls reach these rules, and that the picture shows this load, are only tested.
+**The load on the road is the one that's judged.** It's proved that, whatever a control calls, a trip takes the load from the yard down its own job's route, with the digger and all of the job's tools aboard. That a tool belongs to the job is checked on every call that stows one.
 
-**After a refusal, the reason stays and the digger stands still until the next move.** It's proved that no lever is heading anywhere while a reason is up, that working the levers then changes neither the load nor the reason, and that it replaces a hint only with a reason. So is that a hint stops nothing, and that a lever which is being worked never gives up short of its goal without a reason. Which presses and drags count as moves, that the levers move at all, and that the page shows the reason, the glow and the sliders, are only tested.
+**After a refusal, the reason stays and the digger stands still until the next move.** It's proved that:
+- while a reason is up, the digger doesn't move by itself, and the reason doesn't go by itself
+- a hint doesn't stop the digger, and stays up as it moves, unless something is refused
+- a moving lever never stops short by itself without giving a reason
 
-**Every part of the digger can be seen and dragged, however high the arm is raised.** It's proved that the height which the picture heads for is at or above every corner of the load, and is the usual 6.4 m whenever the load fits under that. That the picture gets there, that in the yard it takes in the knobs and both ends of the digger, that it keeps the tools, and that a drag takes what's under the pointer, are only tested.
+Which presses and drags count as moves, and that the levers move at all, are only tested.
 
-**Every job can be done, and a copy of what Show me draws arrives.** That's tested for each of the sixty, by the rules and again through the page's sliders and buttons. So is each rule under "The jobs". A Balance job is tried with the usual fold at every centimeter, either way round. It's proved that the digger counts as a copy just when it faces the answer's way and each lever is within half a step of its mark. The gate checks that every such load is all green in the yard, and drives one for each job. slow/every_copy.stet drives all of them, some 10,500, in about ten minutes. That the outline and the marks are drawn from the answer, and turn green when they should, is only tested. So is that two rounds of the sliders copy each job's digger.
+**Every part of the digger can be seen and dragged, however high the arm is raised.** Only the height is proved: the picture aims to be tall enough for the whole load, and at the usual 6.4 m whenever the load fits under that. That it gets there, that in the yard it takes in the knobs and both ends of the digger, and that a drag takes what's under the pointer, are only tested. On a phone, a tool can be out of the picture until the digger is driven aboard.
 
-**Show me never changes the load, the readings, what's refused or where a trip stops.** That's only tested, by playing the same random game with it and without it. It's proved that the zoom which the picture heads for is wide enough for the stretch that it's asked to show. That this takes in the outline, the digger and the tools is tested for every job.
+**Every job can be done, and a copy of what Show me draws arrives.** That's tested for each of the sixty, by the rules and again through the page's sliders and buttons. So is each rule under "The jobs". A Balance job is tried with the usual fold at every centimeter, either way round. It's proved that the digger counts as a copy just when it faces the answer's way and each lever is within half a step of its mark. The tests check that every such load is all green in the yard, and drive one for each job. slow/every_copy.stet drives all of them, some 10,500, in about ten minutes. That two rounds of the sliders copy each job's digger is only tested, from a fresh start and with each slider left to stop before the next.
 
-**No star is ever lost, and a gold one never turns silver.** It's proved of every rule that changes the stars. So is that arriving earns gold unless the job has had help, that it leaves other jobs' stars alone, and that starting over forgets the help in just that job. That the buttons reach these rules, that the stars are saved, and that the six-job page's stars count as gold, are only tested. The browser has no lock on its storage, so if two tabs save within a few milliseconds, one's change can be missed.
+**Show me never changes the load, the readings, what's refused or where a trip stops.** That's only tested, by playing the same random game with it and without it. It's proved that the picture aims to zoom out far enough for whatever width it's asked to show. That this width takes in the outline, the digger and the tools is tested for every job.
 
-It's also tested that the buttons reach every spot, and that a load comes back from a reload as it was. The page's tests cover the controls, dragging, interrupted gestures, the figures and messages, saved progress and small screens. The sounds are run by a test, but nobody has listened to them. The tiles' colors are tested to differ, and to contrast with both stars. The other colors, such as the tools' outlines and the dotted line against each sky, have only been looked at.
+**No star is ever lost, and a gold one never turns silver.** It's proved of every rule that changes the stars. So is that arriving earns gold unless the job has had help, that it leaves other jobs' stars alone, and that starting over forgets the help in just that job. These are only tested:
+- that only arriving earns a star, and that **Show me** counts as help
+- that starting over also empties the trailer. With two tabs open it may not, and a copied load can then earn gold (see REVIEWS.md)
+- that the stars are saved, and that those from before there were two kinds count as gold. If two tabs save within a few milliseconds, one's change can be missed. If the saved stars can't be read, the page shows none of them
+
+It's also tested that the buttons reach every spot, and that a load comes back from a reload as it was. The page's tests cover the controls, dragging, interrupted gestures, the figures and messages, saved progress and small screens. Small screens are only tested without touch, and on some touch phones the page doesn't fit (see REVIEWS.md). The sounds are run by a test, but nobody has listened to them. The tiles' colors are tested to differ, and to contrast with both stars. The other colors, such as the tools' outlines and the dotted line against each sky, have only been looked at.
 
 ## What was decided where the brief is silent
 
