@@ -58,6 +58,38 @@ test "with the arm stretched up on the ramp, both buckets can be seen and dragge
   expect tab.count(css(".carried .for-small_bucket")) == 1
 }
 
+test "on a phone, a tool that's loaded far from an arm that's past the tail can be dragged back" {
+  set_time_limit(120s)
+  tab = open_game()
+  tab.resize(390, 800)
+  choose_from_board(tab, 12)
+  drive_to(tab, 155)
+  tab.click("Turn round")
+  for (joint, degrees) in [("Bucket", 10), ("Stick", -50), ("Boom", 10)] {
+    bend(tab, joint, degrees)
+  }
+
+  tab.click("Load the big bucket")
+  expect tab.texts(css(".strip strong")) == ["10,941 kg", "2,454 kg", "3,455 kg"]
+  wait(3s)
+  expect is_in_picture(tab, ".digger") and is_in_picture(tab, "#scene .for-big_bucket")
+  drag_by(tab, "#scene .for-big_bucket", -30.0, 65.0)
+  tab.pointer_up()
+  expect tab.is_visible("0 of 1 aboard")
+}
+
+test "on a phone, all four tools show before the digger is driven aboard, loaded or not" {
+  set_time_limit(120s)
+  tab = open_game()
+  tab.resize(360, 640)
+  choose_from_board(tab, 6)
+  wait(3s)
+  expect tab.count(css("#scene .tool")) == 4 and is_in_picture(tab, "#scene .tool")
+  tab.click("Load the big bucket")
+  wait(3s)
+  expect tab.is_visible("1 of 4 aboard") and is_in_picture(tab, ".digger, #scene .tool")
+}
+
 // The part of the yard that the picture shows.
 fn shown(tab: BrowserTab) -> Shape {
   size = numbers_in(tab, "#scene", "viewBox").map(nearest)
