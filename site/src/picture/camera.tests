@@ -172,6 +172,50 @@ test "in any pose and any window, the whole digger is in view, and as large as i
   }
 }
 
+// Each of the job's tools is left in the yard, or put in any spot that's free.
+fn with_random_tools(edit rng: random.Rng, job: Job, take load: Load) -> Load {
+  for tool in job.tools() {
+    if rng.below(3) > 0 and rng.choice(load.free_spots(tool, rng.below(2) == 0)) is some(spot) {
+      expect load.stow(tool, spot) is none
+    }
+  }
+
+  load
+}
+
+test "wherever the tools are, they and the digger are in view, and no smaller if they fit" {
+  set_time_limit(120s)
+  var rng = random.new(each(1..=3))
+  tab = open_game()
+  for _ in 0..12 {
+    job = rng.choice(all_jobs) else panic("there are jobs")
+    empty = random_empty_load(edit rng)
+    load = with_random_tools(edit rng, job, empty)
+    layouts = Map.of([job], it => (it, Layout { pose: load.pose, spots: load.spots }))
+    tab.store(:local, "loads", json.encode(layouts))
+    tab.reload()
+    choose_from_board(tab, job.number())
+    expect tab.is_visible("{load.spots.size} of {job.tools().size} aboard")
+    pieces = digger.solids(load.pose).map(solid => solid.shape)
+      + job.tools().flat_map(tool => tool.shapes(placing.spot_of(load, tool)))
+    knobs = Lever.all.map(lever => drawn_knob(tab, load.pose, lever))
+    span = (pieces.map(it => it.right).max() else 0) - (pieces.map(it => it.left).min() else 0)
+    for has_outline in [false, true] {
+      if has_outline { tab.click("Show me") }
+      for (across, down, usual_width) in [
+        (360, 640, 14_200), (600, 650, 15_809), (768, 1024, 20_000),
+      ] {
+        tab.resize(across, down)
+        picture = shown(tab)
+        expect (pieces + knobs).filter(piece => not is_within(piece, picture)) == []
+        if not has_outline and load.height() <= 6400 and span + 600 <= usual_width {
+          expect picture.right - picture.left == usual_width
+        }
+      }
+    }
+  }
+}
+
 test "the picture holds still during a drag, and zooms out and back in once it's over" {
   set_time_limit(120s)
   tab = open_game()
