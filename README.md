@@ -88,7 +88,11 @@ How the truck and the trailer lean on a hump, the shape of a hump, which part ge
 
 Which presses and drags count as moves, and that the levers move at all, are only tested.
 
-**Every part of the digger can be seen and dragged, however high the arm is raised.** Only the height is proved: the picture aims to be tall enough for the whole load, and at the usual 6.4 m whenever the load fits under that. That it gets there, that in the yard it takes in the knobs and both ends of the digger, and that a drag takes what's under the pointer, are only tested. On a phone, a tool can be out of the picture until the digger is driven aboard.
+**In the yard, every tool and every part of the digger can be seen and dragged, at any window size.** It's proved that, with or without **Show me**, the picture aims to be:
+- wide enough for the whole digger and all of the job's tools, aboard or not, with 25 cm to spare at each side
+- tall enough for the digger and the tools that are aboard
+
+These are only tested: that it gets there, that it goes low enough for the tools in the yard, that it takes in the knobs, that it doesn't zoom out when everything fits, and that a drag takes what's under the pointer.
 
 **Every job can be done, and a copy of what Show me draws arrives.** That's tested for each of the sixty, by the rules and again through the page's sliders and buttons. So is each rule under "The jobs". A Balance job is tried with the usual fold at every centimeter, either way round. It's proved that the digger counts as a copy just when it faces the answer's way and each lever is within half a step of its mark. The tests check that every such load is all green in the yard, and drive one for each job. slow/every_copy.stet drives all of them, some 10,500, in about ten minutes. That two rounds of the sliders copy each job's digger is only tested, from a fresh start and with each slider left to stop before the next.
 
@@ -115,7 +119,7 @@ It's also tested that the buttons reach every spot, and that a load comes back f
 - A move is sending a lever somewhere, dragging further, picking up or moving a tool, **Turn round**, **Go!**, starting over or changing jobs. Pushing on into the same bump leaves its message up, so that it doesn't flicker.
 - **Hint** stops nothing, and stays until the next move or refusal. Asking for it replaces a reason, and the digger stays stopped.
 - Both parts in a bump glow red, except for the ground.
-- The picture goes up to 6.4 m. For a taller arm it zooms out, and for one that reaches past the truck it moves along. It holds still during a drag, and catches up afterward.
+- The picture goes up to 6.4 m, and zooms out for a taller arm. In the yard it moves along to keep the digger and the job's tools at least 30 cm inside its edges, and zooms out if that isn't enough. It may leave out the truck. It holds still during a drag, and catches up afterward.
 - Nobody travels on a load, so the digger's cab is empty from **Go!** until it's back in the yard.
 - Every message calls the bucket on the arm "the digger's bucket".
 - The map gives each bridge's height in meters, and each hump's in centimeters.

@@ -104,6 +104,15 @@ fn is_within(inner: Shape, outer: Shape) -> Bool {
     and inner.top <= outer.top
 }
 
+fn things_to_drag(job: Job, load: Load) -> List<Shape> {
+  digger.solids(load.pose).map(solid => solid.shape)
+    + job.tools().flat_map(tool => tool.shapes(placing.spot_of(load, tool)))
+}
+
+fn span_of(pieces: [Shape]) -> Int {
+  (pieces.map(it => it.right).max() else 0) - (pieces.map(it => it.left).min() else 0)
+}
+
 // With its white rim, a knob reaches 243 from its middle.
 fn drawn_knob(tab: BrowserTab, pose: Pose, lever: Lever) -> Shape {
   at = numbers_in(tab, ".knob.for-{lever.name}", "transform").map(nearest)
@@ -162,11 +171,11 @@ test "in any pose and any window, the whole digger is in view, and as large as i
       // The picture keeps its shape, so that the controls under it stay where they are.
       (wide, high) = (picture.right - picture.left, picture.top - picture.bottom)
       expect picture.bottom == -1900 and wide == (usual.right - usual.left) * high / 8300
-      if pieces.all(piece => piece.top <= 6400) {
-        expect high == 8300
-      } else {
+      if pieces.any(piece => piece.top > 6400) {
         tools = Tool.all.flat_map(tool => tool.shapes(placing.yard_spot(tool)))
         expect tools.filter(tool => not is_within(tool, picture)) == []
+      } else if span_of(things_to_drag(:farm, load)) + 600 <= usual.right - usual.left {
+        expect high == 8300
       }
     }
   }
@@ -196,10 +205,8 @@ test "wherever the tools are, they and the digger are in view, and no smaller if
     tab.reload()
     choose_from_board(tab, job.number())
     expect tab.is_visible("{load.spots.size} of {job.tools().size} aboard")
-    pieces = digger.solids(load.pose).map(solid => solid.shape)
-      + job.tools().flat_map(tool => tool.shapes(placing.spot_of(load, tool)))
+    pieces = things_to_drag(job, load)
     knobs = Lever.all.map(lever => drawn_knob(tab, load.pose, lever))
-    span = (pieces.map(it => it.right).max() else 0) - (pieces.map(it => it.left).min() else 0)
     for has_outline in [false, true] {
       if has_outline { tab.click("Show me") }
       for (across, down, usual_width) in [
@@ -208,7 +215,7 @@ test "wherever the tools are, they and the digger are in view, and no smaller if
         tab.resize(across, down)
         picture = shown(tab)
         expect (pieces + knobs).filter(piece => not is_within(piece, picture)) == []
-        if not has_outline and load.height() <= 6400 and span + 600 <= usual_width {
+        if not has_outline and load.height() <= 6400 and span_of(pieces) + 600 <= usual_width {
           expect picture.right - picture.left == usual_width
         }
       }

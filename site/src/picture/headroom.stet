@@ -8,7 +8,6 @@ pub const usual_top = 6400
 pub const bottom = -1900
 pub const usual_height = usual_top - bottom
 
-// The sky above a tall arm comes in gradually, so that one more notch never makes the picture jump.
 const most_sky = 600
 
 pub fn top_for(load: Load) -> Int {
@@ -18,8 +17,14 @@ pub fn top_for(load: Load) -> Int {
 
   claim if load.height() <= 6400 { result == 6400 } else { result <= load.height() + 600 }
 
-  excess = max(load.height() - usual_top, 0)
-  usual_top + excess + min(excess, most_sky)
+  raised(usual_top, load.height())
+}
+
+// A top that's at least as high as what's needed. The room to spare comes in gradually, so that one
+// more notch never makes the picture jump.
+pub fn raised(top: Int, needed: Int) -> Int {
+  excess = max(needed - top, 0)
+  top + excess + min(excess, most_sky)
 }
 
 // The picture keeps its shape as it zooms out, so it has to go this high to be this wide.

@@ -9,6 +9,9 @@ import ./headroom { bottom, usual_height }
 
 const margin = 600
 
+// The margins shrink to this before the picture zooms out for a tool.
+const least_margin = 300
+
 // The picture's top left corner. `left` is measured from the tail of the trailer.
 pub data Shot { left: Int, top: Int }
 
@@ -34,19 +37,23 @@ pub fn in_yard(job: Job, load: Load, answer: Answer?, usual_width: Int) -> Shot 
     every corner in solid.shape.corners { corner.y <= result.top }
   }
 
-  // An outline's tools are all on the trailer, and the real ones lie in front of it.
+  cargo = load.cargo().map(solid => solid.shape)
+  (first, last) =
+    ends_of(cargo + job.tools().flat_map(tool => tool.shapes(placing.spot_of(load, tool))))
+
+  // An outline's tools are all on the trailer.
   outline = if answer is some(it) { it.digger_shapes() + rig.trailer_shapes } else { [] }
-  (from, to) = ends_of(load.cargo().map(solid => solid.shape) + outline)
+  (from, to) = ends_of(cargo + outline)
   var top = headroom.top_for(load)
   if answer is not none {
     top = max(top, headroom.top_to_span(to - from + 2 * margin, usual_width))
   }
 
+  // A tool only moves the picture, or zooms it out, if it would otherwise be at the edge or beyond.
+  top = headroom.raised(top, headroom.top_to_span(last - first + 2 * least_margin, usual_width))
   width = width_at(top, usual_width)
-  Shot {
-    left: min(max(framing(-6500, rig.front_x, width), to + margin - width), from - margin),
-    top,
-  }
+  roomy = min(max(framing(-6500, rig.front_x, width), to + margin - width), from - margin)
+  Shot { left: roomy.clamp(last + least_margin - width, first - least_margin), top }
 }
 
 // On the road, what's ahead stays in view.
