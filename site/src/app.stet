@@ -10,6 +10,9 @@ import ./panels/toolbox { Toolbox }
 import ./panels/top_bar { TopBar }
 import ./picture/scene { Scene }
 import ./sound
+import ./speaker { Speaker, WebAudio }
+
+with Speaker = WebAudio {}
 
 view Page() {
   <main on.pointerup={sound.wake()} on.keydown={sound.wake()}>

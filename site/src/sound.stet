@@ -1,37 +1,20 @@
 // The game's noises, which follow its state. They're all made from plain tones.
-import browser
 import storage
 import ./game
+import ./speaker { Note, Speaker }
 
 live muted = storage.slot("muted", false)
 pub live is_muted = @muted.value
 
 pub fn toggle() { @muted.set(not @is_muted) }
 
-var audio: AudioContext? = none
-
 // A browser only allows sound to be set up during a click or a key press.
 pub fn wake() {
-  if @audio is none and not @is_muted and window.supports("AudioContext") {
-    @audio = AudioContext()
-  }
+  if not @is_muted { Speaker.wake() }
 }
 
-// A note that slides from one pitch to another as it fades.
 fn tone(from: F64, to: F64, seconds: F64, loudness: F64, delay: F64 = 0.0) {
-  if @is_muted { return }
-  context = @audio else return
-  start = context.current_time + delay
-  note = OscillatorNode(context, type: :triangle)
-  note.frequency.set_value_at_time(from, start)
-  note.frequency.exponential_ramp_to_value_at_time(to, start + seconds)
-  volume = GainNode(context)
-  volume.gain.set_value_at_time(loudness, start)
-  volume.gain.linear_ramp_to_value_at_time(0.0, start + seconds)
-  note.connect(volume)
-  volume.connect(context.destination)
-  note.start(start)
-  note.stop(start + seconds)
+  if not @is_muted { Speaker.play(Note { from, to, seconds, loudness, delay }) }
 }
 
 pub fn honk() {
