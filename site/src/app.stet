@@ -14,6 +14,9 @@ import ./speaker { Speaker, WebAudio }
 
 with Speaker = WebAudio {}
 
+// Every noise goes through `tone`, which says when one may be made.
+claim never uses Speaker.play except [sound.tone]
+
 view Page() {
   <main on.pointerup={sound.wake()} on.keydown={sound.wake()}>
     <TopBar/>

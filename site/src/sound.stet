@@ -14,6 +14,10 @@ pub fn wake() {
 }
 
 fn tone(from: F64, to: F64, seconds: F64, loudness: F64, delay: F64 = 0.0) {
+  // A hidden page is silent within a second: no note lasts that long, and it starts no more.
+  proved require delay + seconds < 1.0
+  claim before Speaker.play(_) { last Window.is_visible() returned true }
+
   if not @is_muted { Speaker.play(Note { from, to, seconds, loudness, delay }) }
 }
 
