@@ -103,7 +103,9 @@ These are only tested: that it gets there, that it goes low enough for the tools
 - that starting over also empties the trailer. With two tabs open it may not, and a copied load can then earn gold (see REVIEWS.md)
 - that the stars are saved, and that those from before there were two kinds count as gold. If two tabs save within a few milliseconds, one's change can be missed. If the saved stars can't be read, the page shows none of them
 
-It's also tested that the buttons reach every spot, and that a load comes back from a reload as it was. The page's tests cover the controls, dragging, interrupted gestures, the figures and messages, saved progress and small screens. Small screens are only tested without touch, and on some touch phones the page doesn't fit (see REVIEWS.md). The sounds are run by a test, but nobody has listened to them. The tiles' colors are tested to differ, and to contrast with both stars. The other colors, such as the tools' outlines and the dotted line against each sky, have only been looked at.
+**A hidden page is silent within a second.** It's proved that a note only goes to the speaker when the browser has just said that the page is visible, and that each is set to end within a second. That the game pauses, and goes on with its noise when it's shown, is only tested.
+
+It's also tested that the buttons reach every spot, and that a load comes back from a reload as it was. The page's tests cover the controls, dragging, interrupted gestures, the figures and messages, saved progress and small screens. Small screens are only tested without touch, and on some touch phones the page doesn't fit (see REVIEWS.md). The sounds are run and counted by tests, but nobody has listened to them. The tiles' colors are tested to differ, and to contrast with both stars. The other colors, such as the tools' outlines and the dotted line against each sky, have only been looked at.
 
 ## What was decided where the brief is silent
 
@@ -144,6 +146,6 @@ It's also tested that the buttons reach every spot, and that a load comes back f
 | game.stet, hand.stet, show_me.stet, unit_choice.stet, progress.stet | The state: the levers and the trip, dragging, the outline, the unit, and what's saved. |
 | picture/ | The SVG, whose outlines are the rules' own shapes. |
 | panels/ | The controls and the readouts. |
-| words.stet, sound.stet | What the page says, and its noises. |
+| words.stet, sound.stet, speaker.stet | What the page says, its noises, and the port that plays them. |
 
 The page uses Stet's look, icons, tabs and dialogs. It leaves out toasts, because advice has to stay until a slow reader has finished it; shortcuts, because the sliders already take the arrow keys; tooltips, because a finger can't hover; extra/zoomable, because a drag in the picture moves the digger; widgets/list_keys, because the board is a grid and not a list; and extra/undo, because any move can simply be made backward.

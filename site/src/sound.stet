@@ -18,7 +18,8 @@ fn tone(from: F64, to: F64, seconds: F64, loudness: F64, delay: F64 = 0.0) {
   proved require delay + seconds < 1.0
   claim before Speaker.play(_) { last Window.is_visible() returned true }
 
-  if not @is_muted { Speaker.play(Note { from, to, seconds, loudness, delay }) }
+  if @is_muted or not Window.is_visible() { return }
+  Speaker.play(Note { from, to, seconds, loudness, delay })
 }
 
 pub fn honk() {
