@@ -8,8 +8,9 @@ import ./rules/tools { Tool }
 
 // Ten frames a second is enough to move everything at its full speed. The sound is off, since only
 // a real browser has any.
-pub fn open_game(browser: Str = "tab") -> BrowserTab {
+pub fn open_game(browser: Str = "tab", has_touch: Bool = false) -> BrowserTab {
   tab = open_blank_tab(browser: browser)
+  if has_touch { tab.add_touch_screen() }
   tab.store(:local, "muted", "true")
   tab.visit("/")
   tab.set_frame_rate(10)

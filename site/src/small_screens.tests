@@ -1,0 +1,42 @@
+import test_tabs { BoundingBox, BrowserTab, css, wait }
+import ./player { advice, choose_from_board, drive_to, open_game }
+
+with test_tabs
+
+// The browser lays things out in 64ths of a pixel.
+const slack = 0.1
+
+fn foot_of(it: BoundingBox) -> F64 { it.y + it.height }
+
+// These are all whole in the window, each below the one before, so none covers another.
+fn expect_in_view(tab: BrowserTab, selectors: [Str], window: (Int, Int)) {
+  var above = 0.0
+  for selector in selectors {
+    it = tab.bounding_box(css(selector))
+    is_whole = 0.0 <= it.x and it.x + it.width <= F64(window.0) and foot_of(it) <= F64(window.1)
+    expect (window, selector, is_whole, it.y >= above - slack) == (window, selector, true, true)
+    above = foot_of(it)
+  }
+}
+
+const pinned: List<Str> = ["#scene", ".strip", ".coach p"]
+
+fn scroll_down(tab: BrowserTab, pixels: F64) {
+  tab.scroll_by(css(".stage"), 0.0, pixels)
+  wait(1s)
+}
+
+test "on a wide phone or a small tablet, the reason for a refusal isn't behind the picture" {
+  set_time_limit(120s)
+  window = each((480, 800), (540, 720), (600, 960))
+  tab = open_game(has_touch: true)
+  tab.resize(window.0, window.1)
+  choose_from_board(tab, 6)
+  drive_to(tab, 300)
+  tab.tap("Load the drill")
+  tab.tap("Slide the drill right")
+  expect advice(tab) == "There's no room for the drill there."
+  expect_in_view(tab, pinned, window)
+  scroll_down(tab, 2000.0)
+  expect_in_view(tab, pinned, window)
+}
