@@ -1,5 +1,6 @@
 import test_tabs { BoundingBox, BrowserTab, css, wait }
 import ./player { advice, choose_from_board, drive_to, open_game }
+import ./rules/job { all_jobs }
 
 with test_tabs
 
@@ -39,4 +40,40 @@ test "on a wide phone or a small tablet, the reason for a refusal isn't behind t
   expect_in_view(tab, pinned, window)
   scroll_down(tab, 2000.0)
   expect_in_view(tab, pinned, window)
+}
+
+test "in any narrow window, the picture and message stay in view, and each control can clear them" {
+  set_time_limit(120s)
+  tab = open_game(has_touch: each(false, true))
+  wordiest = all_jobs.max_by(job => job.hint().size) else panic("there are jobs")
+  choose_from_board(tab, wordiest.number())
+  tab.click("Hint")
+  controls = css(".buttons button, .panels button, .panels input")
+  for across in [320, 400, 479, 480, 590, 699] {
+    for down in [600, 700, 1000] {
+      tab.resize(across, down)
+      scroll_down(tab, -2000.0)
+      expect_in_view(tab, pinned, (across, down))
+      at_top = foot_of(tab.bounding_box(css(".coach p")))
+      expect tab.bounding_boxes(controls).all(it => it.y >= at_top)
+
+      // Each control starts below the message and ends above the window's foot, and fits between.
+      scroll_down(tab, 2000.0)
+      expect_in_view(tab, pinned, (across, down))
+      (stage, message) = (tab.bounding_box(css(".stage")), tab.bounding_box(css(".coach p")))
+      expect message.y - foot_of(stage) < 10.0
+      room = F64(down) - foot_of(message)
+      expect tab.bounding_boxes(controls).all(it => foot_of(it) <= F64(down) and it.height < room)
+
+      // The keyboard brings one clear by itself.
+      for target in [
+        css(".buttons .go"),
+        css(".tool-row:last-child > :last-child"),
+        css(".for-drive input"),
+      ] {
+        tab.focus(target)
+        expect_in_view(tab, pinned + [":focus"], (across, down))
+      }
+    }
+  }
 }
