@@ -127,7 +127,7 @@ It's also tested that the buttons reach every spot, and that a load comes back f
 - The map gives each bridge's height in meters, and each hump's in centimeters.
 - The page starts in kg. The unit is for every job and every open tab, and lasts through reloads and **Start over**. Switching works in the yard and on the road. It isn't a move or help, and a message that's up stays up, in the new unit. Heights stay in meters.
 - A kilogram is 2.20462 pounds, and every weight shown is less than a pound from the exact figure. The total, the limits and the tools are rounded to the nearest pound, so the total holds still while weight shifts. So is each axle, unless the three then wouldn't add up to the total. In that case one is rounded the other way, but never the one with the least to spare. The weighbridge's figure is that axle's reading less its limit, as the scales show them.
-- On a phone, the three axles' weights and limits are just under the picture. If it's upright and at least 600 pixels high, they and the message stay in view as the controls scroll.
+- On a phone, the three axles' weights and limits are just under the picture. In any window that's under 700 pixels wide and at least 600 high, they, the picture and the whole message stay in view as the controls scroll, and every control can be scrolled clear of them.
 - Every job is open from the start. The page opens at the first that has no star of either kind. No star is ever lost, a gold one never turns silver, and those from before there were two kinds are gold.
 - The tabs are the first six jobs. A tag with the picture gives the number, the place or kind, and the star of the job that's being played. On the board, a later job goes by its kind, and the arrow keys move between jobs.
 - On the board, each of the first six jobs, and each kind of later one, has its own color and small picture. The job that's being played is yellow, with a thick ring.

@@ -52,10 +52,17 @@
 
 .tagged { position: relative; }
 
-/* On a phone the picture and the axles stay in view while the controls scroll under them. */
+/* In a narrow window the picture and the axles stay in view while the controls scroll under them,
+   and panels/coach.css keeps the message just below. The picture's height is the one that
+   picture/camera.stet gives it. */
 @media (max-width: 699px) and (min-height: 600px) {
   .stage { position: sticky; top: 0; z-index: 1; }
-  :root { scroll-padding-top: calc(60vw + var(--tag-height) + var(--strip-height) + 4rem); }
+
+  :root {
+    --picture-height: min(100vw * 8300 / 14200, 100dvh - 335px);
+    --stage-height: calc(var(--tag-height) + var(--picture-height) + var(--strip-height));
+    scroll-padding-top: calc(var(--stage-height) + 6.5rem);
+  }
 }
 
 .panel {

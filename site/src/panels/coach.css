@@ -61,15 +61,15 @@ button[aria-pressed="true"] { background: var(--foreground); color: var(--backgr
   button:last-child { font-size: min(1.25rem, 5.2vw); }
 }
 
-/* On an upright phone it stays under the picture, which is 8,300 high to 14,200 wide there. */
-@media (max-width: 479px) and (min-height: 600px) {
+/* Wherever style.css keeps the picture in view, the message stays just below it. */
+@media (max-width: 699px) and (min-height: 600px) {
   .coach { display: contents; }
   .coach > :global(.route) { margin-inline: 1.75rem; }
   .buttons { margin: 0.5rem 0.75rem 0.6rem; }
 
   p {
     position: sticky;
-    top: calc(100vw * 8300 / 14200 + var(--tag-height) + var(--strip-height));
+    top: var(--stage-height);
     z-index: 1;
     margin: 0.6rem 0.75rem 0.5rem;
   }

@@ -17,7 +17,8 @@ pub var top = usual_top
 pub live height = @top - bottom
 pub live width = shot.width_at(@top, @usual_width)
 
-// A phone shows only the truck and its trailer. Anything wider has room for the ramp too.
+// A phone shows only the truck and its trailer. Anything wider has room for the ramp too. For a
+// narrow window, style.css works out the same shape.
 fn width_for(window: (Int, Int)) -> Int {
   (across, down) = window
   least = if across < 700 { 14_200 } else { 20_000 }
