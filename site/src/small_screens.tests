@@ -97,3 +97,29 @@ test "a phone on its side shows the picture, the weights and their limits withou
     }
   }
 }
+
+test "on any phone on its side, the widest weights fit, and the picture and buttons keep their size" {
+  set_time_limit(120s)
+  (has_touch, number) = (each(true, false), each(5, 60))
+  tab = open_game(has_touch: has_touch)
+  choose_from_board(tab, number)
+  drive_to(tab, 300)
+  tab.click("lb")
+  buttons = css("main > header button")
+  tab.resize(400, 800)
+  upright = tab.bounding_boxes(buttons)
+  for across in [640, 699, 700, 799, 800, 932] {
+    for down in [360, 395, 430] {
+      tab.resize(across, down)
+      scroll_down(tab, -2000.0)
+      expect_in_view(tab, ["main > header", "#scene", ".strip"], (across, down))
+      expect tab.bounding_box(css("#scene")).height >= 260.0 - slack
+      expect not tab.overflows_horizontally(css("html, main > header, .strip, .strip .gauge"))
+      boxes = tab.bounding_boxes(buttons)
+      for i, it in boxes {
+        expect it.width >= upright[i].width - slack and it.height >= upright[i].height - slack
+        expect not boxes[..i].any(earlier => earlier.overlaps(it))
+      }
+    }
+  }
+}
