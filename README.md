@@ -105,7 +105,7 @@ These are only tested: that it gets there, that it goes low enough for the tools
 
 **A hidden page is silent within a second.** It's proved that a note only goes to the speaker when the browser has just said that the page is visible, and that each is set to end within a second. That the game pauses, and goes on with its noise when it's shown, is only tested.
 
-It's also tested that the buttons reach every spot, and that a load comes back from a reload as it was. The page's tests cover the controls, dragging, interrupted gestures, the figures and messages, saved progress and small screens. Small screens are only tested without touch, and on some touch phones the page doesn't fit (see REVIEWS.md). The sounds are run and counted by tests, but nobody has listened to them. The tiles' colors are tested to differ, and to contrast with both stars. The other colors, such as the tools' outlines and the dotted line against each sky, have only been looked at.
+It's also tested that the buttons reach every spot, and that a load comes back from a reload as it was. The page's tests cover the controls, dragging, interrupted gestures, the figures and messages, saved progress and small screens. What stays in view on a small screen is tested with a mouse and with an emulated touch screen, but not on a real phone. The sounds are run and counted by tests, but nobody has listened to them. The tiles' colors are tested to differ, and to contrast with both stars. The other colors, such as the tools' outlines and the dotted line against each sky, have only been looked at.
 
 ## What was decided where the brief is silent
 
@@ -128,6 +128,7 @@ It's also tested that the buttons reach every spot, and that a load comes back f
 - The page starts in kg. The unit is for every job and every open tab, and lasts through reloads and **Start over**. Switching works in the yard and on the road. It isn't a move or help, and a message that's up stays up, in the new unit. Heights stay in meters.
 - A kilogram is 2.20462 pounds, and every weight shown is less than a pound from the exact figure. The total, the limits and the tools are rounded to the nearest pound, so the total holds still while weight shifts. So is each axle, unless the three then wouldn't add up to the total. In that case one is rounded the other way, but never the one with the least to spare. The weighbridge's figure is that axle's reading less its limit, as the scales show them.
 - On a phone, the three axles' weights and limits are just under the picture. In any window that's under 700 pixels wide and at least 600 high, they, the picture and the whole message stay in view as the controls scroll, and every control can be scrolled clear of them.
+- On a phone on its side, from 640 by 360 to 932 by 430, the picture and that row show whole without scrolling. The top bar makes the room, by putting its buttons in one row and its title on two lines.
 - Every job is open from the start. The page opens at the first that has no star of either kind. No star is ever lost, a gold one never turns silver, and those from before there were two kinds are gold.
 - The tabs are the first six jobs. A tag with the picture gives the number, the place or kind, and the star of the job that's being played. On the board, a later job goes by its kind, and the arrow keys move between jobs.
 - On the board, each of the first six jobs, and each kind of later one, has its own color and small picture. The job that's being played is yellow, with a thick ring.

@@ -83,6 +83,14 @@ header :global([role="tab"][aria-selected="true"]) { background: var(--ink); col
   .more { order: 2; width: 5.6rem; margin: 0 0 0 0.4rem; padding: 0; }
 }
 
+/* On its side, a phone has the height for just one row of buttons, so the title takes two lines. */
+@media (min-width: 640px) and (max-width: 799px) and (max-height: 499px) {
+  header { flex-wrap: nowrap; }
+  h1 { width: 6em; font-size: 0.85rem; line-height: 1.1; white-space: normal; }
+  header > :global([role="tablist"]) { flex: none; order: 0; }
+  .more { order: 0; margin-right: auto; }
+}
+
 /* A narrow phone leaves that name to the tag on the picture. */
 @media (max-width: 429px) {
   .place { position: absolute; width: 1px; overflow: hidden; clip-path: inset(50%); }
