@@ -340,3 +340,35 @@ test "two tabs that arrive at once keep both stars, and share what was shown" {
     expect tab.texts(css(".tile:has(.gold)")) == ["9 Balance"]
   }
 }
+
+test "starting over empties a load that was saved by a tab that has since been closed" {
+  set_time_limit(120s)
+  (first, second) = (open_game(), open_game())
+  second.click("Show me")
+  do_farm(second)
+  second.close()
+  start_over(first)
+  first.reload()
+  choose_job(first, "Farm")
+  first.click("Go!")
+  expect advice(first) == "Wait! The digger has to be all the way on the trailer."
+  expect star(first) == "Silver star"
+}
+
+test "starting over ends another tab's trip in that job, and leaves other jobs alone" {
+  set_time_limit(120s)
+  (first, second, third) = (open_game(), open_game(), open_game())
+  choose_job(third, "Quarry")
+  drive_to(third, 200)
+  second.click("Show me")
+  load_for_farm(second)
+  second.click("Go!")
+  wait(2s)
+  start_over(first)
+  expect second.is_visible("Go!") and second.is_visible("0 of 1 aboard")
+  expect second.value("Drive") == "-460" and second.count(css(".silhouette")) == 0
+  wait(20s)
+  expect star(second) is none and third.value("Drive") == "200"
+  do_farm(second)
+  expect star(second) == "Gold star"
+}
