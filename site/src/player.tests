@@ -101,6 +101,17 @@ pub fn choose_from_board(tab: BrowserTab, number: Int) {
 
 pub fn job_tag(tab: BrowserTab) -> Text { tab.texts(css(".job-tag")).join("") }
 
+// The star of the job in hand.
+pub fn star(tab: BrowserTab) -> Text? {
+  if tab.count(css(".job-tag .done")) == 0 { return none }
+  tab.attribute(css(".job-tag .done"), "aria-label")
+}
+
+pub fn start_over(tab: BrowserTab) {
+  tab.click("Start over")
+  tab.click("Yes, unload it")
+}
+
 // Loads a tool and takes it to a place along the trailer, with the buttons alone.
 pub fn put_tool(tab: BrowserTab, tool: Tool, x: Int, is_upright: Bool = false) {
   name = tool.label.lower_ascii()

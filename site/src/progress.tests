@@ -3,7 +3,7 @@ import random
 import test_tabs { BrowserTab, css, wait }
 import ./player {
   advice, copy_answer, choose_from_board, job_tag, choose_job, drive_to, load_for_farm, make_trip,
-  open_game, transform_of,
+  open_game, star, start_over, transform_of,
 }
 import ./rules/job { first_jobs }
 import ./rules/pose { Lever }
@@ -237,17 +237,6 @@ test "a hint is for the job in hand, and stays until the next move" {
   expect advice(tab).starts_with("Turn the digger round")
   drive_to(tab, -400)
   expect advice(tab) == "Drive the digger all the way onto the trailer."
-}
-
-// The star of the job in hand.
-fn star(tab: BrowserTab) -> Text? {
-  if tab.count(css(".job-tag .done")) == 0 { return none }
-  tab.attribute(css(".job-tag .done"), "aria-label")
-}
-
-fn start_over(tab: BrowserTab) {
-  tab.click("Start over")
-  tab.click("Yes, unload it")
 }
 
 fn do_farm(tab: BrowserTab) {
