@@ -98,10 +98,16 @@ These are only tested: that it gets there, that it goes low enough for the tools
 
 **Show me never changes the load, the readings, what's refused or where a trip stops.** That's only tested, by playing the same random game with it and without it. It's proved that the picture aims to zoom out far enough for whatever width it's asked to show. That this width takes in the outline, the digger and the tools is tested for every job.
 
-**No star is ever lost, and a gold one never turns silver.** It's proved of every rule that changes the stars. So is that arriving earns gold unless the job has had help, that it leaves other jobs' stars alone, and that starting over forgets the help in just that job. These are only tested:
-- that only arriving earns a star, and that **Show me** counts as help
-- that starting over also empties the trailer. With two tabs open it may not, and a copied load can then earn gold (see REVIEWS.md)
-- that the stars are saved, and that those from before there were two kinds count as gold. If two tabs save within a few milliseconds, one's change can be missed. If the saved stars can't be read, the page shows none of them
+**No star is ever lost, and a gold one never turns silver.** It's proved of every rule that changes the stars. That the stars are saved, and that those from before there were two kinds count as gold, are only tested.
+
+**After Show me, a job earns no new gold star until Start over has emptied its trailer, however many tabs are open.** Starting over begins a new *round* of the job, and each load belongs to the round in which it was begun. It's proved that:
+- help is only forgotten when the job's round goes up, and starting over does that for just that job
+- a load from an earlier round earns no star
+- any other load that arrives earns gold unless the job has had help, and leaves other jobs' stars alone
+
+These are only tested, partly by playing three tabs at random against a model:
+- that only arriving earns a star, that **Show me** counts as help, and that a load goes by the right round
+- that starting over empties the saved load and the trailer in every tab that's on the job, and that a load saved in an earlier round doesn't come back
 
 **A hidden page is silent within a second.** It's proved that a note only goes to the speaker when the browser has just said that the page is visible, and that each is set to end within a second. That the game pauses, and goes on with its noise when it's shown, is only tested.
 
@@ -133,11 +139,12 @@ It's also tested that the buttons reach every spot, and that a load comes back f
 - The tabs are the first six jobs. A tag with the picture gives the number, the place or kind, and the star of the job that's being played. On the board, a later job goes by its kind, and the arrow keys move between jobs.
 - On the board, each of the first six jobs, and each kind of later one, has its own color and small picture. The job that's being played is yellow, with a thick ring.
 - A gold star is solid, on a disc. A silver one is hollow, on a square.
-- The outline is only a picture, and isn't shown on the road. Pressing **Show me** isn't a move. The outline goes when it's pressed again, or on **Start over**, a reload or a change of job. The button is disabled on the road. Starting over in another tab hides the outline too.
+- The outline is only a picture, and isn't shown on the road. Pressing **Show me** isn't a move. The outline goes when it's pressed again, or on **Start over**, a reload or a change of job. The button is disabled on the road.
 - While there's an outline, the picture zooms out as far as it must to show that, the digger, the trailer and the tools. A phone may leave out the truck.
 - The sliders are in the order Drive, Bucket, Stick, Boom. Sending them to their marks from the top down, each once the last has stopped, with **Turn round** after Drive if it's needed, copies any job's digger from a fresh start within two rounds.
 - A tool's outline is dashed, in the tool's own color, and turns solid green when the tool is exactly there. The digger's does when it faces the right way and every slider shows its mark, which allows up to half a step. A bump or a held button leaves a lever between steps, and a tap then moves it by a whole one, so the buttons alone might never get it any closer. A mark turns green when its slider is on it.
 - A reload ends a trip, and the load is back in the yard. If two tabs play the same job, the last move is the one that's kept.
+- **Start over** empties the job's saved load, and acts in every tab that's on that job as if it had been pressed there. A trip that's under way ends, with no star. Other jobs, and stars already earned, are left alone. A tab that was asleep catches up when it's shown.
 
 ## The code
 

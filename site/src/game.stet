@@ -2,7 +2,7 @@
 import ./frames
 import ./progress
 import ./rules/controls { Controls, Notice }
-import ./rules/delivery { Delivery }
+import ./rules/delivery { Delivery, Layout }
 import ./rules/job { Job }
 import ./rules/pose { Lever }
 import ./rules/solid { Part }
@@ -12,6 +12,9 @@ var in_hand = as_it_was_left(progress.first_to_do else Job.farm)
 pub live job = @in_hand.job
 pub live route = @job.route()
 pub live load = @in_hand.load
+
+// The job's round when this load was begun.
+var round = progress.round_of(@job)
 
 var controls = Controls()
 pub live notice = @controls.notice
@@ -107,7 +110,7 @@ task drive {
     last_frame = now
     odometer += seconds * speed_at(@distance)
     @in_hand.drive_until(odometer)
-    if @has_arrived { progress.record(@job) }
+    if @has_arrived { progress.record(@job, @round) }
   }
 }
 
@@ -123,19 +126,36 @@ pub fn choose(next: Job) {
 
 fn as_it_was_left(job: Job) -> Delivery { Delivery.resume(job, progress.layout_of(job)) }
 
+// The load as it was begun or last saved. Only a move is saved, so that a tab which has just been
+// emptied doesn't save over what another has loaded since.
+var unmoved = @in_hand.layout()
+
 task keep_load {
   restart on @load
 
-  progress.keep(@job, @in_hand.layout())
+  if @in_hand.layout() == @unmoved { return }
+  @unmoved = @in_hand.layout()
+  progress.keep(@job, Layout { ..@unmoved, round: @round })
 }
 
 pub fn start_over() {
-  progress.forget_help(@job)
+  progress.begin_next_round(@job)
   begin_with(Delivery(@job))
+}
+
+task start_over_with_other_tabs {
+  restart on progress.round_of(@job)
+
+  if progress.round_of(@job) > @round { begin_with(Delivery(@job)) }
+
+  // The count goes back to nothing if an older page saves the stars.
+  @round = progress.round_of(@job)
 }
 
 fn begin_with(take fresh: Delivery) {
   @in_hand = fresh
+  @round = progress.round_of(@job)
+  @unmoved = @in_hand.layout()
   @loads_begun += 1
   @controls = Controls()
 }

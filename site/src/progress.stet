@@ -29,29 +29,44 @@ pub fn job_after(job: Job) -> Job? {
     else try @first_to_do
 }
 
-pub fn record(job: Job) { @stars.change(it => it.arrive(job)) }
+pub fn round_of(job: Job) -> Int { @stars.value.round_of(job) }
+
+pub fn record(job: Job, round: Int) { @stars.change(it => it.arrive(job, round)) }
 
 pub fn had_help(job: Job) -> Bool { @stars.value.helped.has(job) }
 
 pub fn note_help(job: Job) { @stars.change(it => it.note_help(job)) }
 
-pub fn forget_help(job: Job) {
-  if had_help(job) { @stars.change(it => it.start_over(job)) }
+// Empties the saved load and forgets the help. Each tab that's on the job sees its round go up.
+pub fn begin_next_round(job: Job) {
+  keep(job, Layout {})
+  @stars.change(it => it.start_over(job))
 }
 
 // The loads have slots of their own, so that one which can't be read doesn't cost any stars.
 live layouts = storage.slot("loads", Map<Job, Layout>())
 live later_layouts = storage.slot("later_loads", Map<Job, Layout>())
 
+// Another tab may save a load from before the job was started over, until it hears of that.
 pub fn layout_of(job: Job) -> Layout {
-  @layouts.value.get(job) else @later_layouts.value.get(job) else Layout {}
+  layout = @layouts.value.get(job) else @later_layouts.value.get(job) else Layout {}
+  if layout.round is some(round) and round < round_of(job) { Layout {} } else { layout }
 }
 
 pub fn keep(job: Job, layout: Layout) {
-  if layout == layout_of(job) { return }
   if job is :later(_) {
     @later_layouts.change(it => it[job] = layout)
   } else {
     @layouts.change(it => it[job] = layout)
+  }
+}
+
+// A tab that was frozen, or left by the Back button, hasn't heard what the others have saved.
+task catch_up {
+  loop {
+    await Window.wait_for(["visibilitychange"])
+    @layouts.read_again()
+    @later_layouts.read_again()
+    @stars.read_again()
   }
 }

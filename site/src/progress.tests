@@ -49,7 +49,7 @@ test "the last job to be done says that they all are" {
   var all_but_farm = Stars()
   for job in all_jobs[1..] {
     if job.number() % 2 == 0 { all_but_farm.note_help(job) }
-    all_but_farm.arrive(job)
+    all_but_farm.arrive(job, 0)
   }
 
   tab = open_game()

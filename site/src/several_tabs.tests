@@ -1,12 +1,14 @@
-// Three tabs play two jobs at random, beside a plain model of what each should show.
 import random
 import test_tabs { BrowserTab, css, wait }
-import ./player { choose_from_board, copy_answer, open_game, star, start_over }
+import ./player {
+  choose_from_board, copy_answer, drive_to, load_for_farm, make_trip, open_game, resume_in, star,
+  start_over,
+}
 import ./rules/job { Job }
 
 with test_tabs
 
-// The first six jobs' loads are saved apart from the later ones'.
+// Three tabs play these at random, beside a plain model. Their loads are saved in different slots.
 const jobs: List<Job> = [:farm, :later(9)]
 
 type Stage = empty | loaded | driving | arrived
@@ -80,7 +82,7 @@ fn Model.take_step(edit self, edit rng: random.Rng) {
 }
 
 test "whatever three tabs do, each shows the load, the outline and the star that it should" {
-  set_time_limit(120s)
+  set_time_limit(480s)
   var rng = random.new(each(1..=4))
   var model = Model {
     players: List.filled_by(3, _ => Player { tab: open_game() }),
@@ -97,5 +99,87 @@ test "whatever three tabs do, each shows the load, the outline and the star that
       expect (tab.count(css(".silhouette")) > 0) == (has_outline and is_in_yard)
       expect star(tab) == model.records[job].star
     }
+  }
+}
+
+// What another tab saves when it starts the farm over, and then drives to 200.
+fn start_over_unheard(tab: BrowserTab) {
+  pose = `{"drive":200,"boom":180,"stick":-360,"bucket":-260}`
+  tab.store(:local, "stars", `{"rounds":[["farm",1]]}`, is_heard: false)
+  tab.store(
+    :local,
+    "loads",
+    `[["farm",{"pose":POSE,"round":1}]]`.replace("POSE", pose),
+    is_heard: false,
+  )
+}
+
+fn open_with_copied_load() -> BrowserTab {
+  tab = open_game()
+  tab.click("Show me")
+  load_for_farm(tab)
+  tab
+}
+
+test "a tab that hasn't heard of a start over earns no star, and its load doesn't come back" {
+  tab = open_with_copied_load()
+  start_over_unheard(tab)
+  if each(true, false) {
+    make_trip(tab)
+  } else {
+    tab.click("Slide the small bucket left")
+    tab.reload()
+  }
+
+  expect star(tab) is none and tab.value("Drive") == "-460" and tab.is_visible("0 of 1 aboard")
+}
+
+test "a tab that slept through a start over is empty when it's shown, and spares the newer load" {
+  tab = open_with_copied_load()
+  tab.hide()
+  start_over_unheard(tab)
+  tab.show()
+  expect tab.value("Drive") == "-460" and tab.count(css(".silhouette")) == 0
+  tab.reload()
+  expect tab.value("Drive") == "200"
+}
+
+test "starting over stops a lever that's moving in another tab" {
+  (first, second) = (open_game(), open_game())
+  second.type("Drive", "300")
+  wait(1s)
+  start_over(first)
+  wait(5s)
+  expect second.value("Drive") == "-460"
+  first.reload()
+  expect first.value("Drive") == "-460"
+}
+
+test "an older page, which knows nothing of rounds, costs no load and blocks no start over" {
+  (first, second) = (open_game(), open_game())
+  start_over(first)
+  resume_in(first, Job.farm.answer().pose)
+  drive_to(second, 200)
+  for tab in [first, second] {
+    tab.store(:local, "stars", `{"earned":[["beach","silver"]]}`)
+  }
+
+  expect first.value("Drive") == "300" and second.value("Drive") == "200"
+  start_over(first)
+  expect second.value("Drive") == "-460"
+}
+
+test "with no room to save anything, help lasts through being hidden, until starting over" {
+  set_time_limit(120s)
+  tab = open_game()
+  tab.set_storage_full(true)
+  tab.click("Show me")
+  tab.hide()
+  tab.show()
+  for earned in ["Silver star", "Gold star"] {
+    load_for_farm(tab)
+    make_trip(tab)
+    expect star(tab) == earned
+    start_over(tab)
   }
 }

@@ -49,7 +49,7 @@ test "both kinds of star stand out on every tile's color" {
 test "on any tile, the number, the picture and the star each have their own room" {
   set_time_limit(120s)
   var stars = Stars()
-  for job in all_jobs { stars.arrive(job) }
+  for job in all_jobs { stars.arrive(job, 0) }
   tab = open_game()
   tab.store(:local, "stars", json.encode(stars))
   tab.click("More jobs")

@@ -29,7 +29,8 @@ pub type Delivery {
 pub fn Delivery.new(job: Job) -> Delivery { Delivery { job, load: Load() } }
 
 // A load as it's saved. Anything may have been saved, so it has none of a load's guarantees.
-pub data Layout { pose: Pose = parked, spots: Map<Tool, Spot> = Map() }
+// `round` is the one that it belongs to, as Stars counts them. An older page saves none.
+pub data Layout { pose: Pose = parked, spots: Map<Tool, Spot> = Map(), round: Int? = none }
 pub Layout is Json
 
 pub fn Delivery.layout(self) -> Layout { Layout { pose: @load.pose, spots: @load.spots } }
