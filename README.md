@@ -146,13 +146,23 @@ It's also tested that the buttons reach every spot, and that a load comes back f
 - A reload ends a trip, and the load is back in the yard. If two tabs play the same job, the last move is the one that's kept.
 - **Start over** empties the job's saved load, and acts in every tab that's on that job as if it had been pressed there. A trip that's under way ends, with no star. Other jobs, and stars already earned, are left alone. A tab that was asleep catches up when it's shown.
 
+## Known limits
+
+- **Hurrying the sliders.** Each has to stop before the next is sent, and the page doesn't say so. In a job whose digger faces backward, hurrying can leave **Turn round** refused, with no mark that leads out of it.
+- **High contrast.** With forced colors, the sliders and the scales' bars can't be seen. The buttons and figures still show.
+- **Touch screens 320 pixels wide.** The **Load** buttons stick out, and the page scrolls sideways.
+- **Scrolling in windows under 600 pixels high.** The picture and the message scroll away, so the tools' buttons may have to be used without seeing either.
+- **Saved stars that can't be read.** The page shows none of them, and doesn't say so. Their text is kept, under "stars.unread".
+- **Two tabs that save within a few milliseconds.** One's change can be missed.
+- **A tab that's still running an earlier version of the page.** It doesn't start over with the others until it's reloaded.
+
 ## The code
 
 | In site/src | |
 |-|-|
 | rules/ | Shapes, the machines, the load, the scales and their units, the trip, the jobs and their answers, the stars, the delivery that ties a job to its load and trip, and the controls that tie the levers to the page's message. Jobs 7 to 60 are in catalog.stet. There are no vars or views here. |
 | game.stet, hand.stet, show_me.stet, unit_choice.stet, progress.stet | The state: the levers and the trip, dragging, the outline, the unit, and what's saved. |
-| picture/ | The SVG, whose outlines are the rules' own shapes. |
+| picture/ | The SVG, whose outlines are the rules' own shapes. shot.stet says what it aims to show. |
 | panels/ | The controls and the readouts. |
 | words.stet, sound.stet, speaker.stet | What the page says, its noises, and the port that plays them. |
 
