@@ -21,7 +21,8 @@ pub type Stars {
   claim every method {
     every job: Job {
       @round_of(job) > old @round_of(job)
-        or (@round_of(job) == old @round_of(job) and (@helped.has(job) or not (old @helped).has(job)))
+        or (@round_of(job) == old @round_of(job)
+          and (@helped.has(job) or not (old @helped).has(job)))
     }
   }
 
