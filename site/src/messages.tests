@@ -1,8 +1,8 @@
 // A message has to outlast whatever was going on when it appeared.
 import test_tabs { BrowserTab, becomes_true, css, wait }
 import ./player {
-  advice, angle_of, drawn_digger, drive_to, expect_true_sliders, open_game, point_in_yard,
-  resume_in,
+  advice, angle_of, drawn_digger, drive_to, expect_true_sliders, load_for_farm, make_trip,
+  open_game, point_in_yard, resume_in,
 }
 import ./rules/pose { Pose, parked }
 
@@ -196,4 +196,22 @@ test "on a phone that's scrolled down to the tools, a reason isn't hidden behind
     expect stage.y == 0.0 and message.y > stage.height - 0.5
     expect message.y + message.height < F64(down)
   }
+}
+
+// A test can't read a style, so this reads the class by which coach.css colors the message.
+fn moods(tab: BrowserTab) -> List<Str> {
+  ["calm", "worried", "happy"].filter(mood => tab.count(css(".coach.{mood}")) == 1)
+}
+
+test "the message is calm at first and for a hint, worried by a refusal, and happy on arriving" {
+  tab = open_game()
+  expect moods(tab) == ["calm"]
+  tab.click("Drive left")
+  wait(1s)
+  expect advice(tab) == "That's as far as the digger can drive." and moods(tab) == ["worried"]
+  tab.click("Hint")
+  expect moods(tab) == ["calm"]
+  load_for_farm(tab)
+  make_trip(tab)
+  expect moods(tab) == ["happy"]
 }

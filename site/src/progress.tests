@@ -2,7 +2,7 @@ import json
 import random
 import test_tabs { BrowserTab, css, wait }
 import ./player {
-  advice, copy_answer, choose_from_board, job_tag, choose_job, drive_to, load_for_farm, make_trip,
+  advice, choose_from_board, choose_job, copy_answer, drive_to, job_tag, load_for_farm, make_trip,
   open_game, star, start_over, transform_of,
 }
 import ./rules/job { first_jobs }
@@ -227,6 +227,17 @@ test "starting over asks first" {
   tab.click("Start over")
   tab.click("Yes, unload it")
   expect tab.value("Drive") == "-460" and tab.is_visible("0 of 1 aboard")
+}
+
+test "a saved load that has no round opens, and starting over empties it" {
+  tab = open_game()
+  text = `[["farm",{"pose":{"drive":300,"boom":24,"stick":-600,"bucket":-480}}]]`
+  tab.store(:local, "loads", text)
+  tab.reload()
+  expect tab.value("Drive") == "300"
+  start_over(tab)
+  tab.reload()
+  expect tab.value("Drive") == "-460"
 }
 
 test "a hint is for the job in hand, and stays until the next move" {

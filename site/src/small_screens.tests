@@ -1,5 +1,5 @@
 import test_tabs { BoundingBox, BrowserTab, css, wait }
-import ./player { advice, choose_from_board, drive_to, open_game }
+import ./player { advice, choose_from_board, drive_to, numbers_in, open_game }
 import ./rules/job { all_jobs }
 
 with test_tabs
@@ -25,6 +25,24 @@ const pinned: List<Str> = ["#scene", ".strip", ".coach p"]
 fn scroll_down(tab: BrowserTab, pixels: F64) {
   tab.scroll_by(css(".stage"), 0.0, pixels)
   wait(1s)
+}
+
+test "the picture, the weights and the board all change from narrow to wide at 700 pixels" {
+  (across, is_narrow, millimeters, from, to) =
+    each((699, true, 14_200.0, 1, 4), (700, false, 20_000.0, 4, 10))
+  tab = open_game()
+  tab.resize(across, 800)
+  expect numbers_in(tab, "#scene", "viewBox")[2] == millimeters
+  expect tab.texts(css(".strip .reading")).size == if is_narrow { 3 } else { 0 }
+  if is_narrow {
+    gap = tab.bounding_box(css(".strip")).y - foot_of(tab.bounding_box(css("#scene")))
+    expect gap.abs() <= slack
+  }
+
+  tab.click("More jobs")
+  tab.press_in(css("#job-{from}"), "down")
+  expect tab.is_focused(css("#job-{to}"))
+  expect tab.bounding_box(css("#job-{to}")).x == tab.bounding_box(css("#job-{from}")).x
 }
 
 test "on a wide phone or a small tablet, the reason for a refusal isn't behind the picture" {

@@ -1,5 +1,5 @@
 import test_tabs { css, open_tab, wait }
-import ./player { advice, load_for_farm, open_game, transform_of }
+import ./player { advice, curl_arm, drive_to, load_for_farm, make_trip, open_game, transform_of }
 import ./speaker { Note, Speaker }
 
 with test_tabs
@@ -40,6 +40,38 @@ fn heard_for(time: Duration) -> List<F64> {
   earlier = Speaker.play.calls.size
   wait(time)
   Speaker.play.calls[earlier..].map(call => call.args.note.from)
+}
+
+// The pitches that notes start at while the player does something, apart from the engines'.
+fn effects_of(play: fn()) -> List<F64> {
+  earlier = Speaker.play.calls.size
+  play()
+  Speaker.play.calls[earlier..]
+    .map(call => call.args.note.from)
+    .filter(pitch => pitch != 85.0 and pitch != 150.0)
+}
+
+test "loading, a refusal, setting off, a crash and arriving each have their own notes"
+    with Speaker = Ear {} {
+  tab = open_game()
+  tab.click("Sound")
+  expect effects_of(() => tab.click("Load the small bucket")) == [520.0]
+  expect effects_of(() => tab.click("Slide the small bucket right")) == [170.0]
+  expect effects_of(() => drive_to(tab, 300)) == []
+  expect effects_of(() => tab.click("Go!")) == [233.0, 294.0, 349.0]
+  expect effects_of(() => wait(20s)) == [320.0] and advice(tab).starts_with("Bonk!")
+  tab.click("Back to the yard")
+  curl_arm(tab, 6)
+  expect effects_of(() => tab.click("Go!")) == [233.0, 294.0, 349.0]
+  expect effects_of(() => wait(20s)) == [523.0, 659.0, 784.0, 1047.0]
+}
+
+test "with the sound off, no note is played at all" with Speaker = Ear {} {
+  tab = open_game()
+  load_for_farm(tab)
+  tab.click("Slide the small bucket right")
+  make_trip(tab)
+  expect advice(tab).starts_with("You made it!") and Speaker.play.calls.is_empty()
 }
 
 test "a hidden tab is silent, and its trip goes on with its noise when it's shown"

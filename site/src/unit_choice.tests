@@ -1,8 +1,8 @@
 import random
 import test_tabs { BrowserTab, css, open_tab, wait }
 import ./player {
-  advice, choose_from_board, choose_job, curl_arm, drawn_digger, drive_to, make_trip, open_game,
-  put_tool, transform_of,
+  advice, bend, choose_from_board, choose_job, curl_arm, drawn_digger, drive_to, make_trip,
+  open_game, put_tool, transform_of,
 }
 import ./rules/pose { Lever }
 
@@ -93,6 +93,21 @@ test "the weighbridge's message changes unit, and the truck stays where it is" {
   expect transform_of(tab, ".towed") == stopped_at and not has_weight_in(tab, "kg")
   expect tab.texts(css(".scale.over")) == ["12,930 lb"]
     and readings(tab)[1] == "12,930 lb of 11,464"
+}
+
+test "the weighbridge's pounds are the axle's reading less its limit, and not the nearest pound" {
+  tab = open_game()
+  drive_to(tab, 300)
+  tab.click("Load the small bucket")
+  tab.click("Turn round")
+  bend(tab, "Stick", -95)
+  make_trip(tab)
+  expect advice(tab) == "Stop! The trailer axle has 23 kg too much on it."
+
+  // The nearest pound to 23 kg would be 51.
+  tab.click("lb")
+  expect advice(tab) == "Stop! The trailer axle has 50 lb too much on it."
+  expect readings(tab)[1] == "19,892 lb of 19,842"
 }
 
 fn figures(tab: BrowserTab, selector: Str) -> List<Int> {

@@ -64,6 +64,20 @@ test "a load that looks good in the yard can still scrape on a hump" {
     == "The tail dips on a hump. Lift the digger's bucket, or bring it onto the trailer."
 }
 
+test "a hump tips the truck into a bucket that's right up against it" {
+  tab = open_game()
+  choose_from_board(tab, 12)
+  drive_to(tab, 590)
+  expect tab.value("Drive") == "450"
+  tab.click("Load the big bucket")
+  make_trip(tab)
+  expect advice(tab) == "Clunk! The hump tipped the truck into the digger's bucket."
+  expect tab.texts(css(".route .failed")) == ["Hump 30 cm"]
+  tab.click("Back to the yard")
+  expect advice(tab)
+    == "The cab rocks on a hump. Leave more room between it and the digger's bucket."
+}
+
 // The digger faces the tail, and its bucket trails far behind the trailer.
 fn trail_bucket(tab: BrowserTab) {
   choose_job(tab, "Dino dig")
