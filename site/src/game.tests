@@ -1,7 +1,7 @@
 import test_tabs { css, wait }
 import ./player {
   advice, angle_of, curl_arm, drawn_digger, drive_to, expect_true_sliders, load_for_farm, make_trip,
-  open_game, transform_of,
+  open_game, transform_of, weights,
 }
 
 with test_tabs
@@ -54,7 +54,7 @@ test "an overloaded axle is stopped at the weighbridge, before it gets to the br
   drive_to(tab, 150)
   tab.click("Load the small bucket")
   tab.click("Turn round")
-  on_trailer = tab.texts(css(".scale.over"))[0].replace(",", "").replace(" kg", "").to_int() else 0
+  on_trailer = weights(tab, ".scale.over")[0]
   make_trip(tab)
   expect advice(tab)
     == "Stop! The trailer axle has {(on_trailer - 9000).with_commas()} kg too much on it."

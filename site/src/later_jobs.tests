@@ -1,12 +1,10 @@
 // Three of the later jobs, played as their owner described them.
 import test_tabs { BrowserTab, css }
 import ./player {
-  advice, bend, choose_from_board, curl_arm, drive_to, make_trip, open_game, put_tool,
+  advice, bend, choose_from_board, curl_arm, drive_to, make_trip, open_game, put_tool, readings,
 }
 
 with test_tabs
-
-fn readings(tab: BrowserTab) -> List<Text> { tab.texts(css(".gauge .reading")) }
 
 fn expect_job(tab: BrowserTab, tools: List<Text>, road: [(Str, Int)]) {
   expect tab.texts(css(".tool-row strong")) == tools

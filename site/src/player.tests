@@ -26,6 +26,27 @@ pub fn resume_in(tab: BrowserTab, pose: Pose) {
 
 pub fn advice(tab: BrowserTab) -> Text { tab.texts(css(".coach p")).join("") }
 
+// What each gauge says, such as "1,800 kg of 9,000".
+pub fn readings(tab: BrowserTab) -> List<Text> { tab.texts(css(".gauge .reading")) }
+
+// The same without the limits, such as "1,800 kg".
+pub fn amounts(tab: BrowserTab) -> List<Text> { tab.texts(css(".gauge strong")) }
+
+// The number in a weight such as "1,800 kg", or in a limit, which is shown with no unit.
+pub fn figure_in(weight: Str, unit: Str = "kg") -> Int {
+  weight.replace(",", "").replace(unit, "").trim().to_int() else panic("a weight is a whole number")
+}
+
+// The weights that some elements show. The load's height is left out.
+pub fn weights(tab: BrowserTab, selector: Str, unit: Str = "kg") -> List<Int> {
+  tab.texts(css(selector)).filter(text => not text.ends_with(" m")).map(it => figure_in(it, unit))
+}
+
+pub fn is_in_window(tab: BrowserTab, target: Str, across: Int, down: Int) -> Bool {
+  it = tab.bounding_box(target)
+  0.0 <= it.x and it.x + it.width <= F64(across) and 0.0 <= it.y and it.y + it.height <= F64(down)
+}
+
 pub fn drive_to(tab: BrowserTab, centimeters: Int) {
   tab.type("Drive", "{centimeters}")
   wait(5s)

@@ -2,8 +2,8 @@ import json
 import random
 import test_tabs { BrowserTab, css, wait }
 import ./player {
-  advice, choose_from_board, choose_job, copy_answer, drive_to, job_tag, load_for_farm, make_trip,
-  open_game, star, start_over, transform_of,
+  advice, choose_from_board, choose_job, copy_answer, drawn_digger, drive_to, job_tag,
+  load_for_farm, make_trip, open_game, readings, star, start_over, transform_of,
 }
 import ./rules/job { first_jobs }
 import ./rules/pose { Lever }
@@ -32,8 +32,7 @@ test "a crash earns nothing, and nor does a trip that's left for another job" {
   tab.click("Load the small bucket")
   make_trip(tab)
   expect not tab.is_visible("Next job")
-  tab.click("Start over")
-  tab.click("Yes, unload it")
+  start_over(tab)
   load_for_farm(tab)
   tab.click("Go!")
   wait(3s)
@@ -86,14 +85,14 @@ test "the six-job page's stars and loads are kept, and play goes on through all 
   tab.set_frame_rate(10)
   choose_from_board(tab, 60)
   copy_answer(tab, Job.later(60).answer())
-  made = tab.texts(css(".gauge .reading"))
+  made = readings(tab)
   make_trip(tab)
   tab.click("Next job")
   expect job_tag(tab) == "Job 7: Squeeze"
   tab.reload()
   choose_from_board(tab, 60)
   expect job_tag(tab) == "Job 60: Balance" and tab.count(css(".job-tag .done")) == 1
-  expect tab.texts(css(".gauge .reading")) == made and tab.is_visible("2 of 2 aboard")
+  expect readings(tab) == made and tab.is_visible("2 of 2 aboard")
 
   // A tab that still has the old page can read these, and so won't save over them.
   expect ["progress", "loads"].map(key => tab.stored(:local, key)) == before
@@ -134,18 +133,14 @@ test "a load is still there after a reload" {
 // Where everything on the trailer is drawn, and what it weighs.
 fn drawn_load(tab: BrowserTab, job: Job) -> List<Text> {
   choose_job(tab, job.label())
-  parts = [".digger", ".boom", ".stick", ".bucket"].map(part => transform_of(tab, part))
   tools = job.tools().map(tool => transform_of(tab, "#scene .for-{tool.name}"))
-  parts + tools + tab.texts(css(".gauge .reading")) + ["{tab.count(css(".upper.backward"))}"]
+  drawn_digger(tab) + tools + readings(tab) + ["{tab.count(css(".upper.backward"))}"]
 }
 
 fn make_random_move(tab: BrowserTab, job: Job, edit rng: random.Rng) {
   choose_job(tab, job.label())
   match rng.below(12) {
-    0 => {
-      tab.click("Start over")
-      tab.click("Yes, unload it")
-    }
+    0 => start_over(tab)
     1 | 2 => tab.click("Turn round")
     3..=6 => {
       lever = rng.choice(Lever.all) else panic("there are levers")
@@ -224,8 +219,7 @@ test "starting over asks first" {
   tab.click("Start over")
   tab.click("No, keep it")
   expect tab.value("Drive") == "300"
-  tab.click("Start over")
-  tab.click("Yes, unload it")
+  start_over(tab)
   expect tab.value("Drive") == "-460" and tab.is_visible("0 of 1 aboard")
 }
 

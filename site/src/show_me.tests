@@ -1,8 +1,9 @@
 import random
 import test_tabs { BrowserTab, css, wait }
 import ./player {
-  advice, bend, choose_from_board, choose_job, copy_answer, curl_arm, drawn_digger, drive_to,
-  load_for_farm, make_trip, open_game, point_in_yard, put_tool, resume_in, transform_of,
+  advice, amounts, choose_from_board, choose_job, copy_answer, drawn_digger, drive_to, figure_in,
+  load_for_farm, make_trip, open_game, point_in_yard, put_tool, readings, resume_in, start_over,
+  transform_of,
 }
 import ./rules/job { Job, all_jobs }
 import ./rules/pose { Lever }
@@ -15,8 +16,6 @@ fn drawn(tab: BrowserTab) -> (Int, Int) {
 }
 
 fn is_green(tab: BrowserTab, name: Str) -> Bool { tab.count(css("#outline-{name}.matched")) == 1 }
-
-fn readings(tab: BrowserTab) -> List<Text> { tab.texts(css(".gauge strong")) }
 
 fn drag(tab: BrowserTab, path: [(Int, Int)]) {
   for i, (x, y) in path {
@@ -35,7 +34,7 @@ test "the outline is only a picture, which can be dragged through" {
   expect advice(tab) == "Wait! Don't forget the small bucket." and drawn(tab) == (0, 0)
   tab.click("Show me")
   expect advice(tab) == "Wait! Don't forget the small bucket." and drawn(tab) == (2, 4)
-  expect readings(tab) == ["5.22 m", "6,976 kg", "5,514 kg", "3,710 kg"]
+  expect amounts(tab) == ["5.22 m", "6,976 kg", "5,514 kg", "3,710 kg"]
 
   // There's nothing but the outline of the small bucket here.
   drag(tab, [(8700, 1700), (7000, 1700)])
@@ -52,10 +51,6 @@ test "the outline is only a picture, which can be dragged through" {
   expect drawn(tab) == (0, 0)
 }
 
-fn kg_in(text: Str) -> Int {
-  text.replace(",", "").trim().to_int() else panic("it's a weight")
-}
-
 test "in each of the sixty jobs, a copy of the answer is all green, and arrives" {
   set_time_limit(120s)
   job = each(all_jobs)
@@ -67,9 +62,9 @@ test "in each of the sixty jobs, a copy of the answer is all green, and arrives"
   expect tab.count(css(".silhouette.matched")) == 1 + job.tools().size
   expect tab.count(css(".mark.matched")) == 4 and tab.count(css(".over")) == 0
   if job is :later(_) {
-    for reading in tab.texts(css(".gauge .reading"))[1..3] {
+    for reading in readings(tab)[1..3] {
       (weight, some(limit)) = reading.cut_text("kg of") else panic("it has a limit")
-      expect 50 <= kg_in(limit) - kg_in(weight) <= 200
+      expect 50 <= figure_in(limit) - figure_in(weight) <= 200
     }
   }
 
@@ -195,10 +190,7 @@ test "the outline goes on starting over, a reload or a change of job" {
   tab.click("Show me")
   expect drawn(tab) == (2, 4)
   match each(Ending.all) {
-    :start_over => {
-      tab.click("Start over")
-      tab.click("Yes, unload it")
-    }
+    :start_over => start_over(tab)
     :reload => tab.reload()
     :other_job => choose_from_board(tab, 7)
     :other_job_and_back => for place in ["Beach", "Farm"] { choose_job(tab, place) }
@@ -208,7 +200,7 @@ test "the outline goes on starting over, a reload or a change of job" {
 }
 
 fn seen_in(tab: BrowserTab) -> List<Text> {
-  [advice(tab), transform_of(tab, ".towed")] + readings(tab) + drawn_digger(tab)
+  [advice(tab), transform_of(tab, ".towed")] + amounts(tab) + drawn_digger(tab)
 }
 
 test "a game goes just the same way, whether or not Show me is pressed" {

@@ -102,7 +102,7 @@ test "in any narrow window, the picture and message stay in view, and each contr
 test "a phone on its side shows the picture, the weights and their limits without scrolling" {
   set_time_limit(120s)
   tab = open_game(has_touch: each(true, false))
-  for (unit, readings) in [
+  for (unit, strip) in [
     ("kg", "1,800 kg of 9,000; 2,908 kg of 8,000; 3,492 kg of 4,500"),
     ("lb", "3,968 lb of 19,842; 6,411 lb of 17,637; 7,699 lb of 9,921"),
   ] {
@@ -110,7 +110,7 @@ test "a phone on its side shows the picture, the weights and their limits withou
     for window in [(640, 360), (667, 375), (736, 414), (780, 360), (932, 430)] {
       tab.resize(window.0, window.1)
       scroll_down(tab, -2000.0)
-      expect tab.texts(css(".strip .reading")).join("; ") == readings
+      expect tab.texts(css(".strip .reading")).join("; ") == strip
       expect_in_view(tab, ["main > header", "#scene", ".strip"], window)
     }
   }

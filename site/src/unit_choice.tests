@@ -2,13 +2,11 @@ import random
 import test_tabs { BrowserTab, css, open_tab, wait }
 import ./player {
   advice, bend, choose_from_board, choose_job, curl_arm, drawn_digger, drive_to, make_trip,
-  open_game, put_tool, transform_of,
+  open_game, put_tool, readings, start_over, transform_of, weights,
 }
 import ./rules/pose { Lever }
 
 with test_tabs
-
-fn readings(tab: BrowserTab) -> List<Text> { tab.texts(css(".gauge .reading")) }
 
 fn chosen(tab: BrowserTab) -> List<Text> { tab.texts(css(".segmented [aria-pressed=true]")) }
 
@@ -40,8 +38,7 @@ test "a reason stays up, and the choice lasts through other jobs, starting over 
   wait(1s)
   expect advice(tab) == "Wait! The digger has to be all the way on the trailer."
   choose_job(tab, "Dino dig")
-  tab.click("Start over")
-  tab.click("Yes, unload it")
+  start_over(tab)
   tab.reload()
   choose_job(tab, "Dino dig")
   expect tab.texts(css(".tool-row strong"))
@@ -110,12 +107,6 @@ test "the weighbridge's pounds are the axle's reading less its limit, and not th
   expect readings(tab)[1] == "19,892 lb of 19,842"
 }
 
-fn figures(tab: BrowserTab, selector: Str) -> List<Int> {
-  tab.texts(css(selector))
-    .filter(text => not text.ends_with(" m"))
-    .map(text => text.replace(",", "").cut(' ').0.to_int() else panic("it's a whole number"))
-}
-
 // All that's judged, and none of the weights' figures.
 fn judged(tab: BrowserTab) -> List<Text> {
   red_scales =
@@ -156,9 +147,10 @@ test "a game goes the same way while the unit is switched, and its pounds always
     expect not has_weight_in(switched, if is_in_pounds { "kg" } else { "lb" })
     if not is_in_pounds { continue }
 
-    (pounds, kilograms) = (figures(switched, ".scale"), figures(plain, ".scale"))
-    expect figures(switched, ".gauge strong") == pounds
-    expect pounds.sum() == 38_140 and figures(switched, ".total") == [38_140]  // That's 17,300 kg.
+    (pounds, kilograms) = (weights(switched, ".scale", unit: "lb"), weights(plain, ".scale"))
+    expect weights(switched, ".gauge strong", unit: "lb") == pounds
+    expect pounds.sum() == 38_140  // That's 17,300 kg.
+    expect weights(switched, ".total", unit: "lb") == [38_140]
     expect [0, 1, 2].all(i => (F64(pounds[i]) - F64(kilograms[i]) * 2.20462).abs() < 1.0)
   }
 

@@ -2,7 +2,7 @@ import colors
 import json
 import palette
 import test_tabs { BrowserTab, css }
-import ../player { advice, choose_from_board, drive_to, job_tag, open_game }
+import ../player { advice, choose_from_board, drive_to, is_in_window, job_tag, open_game }
 import ../rules/job { all_jobs }
 import ../rules/stars { Stars }
 
@@ -96,11 +96,6 @@ test "the board works by keyboard, and opens at the job in hand" {
   expect tab.is_focused("60 Balance")
   press_all(tab, ["home", "escape"])
   expect tab.count(css(".tile")) == 0 and job_tag(tab) == "Job 8: Bumps"
-}
-
-fn is_in_window(tab: BrowserTab, target: Str, across: Int, down: Int) -> Bool {
-  it = tab.bounding_box(target)
-  0.0 <= it.x and it.x + it.width <= F64(across) and 0.0 <= it.y and it.y + it.height <= F64(down)
 }
 
 test "the board and its button fit any window, and Down goes to the tile below" {

@@ -1,18 +1,12 @@
 import test_tabs { BrowserTab, css, wait }
 import ../player {
-  advice, bend, choose_from_board, choose_job, copy_answer, curl_arm, drive_to, open_game,
-  resume_in,
+  advice, bend, choose_from_board, choose_job, copy_answer, curl_arm, drive_to, is_in_window,
+  open_game, readings, resume_in, weights,
 }
 import ../rules/job { Job }
 import ../rules/pose { Pose }
 
 with test_tabs
-
-fn readings(tab: BrowserTab) -> List<Text> { tab.texts(css(".gauge .reading")) }
-
-fn kg_shown(text: Str) -> Int {
-  text.replace(",", "").replace(" kg", "").to_int() else panic("a weight is a whole number")
-}
 
 test "the empty rig's weights are in the panel, and under the right wheels" {
   tab = open_game()
@@ -54,9 +48,8 @@ test "the axles add up to the total at every frame, all the way up the ramp" {
   tab.type("Stick", "-600")
   for _ in 0..40 {
     wait(100ms)
-    total = kg_shown(tab.texts(css(".total"))[0])
-    expect tab.texts(css(".gauge strong"))[1..].sum(text => kg_shown(text)) == total
-    expect tab.texts(css(".scale")).sum(text => kg_shown(text)) == total
+    total = weights(tab, ".total")[0]
+    expect weights(tab, ".gauge strong").sum() == total and weights(tab, ".scale").sum() == total
   }
 
   expect tab.texts(css(".total")) == ["16,200 kg"]
@@ -124,36 +117,31 @@ test "too much on the drive axle is to be moved away from the truck" {
   expect tab.attribute(css(".scale.over"), "transform") == "translate(8700 0)"
 }
 
-fn is_on_screen(tab: BrowserTab, target: Str, across: Int, down: Int) -> Bool {
-  it = tab.bounding_box(target)
-  0.0 <= it.x and it.x + it.width <= F64(across) and 0.0 <= it.y and it.y + it.height <= F64(down)
-}
-
 test "a phone shows the picture, the three weights and their limits together" {
   set_time_limit(120s)
   tab = open_game()
   choose_job(tab, "Dino dig")
   drive_to(tab, 300)
-  weights: List<Text> = ["6,976 kg of 9,500", "5,514 kg of 5,800", "3,710 kg of 4,500"]
-  targets = [css("#scene")] + weights.map(text => css(".reading", text: text))
+  axles: List<Text> = ["6,976 kg of 9,500", "5,514 kg of 5,800", "3,710 kg of 4,500"]
+  targets = [css("#scene")] + axles.map(text => css(".reading", text: text))
   for (across, down) in [(844, 390), (667, 375), (320, 568), (360, 640), (390, 800)] {
     tab.resize(across, down)
-    expect readings(tab) == weights + ["5.22 m of 3.20 m"]
-    expect targets.all(target => is_on_screen(tab, target, across, down))
+    expect readings(tab) == axles + ["5.22 m of 3.20 m"]
+    expect targets.all(target => is_in_window(tab, target, across, down))
   }
 
   // They're still there when the page has been scrolled down to the tools.
   tab.scroll_by(css(".coach p"), 0.0, 1000.0)
   wait(1s)
   expect tab.bounding_box(css("h1")).y < 0.0
-  expect targets.all(target => is_on_screen(tab, target, 390, 800))
+  expect targets.all(target => is_in_window(tab, target, 390, 800))
 }
 
 test "on the narrowest phone, a weight of five figures is marked and still fits" {
   tab = open_game()
   resume_in(tab, Pose { drive: 150, boom: 40, stick: -200, bucket: 40, facing: :backward })
   tab.resize(320, 568)
-  expect kg_shown(tab.texts(css(".strip strong"))[0]) > 9999
+  expect weights(tab, ".strip strong")[0] > 9999
   expect tab.texts(css(".strip .over .name")) == ["Trailer axle"]
   expect not tab.overflows_horizontally(css(".strip .gauge"))
 }

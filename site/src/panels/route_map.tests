@@ -1,7 +1,7 @@
 import test_tabs { BrowserTab, css }
 import ../player {
   advice, bend, choose_from_board, choose_job, curl_arm, drive_to, load_for_farm, make_trip,
-  open_game, transform_of,
+  open_game, readings, transform_of,
 }
 import ../rules/job { all_jobs }
 
@@ -111,7 +111,7 @@ test "a hump under a bridge catches a tool that was under the dotted line" {
   for name in ["big bucket", "rock breaker", "drill"] { tab.click("Load the {name}") }
 
   // The drill stands on the step, which makes 1.50 + 1.90 m.
-  expect tab.texts(css(".gauge .reading"))[0] == "3.40 m of 3.50 m"
+  expect readings(tab)[0] == "3.40 m of 3.50 m"
   make_trip(tab)
   expect advice(tab) == "Bonk! The 3.50 m bridge caught the drill."
 
@@ -130,7 +130,7 @@ test "a tool that a hump lifts isn't called too tall just because the arm is" {
   drive_to(tab, 510)
   curl_arm(tab, 18)
   for name in ["big bucket", "rock breaker", "drill"] { tab.click("Load the {name}") }
-  expect tab.texts(css(".gauge .reading"))[0] == "3.55 m of 3.50 m"
+  expect readings(tab)[0] == "3.55 m of 3.50 m"
 
   // The drill is 3.40 m high, and gets to the bridge before the arm does.
   make_trip(tab)

@@ -2,8 +2,8 @@ import json
 import random
 import test_tabs { BrowserTab, css, wait }
 import ../player {
-  bend, choose_from_board, job_tag, drive_to, numbers_in, open_game, point_in_yard, resume_in,
-  transform_of,
+  amounts, bend, choose_from_board, drive_to, job_tag, numbers_in, open_game, point_in_yard,
+  resume_in, transform_of,
 }
 import ../rules/delivery { Layout }
 import ../rules/digger
@@ -44,7 +44,7 @@ test "with the arm stretched up on the ramp, both buckets can be seen and dragge
   bend(tab, "Boom", 60)
   bend(tab, "Stick", -50)
   bend(tab, "Bucket", 10)
-  expect tab.texts(css(".gauge strong")).has("7.10 m")
+  expect amounts(tab).has("7.10 m")
   expect is_in_picture(tab, ".bucket") and is_in_picture(tab, ".knob")
   expect is_in_picture(tab, "#scene .for-small_bucket")
 
