@@ -1,9 +1,10 @@
 import test_tabs { BrowserTab, css, open_blank_tab, wait }
-import ./player { advice, drive_to, load_for_farm, transform_of }
+import ./player {
+  advice, begin_drag, begin_finger_drag, drag, drive_to, load_for_farm, point_in_yard, transform_of,
+}
 
 with test_tabs
 
-const scene = "#scene"
 const drawn_bucket = "#scene .towed .tool"
 
 // In this window the picture's top left corner is at (-7200, 6400).
@@ -17,38 +18,16 @@ fn open_yard() -> BrowserTab {
   tab
 }
 
-fn in_view(x: Int, y: Int) -> (F64, F64) { (F64(x + 7200), F64(6400 - y)) }
-
-fn press(tab: BrowserTab, x: Int, y: Int) {
-  slide(tab, x, y)
-  tab.pointer_down()
-}
-
-fn slide(tab: BrowserTab, x: Int, y: Int) {
-  tab.point_at(css(scene), in_view(x, y).0, in_view(x, y).1)
-}
-
-fn drag(tab: BrowserTab, from: (Int, Int), to: (Int, Int)) {
-  press(tab, from.0, from.1)
-  slide(tab, to.0, to.1)
-  tab.pointer_up()
-}
-
-fn touch(tab: BrowserTab, finger: Int, from: (Int, Int), to: (Int, Int)) {
-  tab.finger_down(css(scene), in_view(from.0, from.1).0, in_view(from.0, from.1).1, finger: finger)
-  tab.finger_move(css(scene), in_view(to.0, to.1).0, in_view(to.0, to.1).1, finger: finger)
-}
-
 test "dragging the tracks drives the digger to where it's let go" {
   tab = open_yard()
-  drag(tab, (-4000, 300), (2600, 2000))
+  drag(tab, [(-4000, 300), (2600, 2000)])
   wait(4s)
   expect transform_of(tab, ".digger") == "translate(2000 900) rotate(0.000)"
 }
 
 test "dragging the stick swings it about its pin, and no further than its limit" {
   tab = open_yard()
-  drag(tab, (-300, 3040), (2000, 5600))
+  drag(tab, [(-300, 3040), (2000, 5600)])
   wait(2s)
   expect tab.attribute("Stick", "aria-valuetext") == "-50 degrees"
   expect advice(tab) == "That's as far as the stick goes."
@@ -56,36 +35,35 @@ test "dragging the stick swings it about its pin, and no further than its limit"
 
 test "a dragged tool lands where its ghost was, and can be dragged back to the yard" {
   tab = open_yard()
-  press(tab, 3000, -1500)
-  slide(tab, 5000, 2500)
+  begin_drag(tab, [(3000, -1500), (5000, 2500)])
   expect transform_of(tab, ".ghost-tool .tool") == "translate(4700 900) rotate(0.000)"
   expect tab.is_visible("0 of 1 aboard")
   tab.pointer_up()
   expect transform_of(tab, drawn_bucket) == "translate(4700 900) rotate(0.000)"
   expect tab.count(css(".carried")) == 0
 
-  drag(tab, (5000, 1200), (5000, -1200))
+  drag(tab, [(5000, 1200), (5000, -1200)])
   expect tab.is_visible("0 of 1 aboard")
 }
 
 test "a tool that's dropped far from the trailer stays where it was" {
   tab = open_yard()
-  drag(tab, (3000, -1500), (-5000, 4000))
+  drag(tab, [(3000, -1500), (-5000, 4000)])
   expect advice(tab) == "There's no room for the small bucket there."
   expect transform_of(tab, drawn_bucket) == "translate(2700 -1750) rotate(0.000)"
 }
 
 test "a tap loads a tool, and another stands it up" {
   tab = open_yard()
-  drag(tab, (3000, -1500), (3040, -1500))
+  drag(tab, [(3000, -1500), (3040, -1500)])
   expect transform_of(tab, drawn_bucket) == "translate(8450 1500) rotate(0.000)"
-  drag(tab, (8700, 1800), (8700, 1800))
+  drag(tab, [(8700, 1800), (8700, 1800)])
   expect tab.is_visible("Lay the small bucket down")
 }
 
 test "a touch that the browser cancels drops nothing" {
   tab = open_yard()
-  touch(tab, 1, (3000, -1500), (5000, 2500))
+  begin_finger_drag(tab, 1, [(3000, -1500), (5000, 2500)])
   expect tab.count(css(".carried")) == 1
   tab.cancel_touch()
   expect tab.count(css(".carried")) == 0 and tab.is_visible("0 of 1 aboard")
@@ -93,8 +71,8 @@ test "a touch that the browser cancels drops nothing" {
 
 test "a second finger doesn't disturb the first" {
   tab = open_yard()
-  touch(tab, 1, (3000, -1500), (5000, 2500))
-  touch(tab, 2, (-4000, 300), (2000, 300))
+  begin_finger_drag(tab, 1, [(3000, -1500), (5000, 2500)])
+  begin_finger_drag(tab, 2, [(-4000, 300), (2000, 300)])
   tab.finger_up(finger: 2)
   wait(1s)
   tab.finger_up(finger: 1)
@@ -105,8 +83,7 @@ test "a second finger doesn't disturb the first" {
 test "setting off in the middle of a drag leaves the tool where it was" {
   tab = open_yard()
   load_for_farm(tab)
-  press(tab, 8700, 1800)
-  slide(tab, 8700, -1200)
+  begin_drag(tab, [(8700, 1800), (8700, -1200)])
   tab.press_in("Go!", "enter")
   tab.pointer_up()
   expect tab.is_visible("1 of 1 aboard") and tab.count(css(".carried")) == 0
@@ -114,8 +91,7 @@ test "setting off in the middle of a drag leaves the tool where it was" {
 
 test "changing jobs in the middle of a drag doesn't bring the tool along" {
   tab = open_yard()
-  press(tab, 3000, -1500)
-  slide(tab, 5000, 2500)
+  begin_drag(tab, [(3000, -1500), (5000, 2500)])
   expect tab.count(css(".carried")) == 1
   tab.press_in(css("[aria-selected=true]"), "right")
   expect tab.count(css(".carried")) == 0
@@ -126,11 +102,10 @@ test "changing jobs in the middle of a drag doesn't bring the tool along" {
 test "starting over in the middle of a drag leaves the digger parked" {
   tab = open_yard()
   drive_to(tab, 300)
-  press(tab, 3000, 1200)
-  slide(tab, 3100, 1200)
+  begin_drag(tab, [(3000, 1200), (3100, 1200)])
   tab.press_in("Start over", "enter")
   tab.press_in("Yes, unload it", "enter")
-  slide(tab, 3110, 1200)
+  point_in_yard(tab, 3110, 1200)
   tab.pointer_up()
   wait(5s)
   expect tab.value("Drive") == "-460"
@@ -155,12 +130,11 @@ test "once a button has rearranged the load, a drag from before it moves nothing
   tab = open_yard()
   drive_to(tab, 300)
   tab.click("Load the small bucket")
-  press(tab, x, y)
-  slide(tab, x - 300, y + 300)
+  begin_drag(tab, [(x, y), (x - 300, y + 300)])
   wait(1s)
   for button in buttons { tab.press_in(button, "enter") }
   before = arrangement(tab)
-  slide(tab, x - 600, y + 600)
+  point_in_yard(tab, x - 600, y + 600)
   tab.pointer_up()
   wait(1s)
   expect arrangement(tab) == before
@@ -170,8 +144,7 @@ test "nothing can be picked up once the truck has set off" {
   tab = open_yard()
   load_for_farm(tab)
   tab.click("Go!")
-  press(tab, 8700, 1800)
-  slide(tab, 8700, -1200)
+  begin_drag(tab, [(8700, 1800), (8700, -1200)])
   expect tab.count(css(".carried")) == 0 and tab.count(css("#scene.holding")) == 0
   tab.pointer_up()
   expect tab.is_visible("1 of 1 aboard")

@@ -1,8 +1,8 @@
 // A message has to outlast whatever was going on when it appeared.
 import test_tabs { BrowserTab, becomes_true, css, wait }
 import ./player {
-  advice, angle_of, drawn_digger, drive_to, expect_true_sliders, load_for_farm, make_trip,
-  open_game, point_in_yard, resume_in,
+  advice, angle_of, begin_drag, drawn_digger, drive_to, expect_true_sliders, load_for_farm,
+  make_trip, open_game, point_in_yard, resume_in,
 }
 import ./rules/pose { Pose, parked }
 
@@ -166,8 +166,7 @@ test "a slider that's held past a bump springs back, and stays there" {
 test "picking up a tool is a move" {
   tab = open_game()
   tab.click("Go!")
-  point_in_yard(tab, 3000, -1500)
-  tab.pointer_down()
+  begin_drag(tab, [(3000, -1500)])
   expect advice(tab).starts_with("Wait!")
   point_in_yard(tab, 5000, 2500)
   expect advice(tab).starts_with("The ducks need a new pond.")

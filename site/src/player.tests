@@ -164,8 +164,47 @@ pub fn copy_answer(tab: BrowserTab, answer: Answer) {
   for tool, spot in answer.spots { put_tool(tab, tool, spot.x, is_upright: spot.is_upright) }
 }
 
-// Moves the pointer to a place in the yard, wherever the picture now has that.
-pub fn point_in_yard(tab: BrowserTab, x: Int, y: Int) {
+// Where the picture now has a place in the yard, in its viewBox.
+fn in_picture(tab: BrowserTab, place: (Int, Int)) -> (F64, F64) {
   corner = numbers_in(tab, ".world", "transform")
-  tab.point_at(css("#scene"), corner[0] + F64(x), corner[1] - F64(y))
+  (corner[0] + F64(place.0), corner[1] - F64(place.1))
+}
+
+pub fn point_in_yard(tab: BrowserTab, x: Int, y: Int) {
+  (across, down) = in_picture(tab, (x, y))
+  tab.point_at(css("#scene"), across, down)
+}
+
+// Presses the first of these places in the yard, moves through the rest, and doesn't let go.
+pub fn begin_drag(tab: BrowserTab, path: [(Int, Int)]) {
+  for i, (x, y) in path {
+    point_in_yard(tab, x, y)
+    if i == 0 { tab.pointer_down() }
+  }
+}
+
+pub fn drag(tab: BrowserTab, path: [(Int, Int)]) {
+  begin_drag(tab, path)
+  tab.pointer_up()
+}
+
+pub fn begin_finger_drag(tab: BrowserTab, finger: Int, path: [(Int, Int)]) {
+  for i, place in path {
+    (x, y) = in_picture(tab, place)
+    if i == 0 {
+      tab.finger_down(css("#scene"), x, y, finger: finger)
+    } else {
+      tab.finger_move(css("#scene"), x, y, finger: finger)
+    }
+  }
+}
+
+// Presses the middle of something and moves by some pixels. This goes by the screen, and not by
+// what the picture says that it shows, so it would notice if the two disagreed.
+pub fn begin_drag_on_screen(tab: BrowserTab, selector: Str, right: F64, down: F64) {
+  (stage, it) = (tab.bounding_box(css(".stage")), tab.bounding_box(css(selector)))
+  (x, y) = (it.x + it.width / 2.0 - stage.x, it.y + it.height / 2.0 - stage.y)
+  tab.point_at(css(".stage"), x, y)
+  tab.pointer_down()
+  tab.point_at(css(".stage"), x + right, y + down)
 }

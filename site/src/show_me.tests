@@ -1,8 +1,8 @@
 import random
 import test_tabs { BrowserTab, css, wait }
 import ./player {
-  advice, amounts, choose_from_board, choose_job, copy_answer, drawn_digger, drive_to, figure_in,
-  load_for_farm, make_trip, open_game, point_in_yard, put_tool, readings, resume_in, start_over,
+  advice, amounts, choose_from_board, choose_job, copy_answer, drag, drawn_digger, drive_to,
+  figure_in, load_for_farm, make_trip, open_game, put_tool, readings, resume_in, start_over,
   transform_of,
 }
 import ./rules/job { Job, all_jobs }
@@ -16,15 +16,6 @@ fn drawn(tab: BrowserTab) -> (Int, Int) {
 }
 
 fn is_green(tab: BrowserTab, name: Str) -> Bool { tab.count(css("#outline-{name}.matched")) == 1 }
-
-fn drag(tab: BrowserTab, path: [(Int, Int)]) {
-  for i, (x, y) in path {
-    point_in_yard(tab, x, y)
-    if i == 0 { tab.pointer_down() }
-  }
-
-  tab.pointer_up()
-}
 
 test "the outline is only a picture, which can be dragged through" {
   set_time_limit(120s)

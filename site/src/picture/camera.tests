@@ -2,8 +2,8 @@ import json
 import random
 import test_tabs { BrowserTab, css, wait }
 import ../player {
-  amounts, bend, choose_from_board, drive_to, job_tag, numbers_in, open_game, point_in_yard,
-  resume_in, transform_of,
+  amounts, begin_drag_on_screen, bend, choose_from_board, drag, drive_to, job_tag, numbers_in,
+  open_game, resume_in, transform_of,
 }
 import ../rules/delivery { Layout }
 import ../rules/digger
@@ -26,15 +26,6 @@ fn is_in_picture(tab: BrowserTab, selector: Str) -> Bool {
   })
 }
 
-// Presses the middle of something, wherever it is on the screen, and drags it by some pixels.
-fn drag_by(tab: BrowserTab, selector: Str, right: F64, down: F64) {
-  (stage, it) = (tab.bounding_box(css(".stage")), tab.bounding_box(css(selector)))
-  (x, y) = (it.x + it.width / 2.0 - stage.x, it.y + it.height / 2.0 - stage.y)
-  tab.point_at(css(".stage"), x, y)
-  tab.pointer_down()
-  tab.point_at(css(".stage"), x + right, y + down)
-}
-
 test "with the arm stretched up on the ramp, both buckets can be seen and dragged" {
   set_time_limit(120s)
   (across, down) = each((1280, 800), (390, 800))
@@ -48,13 +39,13 @@ test "with the arm stretched up on the ramp, both buckets can be seen and dragge
   expect is_in_picture(tab, ".bucket") and is_in_picture(tab, ".knob")
   expect is_in_picture(tab, "#scene .for-small_bucket")
 
-  drag_by(tab, ".knob.for-bucket", 0.0, 25.0)
+  begin_drag_on_screen(tab, ".knob.for-bucket", 0.0, 25.0)
   tab.pointer_up()
   wait(3s)
   expect (tab.value("Bucket").to_int() else panic("a slider holds a number")) < -40
   expect ["Drive", "Boom", "Stick"].map(lever => tab.value(lever)) == ["-100", "240", "-200"]
 
-  drag_by(tab, "#scene .for-small_bucket", 20.0, -20.0)
+  begin_drag_on_screen(tab, "#scene .for-small_bucket", 20.0, -20.0)
   expect tab.count(css(".carried .for-small_bucket")) == 1
 }
 
@@ -73,7 +64,7 @@ test "on a phone, a tool that's loaded far from an arm that's past the tail can 
   expect tab.texts(css(".strip strong")) == ["10,941 kg", "2,454 kg", "3,455 kg"]
   wait(3s)
   expect is_in_picture(tab, ".digger") and is_in_picture(tab, "#scene .for-big_bucket")
-  drag_by(tab, "#scene .for-big_bucket", -30.0, 65.0)
+  begin_drag_on_screen(tab, "#scene .for-big_bucket", -30.0, 65.0)
   tab.pointer_up()
   expect tab.is_visible("0 of 1 aboard")
 }
@@ -229,7 +220,7 @@ test "the picture holds still during a drag, and zooms out and back in once it's
   resume_in(tab, Pose { drive: -100, boom: 40 * 4, stick: -50 * 4, bucket: 10 * 4 })
   (usual, coach) = (shown(tab), tab.bounding_box(css(".coach")))
   expect usual.top == 6400
-  drag_by(tab, ".knob.for-boom", -80.0, -20.0)
+  begin_drag_on_screen(tab, ".knob.for-boom", -80.0, -20.0)
   wait(2s)
   expect tab.value("Boom") == "240" and shown(tab) == usual
   tab.pointer_up()
@@ -238,10 +229,7 @@ test "the picture holds still during a drag, and zooms out and back in once it's
   expect (tab.bounding_box(css(".coach")).y - coach.y).abs() < 0.1
 
   // The tool goes just where it does at the usual size.
-  point_in_yard(tab, 3000, -1500)
-  tab.pointer_down()
-  point_in_yard(tab, 5000, 2500)
-  tab.pointer_up()
+  drag(tab, [(3000, -1500), (5000, 2500)])
   expect transform_of(tab, "#scene .for-small_bucket") == "translate(4700 900) rotate(0.000)"
 
   bend(tab, "Boom", 40)
