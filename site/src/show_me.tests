@@ -1,4 +1,3 @@
-import random
 import test_tabs { BrowserTab, css, wait }
 import ./player {
   advice, amounts, choose_from_board, choose_job, copy_answer, drag, drawn_digger, drive_to,
@@ -7,6 +6,7 @@ import ./player {
 }
 import ./rules/job { Job, all_jobs }
 import ./rules/pose { Lever }
+import ./side_by_side { Pair }
 
 with test_tabs
 
@@ -196,37 +196,14 @@ fn seen_in(tab: BrowserTab) -> List<Text> {
 
 test "a game goes just the same way, whether or not Show me is pressed" {
   set_time_limit(120s)
-  var rng = random.new(each(1..=3))
-  (helped, alone) = (open_game(), open_game(browser: "other"))
-  for tab in [helped, alone] {
-    choose_from_board(tab, 8)
-    drive_to(tab, 300)
-    for name in ["drill", "big bucket"] { tab.click("Load the {name}") }
-  }
-
-  // They play side by side, so that their frames match. A lever is often still moving.
-  buttons = ["Turn round", "Hint", "Slide the drill left", "Slide the big bucket right", "Boom up"]
+  var pair = Pair(each(1..=3))
+  (helped, alone) = pair.both()
   for _ in 0..25 {
-    if rng.below(2) == 0 {
-      lever = rng.choice(Lever.all) else panic("there are levers")
-      least = if lever == :drive { 160 } else { lever.least }
-      setting = rng.between(least / 20, lever.most / 20) * 20
-      for tab in [helped, alone] { tab.type(lever.label, "{setting}") }
-    } else {
-      button = rng.choice(buttons) else panic("there are buttons")
-      for tab in [helped, alone] { tab.click(button) }
-    }
-
-    // The test's browser runs a frame after any click, so the other tab gets a harmless one.
-    wait(200ms)
-    helped.click("Show me")
-    alone.click(css("h1"))
-    wait(200ms)
+    pair.move_and_press("Show me")
     expect seen_in(helped) == seen_in(alone)
   }
 
   expect drawn(helped) == (3, 4) and drawn(alone) == (0, 0)
-  for tab in [helped, alone] { tab.click("Go!") }
-  wait(20s)
+  pair.make_trips()
   expect not helped.is_visible("Go!") and seen_in(helped) == seen_in(alone)
 }

@@ -1,10 +1,9 @@
-import random
 import test_tabs { BrowserTab, css, open_tab, wait }
 import ./player {
   advice, bend, choose_from_board, choose_job, curl_arm, drawn_digger, drive_to, make_trip,
   open_game, put_tool, readings, start_over, transform_of, weights,
 }
-import ./rules/pose { Lever }
+import ./side_by_side { Pair }
 
 with test_tabs
 
@@ -116,33 +115,11 @@ fn judged(tab: BrowserTab) -> List<Text> {
 
 test "a game goes the same way while the unit is switched, and its pounds always add up" {
   set_time_limit(120s)
-  var rng = random.new(each(1..=3))
-  (switched, plain) = (open_game(), open_game(browser: "other"))
-  for tab in [switched, plain] {
-    choose_from_board(tab, 8)
-    drive_to(tab, 300)
-    for name in ["drill", "big bucket"] { tab.click("Load the {name}") }
-  }
-
-  // They play side by side, so that their frames match. A lever is often still moving.
-  buttons = ["Turn round", "Hint", "Slide the drill left", "Slide the big bucket right", "Boom up"]
-  for round in 0..25 {
-    if rng.below(2) == 0 {
-      lever = rng.choice(Lever.all) else panic("there are levers")
-      least = if lever == :drive { 160 } else { lever.least }
-      setting = rng.between(least / 20, lever.most / 20) * 20
-      for tab in [switched, plain] { tab.type(lever.label, "{setting}") }
-    } else {
-      button = rng.choice(buttons) else panic("there are buttons")
-      for tab in [switched, plain] { tab.click(button) }
-    }
-
-    // The test's browser runs a frame after any click, so the other tab gets a harmless one.
-    wait(200ms)
-    is_in_pounds = round % 3 != 2
-    switched.click(if is_in_pounds { "lb" } else { "kg" })
-    plain.click(css("h1"))
-    wait(200ms)
+  var pair = Pair(each(1..=3))
+  (switched, plain) = pair.both()
+  for move in 0..25 {
+    is_in_pounds = move % 3 != 2
+    pair.move_and_press(if is_in_pounds { "lb" } else { "kg" })
     expect judged(switched) == judged(plain) and advice(switched) == advice(plain)
     expect not has_weight_in(switched, if is_in_pounds { "kg" } else { "lb" })
     if not is_in_pounds { continue }
@@ -154,8 +131,7 @@ test "a game goes the same way while the unit is switched, and its pounds always
     expect [0, 1, 2].all(i => (F64(pounds[i]) - F64(kilograms[i]) * 2.20462).abs() < 1.0)
   }
 
-  for tab in [switched, plain] { tab.click("Go!") }
-  wait(20s)
+  pair.make_trips()
   expect not switched.is_visible("Go!") and judged(switched) == judged(plain)
 }
 
