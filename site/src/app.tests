@@ -1,27 +1,7 @@
 import test_tabs { css, wait }
-import ./player { choose_job, drive_to, open_game, transform_of }
+import ./player { drive_to, open_game, transform_of }
 
 with test_tabs
-
-test "the page fits a phone, a tablet and a laptop" {
-  (width, height) = each((360, 740), (768, 1024), (1120, 700), (1280, 720))
-  tab = open_game()
-  choose_job(tab, "Dino dig")
-  tab.resize(width, height)
-  expect not tab.overflows_horizontally(css("html"))
-  expect not tab.overflows_horizontally(css("[aria-label='Spare tools']"))
-}
-
-test "on a phone, the picture follows the digger from the ground to the trailer" {
-  tab = open_game()
-  tab.resize(390, 800)
-  wait(1s)
-  scene = tab.bounding_box(css("#scene"))
-  expect tab.bounding_box(css(".digger")).x >= scene.x
-  drive_to(tab, 300)
-  truck = tab.bounding_box(css(".tractor"))
-  expect tab.bounding_box(css(".trailer")).x >= scene.x and truck.x + truck.width <= scene.width
-}
 
 test "a child pressing things at random breaks nothing" {
   set_time_limit(120s)

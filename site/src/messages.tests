@@ -181,22 +181,6 @@ test "a bump lights up the truck too, and the glow goes with the message" {
   expect advice(tab).starts_with("Curl the") and tab.count(css(".culprits polygon")) == 0
 }
 
-test "on a phone that's scrolled down to the tools, a reason isn't hidden behind the picture" {
-  set_time_limit(120s)
-  tab = open_game()
-  tab.click("Load the small bucket")
-  for (across, down) in [(360, 640), (390, 800), (430, 740)] {
-    tab.resize(across, down)
-    tab.scroll_by(css(".stage"), 0.0, 1000.0)
-    wait(1s)
-    tab.click("Slide the small bucket right")
-    expect advice(tab) == "There's no room for the small bucket there."
-    (stage, message) = (tab.bounding_box(css(".stage")), tab.bounding_box(css(".coach p")))
-    expect stage.y == 0.0 and message.y > stage.height - 0.5
-    expect message.y + message.height < F64(down)
-  }
-}
-
 // A test can't read a style, so this reads the class by which coach.css colors the message.
 fn moods(tab: BrowserTab) -> List<Str> {
   ["calm", "worried", "happy"].filter(mood => tab.count(css(".coach.{mood}")) == 1)

@@ -1,6 +1,11 @@
+// How the page is laid out on phones and tablets. What the picture takes in is in camera.tests.
 import test_tabs { BoundingBox, BrowserTab, css, wait }
-import ./player { advice, choose_from_board, drive_to, numbers_in, open_game }
-import ./rules/job { all_jobs }
+import ./player {
+  advice, choose_from_board, choose_job, copy_answer, drive_to, is_in_window, numbers_in, open_game,
+  readings, resume_in, weights,
+}
+import ./rules/job { Job, all_jobs }
+import ./rules/pose { Pose }
 
 with test_tabs
 
@@ -27,6 +32,15 @@ fn scroll_down(tab: BrowserTab, pixels: F64) {
   wait(1s)
 }
 
+test "the page fits a phone, a tablet and a laptop" {
+  (width, height) = each((360, 740), (768, 1024), (1120, 700), (1280, 720))
+  tab = open_game()
+  choose_job(tab, "Dino dig")
+  tab.resize(width, height)
+  expect not tab.overflows_horizontally(css("html"))
+  expect not tab.overflows_horizontally(css("[aria-label='Spare tools']"))
+}
+
 test "the picture, the weights and the board all change from narrow to wide at 700 pixels" {
   (across, is_narrow, millimeters, from, to) =
     each((699, true, 14_200.0, 1, 4), (700, false, 20_000.0, 4, 10))
@@ -45,19 +59,37 @@ test "the picture, the weights and the board all change from narrow to wide at 7
   expect tab.bounding_box(css("#job-{to}")).x == tab.bounding_box(css("#job-{from}")).x
 }
 
-test "on a wide phone or a small tablet, the reason for a refusal isn't behind the picture" {
+fn press(tab: BrowserTab, button: Str, has_touch: Bool) {
+  if has_touch { tab.tap(button) } else { tab.click(button) }
+}
+
+test "on a phone or a small tablet, the reason for a refusal isn't behind the picture" {
   set_time_limit(120s)
-  window = each((480, 800), (540, 720), (600, 960))
-  tab = open_game(has_touch: true)
+  (window, has_touch) = each(
+    ((360, 640), false),
+    ((390, 800), false),
+    ((430, 740), false),
+    ((480, 800), true),
+    ((540, 720), true),
+    ((600, 960), true),
+  )
+
+  tab = open_game(has_touch: has_touch)
   tab.resize(window.0, window.1)
   choose_from_board(tab, 6)
   drive_to(tab, 300)
-  tab.tap("Load the drill")
-  tab.tap("Slide the drill right")
-  expect advice(tab) == "There's no room for the drill there."
-  expect_in_view(tab, pinned, window)
-  scroll_down(tab, 2000.0)
-  expect_in_view(tab, pinned, window)
+  press(tab, "Load the drill", has_touch)
+
+  // The second refusal comes when the page is already scrolled down to the tools.
+  for _ in 0..2 {
+    press(tab, "Slide the drill right", has_touch)
+    expect advice(tab) == "There's no room for the drill there."
+    expect_in_view(tab, pinned, window)
+    scroll_down(tab, 2000.0)
+    expect_in_view(tab, pinned, window)
+  }
+
+  expect tab.bounding_box(css("h1")).y < 0.0 and tab.bounding_box(css(".stage")).y == 0.0
 }
 
 test "in any narrow window, the picture and message stay in view, and each control can clear them" {
@@ -97,6 +129,79 @@ test "in any narrow window, the picture and message stay in view, and each contr
       }
     }
   }
+}
+
+// Each reading is whole, in the window and under its own name, and the page doesn't scroll
+// sideways.
+fn expect_strip_fits(tab: BrowserTab, across: Int, down: Int) {
+  tab.resize(across, down)
+  expect not tab.overflows_horizontally(css("html, .strip .gauge, .strip .reading"))
+  expect not tab.overflows_horizontally(css("[aria-label=Scales]"))
+  boxes = tab.bounding_boxes(css(".strip .gauge"))
+  expect boxes.size == 3 and boxes.all(it => it.y + it.height <= F64(down))
+  expect 0.0 <= boxes[0].x and boxes[2].x + boxes[2].width <= F64(across)
+  figures = tab.bounding_boxes(css(".strip .reading"))
+  expect [0, 1].all(i => figures[i].x + figures[i].width + 6.0 <= boxes[i + 1].x)
+}
+
+test "any phone shows the picture, the three weights and their limits together, in either unit" {
+  set_time_limit(120s)
+
+  // The pounds are 15,379.43, 12,156.27 and 8,179.14, and their total is 35,714.84. Two axles have
+  // five figures in both their weight and their limit.
+  (place, unit, height, trailer, drive, front) = each(
+    (
+      "Dino dig",
+      "kg",
+      "5.22 m of 3.20 m",
+      "6,976 kg of 9,500",
+      "5,514 kg of 5,800",
+      "3,710 kg of 4,500",
+    ),
+    (
+      "Farm",
+      "lb",
+      "5.22 m of 4.20 m",
+      "15,380 lb of 19,842",
+      "12,156 lb of 17,637",
+      "8,179 lb of 9,921",
+    ),
+  )
+
+  axles: List<Text> = [trailer, drive, front]
+  tab = open_game()
+  choose_job(tab, place)
+  drive_to(tab, 300)
+  tab.click(unit)
+  expect readings(tab)[1..] == axles
+  targets = [css("#scene")] + axles.map(text => css(".reading", text: text))
+  for (across, down) in [
+    (844, 390), (667, 375), (640, 375), (320, 568), (360, 640), (390, 800), (430, 930),
+  ] {
+    expect_strip_fits(tab, across, down)
+    expect readings(tab) == [trailer, drive, front, height]
+    expect targets.all(target => is_in_window(tab, target, across, down))
+  }
+}
+
+test "on the narrowest phone, a weight of five figures is marked and still fits" {
+  tab = open_game()
+  resume_in(tab, Pose { drive: 150, boom: 40, stick: -200, bucket: 40, facing: :backward })
+  tab.resize(320, 568)
+  expect weights(tab, ".strip strong")[0] > 9999
+  expect tab.texts(css(".strip .over .name")) == ["Trailer axle"]
+  expect not tab.overflows_horizontally(css(".strip .gauge"))
+}
+
+test "on a phone, the heaviest answer's pounds fit under the picture" {
+  set_time_limit(120s)
+  tab = open_game()
+  choose_from_board(tab, 60)
+  copy_answer(tab, Job.later(60).answer())
+  tab.click("lb")
+  expect_strip_fits(tab, 390, 800)
+  expect tab.texts(css(".strip .reading"))
+    == ["25,746 lb of 26,015", "5,335 lb of 5,512", "7,610 lb of 9,921"]
 }
 
 test "a phone on its side shows the picture, the weights and their limits without scrolling" {

@@ -1,10 +1,5 @@
 import test_tabs { BrowserTab, css, wait }
-import ../player {
-  advice, bend, choose_from_board, choose_job, copy_answer, curl_arm, drive_to, is_in_window,
-  open_game, readings, resume_in, weights,
-}
-import ../rules/job { Job }
-import ../rules/pose { Pose }
+import ../player { advice, bend, choose_job, curl_arm, drive_to, open_game, readings, weights }
 
 with test_tabs
 
@@ -115,70 +110,4 @@ test "too much on the drive axle is to be moved away from the truck" {
   expect advice(tab)
     == "The drive axle has too much to carry. Move some weight away from the truck."
   expect tab.attribute(css(".scale.over"), "transform") == "translate(8700 0)"
-}
-
-test "a phone shows the picture, the three weights and their limits together" {
-  set_time_limit(120s)
-  tab = open_game()
-  choose_job(tab, "Dino dig")
-  drive_to(tab, 300)
-  axles: List<Text> = ["6,976 kg of 9,500", "5,514 kg of 5,800", "3,710 kg of 4,500"]
-  targets = [css("#scene")] + axles.map(text => css(".reading", text: text))
-  for (across, down) in [(844, 390), (667, 375), (320, 568), (360, 640), (390, 800)] {
-    tab.resize(across, down)
-    expect readings(tab) == axles + ["5.22 m of 3.20 m"]
-    expect targets.all(target => is_in_window(tab, target, across, down))
-  }
-
-  // They're still there when the page has been scrolled down to the tools.
-  tab.scroll_by(css(".coach p"), 0.0, 1000.0)
-  wait(1s)
-  expect tab.bounding_box(css("h1")).y < 0.0
-  expect targets.all(target => is_in_window(tab, target, 390, 800))
-}
-
-test "on the narrowest phone, a weight of five figures is marked and still fits" {
-  tab = open_game()
-  resume_in(tab, Pose { drive: 150, boom: 40, stick: -200, bucket: 40, facing: :backward })
-  tab.resize(320, 568)
-  expect weights(tab, ".strip strong")[0] > 9999
-  expect tab.texts(css(".strip .over .name")) == ["Trailer axle"]
-  expect not tab.overflows_horizontally(css(".strip .gauge"))
-}
-
-// Each reading is whole, in the window and under its own name, and the page doesn't scroll
-// sideways.
-fn expect_strip_fits(tab: BrowserTab, across: Int, down: Int) {
-  tab.resize(across, down)
-  expect not tab.overflows_horizontally(css("html, .strip .gauge, .strip .reading"))
-  expect not tab.overflows_horizontally(css("[aria-label=Scales]"))
-  boxes = tab.bounding_boxes(css(".strip .gauge"))
-  expect boxes.size == 3 and boxes.all(it => it.y + it.height <= F64(down))
-  expect 0.0 <= boxes[0].x and boxes[2].x + boxes[2].width <= F64(across)
-  figures = tab.bounding_boxes(css(".strip .reading"))
-  expect [0, 1].all(i => figures[i].x + figures[i].width + 6.0 <= boxes[i + 1].x)
-}
-
-test "on a phone, the heaviest answer's pounds fit under the picture" {
-  set_time_limit(120s)
-  tab = open_game()
-  choose_from_board(tab, 60)
-  copy_answer(tab, Job.later(60).answer())
-  tab.click("lb")
-  expect_strip_fits(tab, 390, 800)
-  expect tab.texts(css(".strip .reading"))
-    == ["25,746 lb of 26,015", "5,335 lb of 5,512", "7,610 lb of 9,921"]
-}
-
-test "on any phone, two axles whose pounds and limits all have five figures still fit" {
-  set_time_limit(120s)
-  tab = open_game()
-  drive_to(tab, 300)
-  tab.click("lb")
-
-  // They're 15,379.43, 12,156.27 and 8,179.14 lb, and the total is 35,714.84.
-  expect readings(tab)[1..] == ["15,380 lb of 19,842", "12,156 lb of 17,637", "8,179 lb of 9,921"]
-  for (across, down) in [(844, 390), (667, 375), (640, 375), (320, 568), (360, 640), (430, 930)] {
-    expect_strip_fits(tab, across, down)
-  }
 }

@@ -49,6 +49,17 @@ test "with the arm stretched up on the ramp, both buckets can be seen and dragge
   expect tab.count(css(".carried .for-small_bucket")) == 1
 }
 
+test "on a phone, the picture follows the digger from the ground to the trailer" {
+  tab = open_game()
+  tab.resize(390, 800)
+  wait(1s)
+  scene = tab.bounding_box(css("#scene"))
+  expect tab.bounding_box(css(".digger")).x >= scene.x
+  drive_to(tab, 300)
+  truck = tab.bounding_box(css(".tractor"))
+  expect tab.bounding_box(css(".trailer")).x >= scene.x and truck.x + truck.width <= scene.width
+}
+
 test "on a phone, a tool that's loaded far from an arm that's past the tail can be dragged back" {
   set_time_limit(120s)
   tab = open_game()
