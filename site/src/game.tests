@@ -1,7 +1,7 @@
+// Setting off, the trip, and coming back to the yard.
 import test_tabs { css, wait }
 import ./player {
-  advice, angle_of, curl_arm, drawn_digger, drive_to, expect_true_sliders, load_for_farm, make_trip,
-  open_game, transform_of, weights,
+  advice, curl_arm, drive_to, load_for_farm, make_trip, open_game, transform_of, weights,
 }
 
 with test_tabs
@@ -99,56 +99,4 @@ test "a trip that's called off starts again from the yard" {
   tab.click("Go!")
   wait(4s)
   expect advice(tab) == "Here we go! Next stop: Farm."
-}
-
-test "a bump stops every joint, and stays on the screen until the next move" {
-  tab = open_game()
-  drive_to(tab, 300)
-  sent = [("Bucket", "-480"), ("Stick", "-600"), ("Boom", "-40")]
-  for (joint, setting) in sent { tab.type(joint, setting) }
-  wait(5s)
-  expect advice(tab) == "Bump! That would push the digger's bucket into the trailer."
-  expect tab.count(css(".culprits polygon")) == 1 + 4  // The trailer has four pieces.
-  for (joint, setting) in sent { expect tab.value(joint) != setting }
-  expect_true_sliders(tab)
-
-  others = ["Drive", "Stick", "Bucket"].map(lever => tab.value(lever))
-  boom = angle_of(tab, ".boom")
-  tab.click("Boom up")
-  wait(1s)
-  expect angle_of(tab, ".boom") == boom + 1.0
-  expect ["Drive", "Stick", "Bucket"].map(lever => tab.value(lever)) == others
-  expect advice(tab) == "Now find a place on the trailer for the small bucket."
-  expect tab.count(css(".culprits polygon")) == 0
-}
-
-test "turning or setting off on the way up the ramp stops the digger there, and says why" {
-  (button, reason) = each(
-    ("Turn round", "Drive off the ramp before you turn round."),
-    ("Go!", "Wait! The digger has to be all the way on the trailer."),
-  )
-
-  tab = open_game()
-  tab.type("Drive", "300")
-  wait(1s)
-  tab.click(button)
-  stopped = drawn_digger(tab)
-  expect advice(tab) == reason
-  wait(5s)
-  expect advice(tab) == reason and drawn_digger(tab) == stopped
-  expect tab.count(css(".ramp.stowed")) == 0 and tab.count(css(".upper.backward")) == 0
-  expect_true_sliders(tab)
-}
-
-test "a hint stops nothing, and outlasts the drive" {
-  tab = open_game()
-  tab.type("Drive", "300")
-  wait(1s)
-  tab.click("Hint")
-  wait(5s)
-  expect transform_of(tab, ".digger") == "translate(3000 900) rotate(0.000)"
-  expect advice(tab)
-    == "Curl the digger's bucket and the stick in first. Then the boom can come right down."
-  tab.click("Boom up")
-  expect advice(tab) == "Now find a place on the trailer for the small bucket."
 }

@@ -1,8 +1,9 @@
-// A message has to outlast whatever was going on when it appeared.
+// Hints and the reasons for refusals, which have to outlast whatever was going on when they
+// appeared.
 import test_tabs { BrowserTab, becomes_true, css, wait }
 import ./player {
-  advice, angle_of, begin_drag, drawn_digger, drive_to, expect_true_sliders, load_for_farm,
-  make_trip, open_game, point_in_yard, resume_in,
+  advice, angle_of, begin_drag, choose_job, drawn_digger, drive_to, expect_true_sliders,
+  load_for_farm, make_trip, open_game, point_in_yard, resume_in, transform_of,
 }
 import ./rules/pose { Pose, parked }
 
@@ -53,6 +54,45 @@ fn press(tab: BrowserTab, button: Str) {
   for event in ["pointerdown", "pointerup", "click"] { tab.fire_event(button, event) }
 }
 
+test "a bump stops every joint, and stays on the screen until the next move" {
+  tab = open_game()
+  drive_to(tab, 300)
+  sent = [("Bucket", "-480"), ("Stick", "-600"), ("Boom", "-40")]
+  for (joint, setting) in sent { tab.type(joint, setting) }
+  wait(5s)
+  expect advice(tab) == "Bump! That would push the digger's bucket into the trailer."
+  expect tab.count(css(".culprits polygon")) == 1 + 4  // The trailer has four pieces.
+  for (joint, setting) in sent { expect tab.value(joint) != setting }
+  expect_true_sliders(tab)
+
+  others = ["Drive", "Stick", "Bucket"].map(lever => tab.value(lever))
+  boom = angle_of(tab, ".boom")
+  tab.click("Boom up")
+  wait(1s)
+  expect angle_of(tab, ".boom") == boom + 1.0
+  expect ["Drive", "Stick", "Bucket"].map(lever => tab.value(lever)) == others
+  expect advice(tab) == "Now find a place on the trailer for the small bucket."
+  expect tab.count(css(".culprits polygon")) == 0
+}
+
+test "turning or setting off on the way up the ramp stops the digger there, and says why" {
+  (button, reason) = each(
+    ("Turn round", "Drive off the ramp before you turn round."),
+    ("Go!", "Wait! The digger has to be all the way on the trailer."),
+  )
+
+  tab = open_game()
+  tab.type("Drive", "300")
+  wait(1s)
+  tab.click(button)
+  stopped = drawn_digger(tab)
+  expect advice(tab) == reason
+  wait(5s)
+  expect advice(tab) == reason and drawn_digger(tab) == stopped
+  expect tab.count(css(".ramp.stowed")) == 0 and tab.count(css(".upper.backward")) == 0
+  expect_true_sliders(tab)
+}
+
 test "whatever is refused, and however the digger was moving, it stops and the reason stays" {
   set_time_limit(120s)
   motion = each(Motion.all)
@@ -77,6 +117,29 @@ test "whatever is refused, and however the digger was moving, it stops and the r
   keep_up(tab, motion)
   expect advice(tab) == "Drive the digger all the way onto the trailer."
   expect tab.attribute("Boom", "aria-valuetext") == "59 degrees" and tab.value("Stick") == stick
+}
+
+test "a hint is for the job in hand, and stays until the next move" {
+  tab = open_game()
+  choose_job(tab, "Quarry")
+  expect advice(tab).starts_with("There are rocks to break.")
+  tab.click("Hint")
+  expect advice(tab).starts_with("Turn the digger round")
+  drive_to(tab, -400)
+  expect advice(tab) == "Drive the digger all the way onto the trailer."
+}
+
+test "a hint stops nothing, and outlasts the drive" {
+  tab = open_game()
+  tab.type("Drive", "300")
+  wait(1s)
+  tab.click("Hint")
+  wait(5s)
+  expect transform_of(tab, ".digger") == "translate(3000 900) rotate(0.000)"
+  expect advice(tab)
+    == "Curl the digger's bucket and the stick in first. Then the boom can come right down."
+  tab.click("Boom up")
+  expect advice(tab) == "Now find a place on the trailer for the small bucket."
 }
 
 test "a hint stays while the digger goes on moving, until a refusal replaces it" {

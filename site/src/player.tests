@@ -113,6 +113,14 @@ pub fn make_trip(tab: BrowserTab) {
   wait(20s)
 }
 
+// A reload puts the frame rate back, so this sets it again.
+pub fn do_farm(tab: BrowserTab) {
+  tab.set_frame_rate(10)
+  load_for_farm(tab)
+  make_trip(tab)
+  expect advice(tab).starts_with("You made it!")
+}
+
 pub fn choose_job(tab: BrowserTab, place: Str) { tab.click(css(".place", text: place)) }
 
 pub fn choose_from_board(tab: BrowserTab, number: Int) {

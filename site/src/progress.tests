@@ -2,7 +2,7 @@ import json
 import random
 import test_tabs { BrowserTab, css, wait }
 import ./player {
-  advice, choose_from_board, choose_job, copy_answer, drawn_digger, drive_to, job_tag,
+  advice, choose_from_board, choose_job, copy_answer, do_farm, drawn_digger, drive_to, job_tag,
   load_for_farm, make_trip, open_game, readings, star, start_over, transform_of,
 }
 import ./rules/job { first_jobs }
@@ -189,16 +189,6 @@ test "with no room to save anything, each job still keeps its load" {
   expect tab.value("Drive") == "200"
 }
 
-test "two tabs that play different jobs keep each other's loads" {
-  (first, second) = (open_game(), open_game())
-  choose_job(second, "Quarry")
-  first.type("Drive", "300")
-  drive_to(second, 200)
-  choose_job(second, "Farm")
-  choose_job(first, "Quarry")
-  expect second.value("Drive") == "300" and first.value("Drive") == "200"
-}
-
 test "a saved load that breaks the rules isn't used, and costs no stars" {
   // These have a boom that's past its limit, and a bucket that's inside the trailer.
   boom = each(241, 60)
@@ -232,23 +222,6 @@ test "a saved load that has no round opens, and starting over empties it" {
   start_over(tab)
   tab.reload()
   expect tab.value("Drive") == "-460"
-}
-
-test "a hint is for the job in hand, and stays until the next move" {
-  tab = open_game()
-  choose_job(tab, "Quarry")
-  expect advice(tab).starts_with("There are rocks to break.")
-  tab.click("Hint")
-  expect advice(tab).starts_with("Turn the digger round")
-  drive_to(tab, -400)
-  expect advice(tab) == "Drive the digger all the way onto the trailer."
-}
-
-fn do_farm(tab: BrowserTab) {
-  tab.set_frame_rate(10)
-  load_for_farm(tab)
-  make_trip(tab)
-  expect advice(tab).starts_with("You made it!")
 }
 
 test "help earns a silver star until starting over, and a gold one stays gold" {
@@ -312,57 +285,4 @@ test "with no room to save anything, Show me still works, for a silver star" {
   expect tab.count(css(".silhouette")) == 2
   do_farm(tab)
   expect star(tab) == "Silver star"
-}
-
-test "two tabs that arrive at once keep both stars, and share what was shown" {
-  set_time_limit(120s)
-  (first, second) = (open_game(), open_game())
-  first.click("Show me")
-  start_over(second)
-  expect first.count(css(".silhouette")) == 0
-  second.click("Show me")
-  choose_from_board(second, 9)
-  copy_answer(second, Job.later(9).answer())
-  load_for_farm(first)
-  second.click("Go!")
-  wait(2s)
-  make_trip(first)
-  for tab in [first, second] {
-    tab.reload()
-    tab.click("More jobs")
-    expect tab.texts(css(".tile:has(.silver)")) == ["1 Farm"]
-    expect tab.texts(css(".tile:has(.gold)")) == ["9 Balance"]
-  }
-}
-
-test "starting over empties a load that was saved by a tab that has since been closed" {
-  set_time_limit(120s)
-  (first, second) = (open_game(), open_game())
-  second.click("Show me")
-  do_farm(second)
-  second.close()
-  start_over(first)
-  first.reload()
-  choose_job(first, "Farm")
-  first.click("Go!")
-  expect advice(first) == "Wait! The digger has to be all the way on the trailer."
-  expect star(first) == "Silver star"
-}
-
-test "starting over ends another tab's trip in that job, and leaves other jobs alone" {
-  set_time_limit(120s)
-  (first, second, third) = (open_game(), open_game(), open_game())
-  choose_job(third, "Quarry")
-  drive_to(third, 200)
-  second.click("Show me")
-  load_for_farm(second)
-  second.click("Go!")
-  wait(2s)
-  start_over(first)
-  expect second.is_visible("Go!") and second.is_visible("0 of 1 aboard")
-  expect second.value("Drive") == "-460" and second.count(css(".silhouette")) == 0
-  wait(20s)
-  expect star(second) is none and third.value("Drive") == "200"
-  do_farm(second)
-  expect star(second) == "Gold star"
 }

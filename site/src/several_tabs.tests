@@ -1,12 +1,76 @@
+// What one tab does to the loads, the stars and the outline in others.
 import random
 import test_tabs { BrowserTab, css, wait }
 import ./player {
-  choose_from_board, copy_answer, drive_to, load_for_farm, make_trip, open_game, resume_in, star,
-  start_over,
+  advice, choose_from_board, choose_job, copy_answer, do_farm, drive_to, load_for_farm, make_trip,
+  open_game, resume_in, star, start_over,
 }
 import ./rules/job { Job }
 
 with test_tabs
+
+test "two tabs that play different jobs keep each other's loads" {
+  (first, second) = (open_game(), open_game())
+  choose_job(second, "Quarry")
+  first.type("Drive", "300")
+  drive_to(second, 200)
+  choose_job(second, "Farm")
+  choose_job(first, "Quarry")
+  expect second.value("Drive") == "300" and first.value("Drive") == "200"
+}
+
+test "two tabs that arrive at once keep both stars, and share what was shown" {
+  set_time_limit(120s)
+  (first, second) = (open_game(), open_game())
+  first.click("Show me")
+  start_over(second)
+  expect first.count(css(".silhouette")) == 0
+  second.click("Show me")
+  choose_from_board(second, 9)
+  copy_answer(second, Job.later(9).answer())
+  load_for_farm(first)
+  second.click("Go!")
+  wait(2s)
+  make_trip(first)
+  for tab in [first, second] {
+    tab.reload()
+    tab.click("More jobs")
+    expect tab.texts(css(".tile:has(.silver)")) == ["1 Farm"]
+    expect tab.texts(css(".tile:has(.gold)")) == ["9 Balance"]
+  }
+}
+
+test "starting over empties a load that was saved by a tab that has since been closed" {
+  set_time_limit(120s)
+  (first, second) = (open_game(), open_game())
+  second.click("Show me")
+  do_farm(second)
+  second.close()
+  start_over(first)
+  first.reload()
+  choose_job(first, "Farm")
+  first.click("Go!")
+  expect advice(first) == "Wait! The digger has to be all the way on the trailer."
+  expect star(first) == "Silver star"
+}
+
+test "starting over ends another tab's trip in that job, and leaves other jobs alone" {
+  set_time_limit(120s)
+  (first, second, third) = (open_game(), open_game(), open_game())
+  choose_job(third, "Quarry")
+  drive_to(third, 200)
+  second.click("Show me")
+  load_for_farm(second)
+  second.click("Go!")
+  wait(2s)
+  start_over(first)
+  expect second.is_visible("Go!") and second.is_visible("0 of 1 aboard")
+  expect second.value("Drive") == "-460" and second.count(css(".silhouette")) == 0
+  wait(20s)
+  expect star(second) is none and third.value("Drive") == "200"
+  do_farm(second)
+  expect star(second) == "Gold star"
+}
 
 // Three tabs play these at random, beside a plain model. Their loads are saved in different slots.
 const jobs: List<Job> = [:farm, :later(9)]

@@ -2,6 +2,7 @@
 import test_tabs { BrowserTab, css, wait }
 import ../player {
   bend, choose_from_board, choose_job, drive_to, load_for_farm, make_trip, numbers_in, open_game,
+  transform_of,
 }
 import ../rules/helpers { made_with_buttons }
 import ../rules/job { Job }
@@ -159,6 +160,15 @@ test "a bridge and a hump are drawn as wide and as high as they're solid" {
   expect_same(polygons_in(tab, ".obstacle[transform='translate(46000 0)']"), [
     hump.moved(-46_000, -420),
   ])
+}
+
+test "the first job points at the digger, then at the tool, and then at nothing" {
+  tab = open_game()
+  expect transform_of(tab, ".drag-me") == "translate(-4600 2300)"
+  drive_to(tab, 300)
+  expect transform_of(tab, ".drag-me") == "translate(3425 -1140)"
+  tab.click("Load the small bucket")
+  expect tab.count(css(".drag-me")) == 0
 }
 
 // How many are in the truck, and how many in the digger.
