@@ -1,30 +1,23 @@
-// The state of the game. Every change to the load goes through the rules.
+// The levers, the tools and the trip. Every change to the load goes through the rules.
 import ./frames
-import ./progress
 import ./rules/controls { Controls, Notice }
-import ./rules/delivery { Delivery, Layout }
-import ./rules/job { Job }
+import ./rules/delivery { Delivery }
 import ./rules/pose { Lever }
 import ./rules/solid { Part }
 import ./rules/tools { Spot, Tool }
+import ./saving
 
-var in_hand = as_it_was_left(progress.first_to_do else Job.farm)
-pub live job = @in_hand.job
+pub var delivery = saving.opening
+pub live job = @delivery.job
 pub live route = @job.route()
-pub live load = @in_hand.load
-
-// The job's round when this load was begun.
-var round = progress.round_of(@job)
+pub live load = @delivery.load
 
 var controls = Controls()
 pub live notice = @controls.notice
 pub live refusals = @controls.refusals
 pub live is_working = not @controls.goals.is_empty()
 
-// Goes up whenever the whole load is swapped, for another job's or for an empty one.
-pub var loads_begun = 0
-
-pub live trip = @in_hand.trip
+pub live trip = @delivery.trip
 pub live is_on_road = @trip is not none
 pub live is_driving = @trip is some(trip) and not trip.is_over()
 pub live has_arrived = @trip is some(trip) and trip.has_arrived()
@@ -66,13 +59,13 @@ task run_hydraulics {
     last_frame = now
     for lever in @controls.goals.keys() {
       notches = (seconds * notches_per_second(lever)).ceil().to_int_clamped(1, 100)
-      @controls.work(edit @in_hand, lever, notches)
+      @controls.work(edit @delivery, lever, notches)
     }
   }
 }
 
 pub fn turn() {
-  @controls.tell(@in_hand.turn().map(refusal => Notice.cannot_swing(refusal)))
+  @controls.tell(@delivery.turn().map(refusal => Notice.cannot_swing(refusal)))
 }
 
 // Puts a tool in the spot that was found for it, if there was one.
@@ -82,22 +75,22 @@ pub fn stow(tool: Tool, found: Spot?) {
     return
   }
 
-  @controls.tell(@in_hand.stow(tool, spot).map(refusal => Notice.refused(refusal)))
+  @controls.tell(@delivery.stow(tool, spot).map(refusal => Notice.refused(refusal)))
 }
 
 pub fn unload(tool: Tool) {
-  @controls.tell(@in_hand.unload(tool).map(refusal => Notice.refused(refusal)))
+  @controls.tell(@delivery.unload(tool).map(refusal => Notice.refused(refusal)))
 }
 
 pub fn set_off() {
-  @controls.tell(@in_hand.set_off().map(missing => Notice.missing(missing)))
+  @controls.tell(@delivery.set_off().map(missing => Notice.missing(missing)))
   if @is_on_road { @controls = Controls() }
 }
 
 // The load comes back just as it left, along with what went wrong.
 pub fn return_to_yard() {
   @controls.tell((@trip?.mishap).map(mishap => Notice.lesson(mishap)))
-  @in_hand.return_to_yard()
+  @delivery.return_to_yard()
 }
 
 task drive {
@@ -109,8 +102,8 @@ task drive {
     (now, seconds) = await frames.next(last_frame)
     last_frame = now
     odometer += seconds * speed_at(@distance)
-    @in_hand.drive_until(odometer)
-    if @has_arrived { progress.record(@job, @round) }
+    @delivery.drive_until(odometer)
+    if @has_arrived { saving.record_arrival() }
   }
 }
 
@@ -120,43 +113,9 @@ fn speed_at(position: Int) -> F64 {
   F64(min(7500, 1500 + to_nearest_end))
 }
 
-pub fn choose(next: Job) {
-  if next != @job { begin_with(as_it_was_left(next)) }
-}
-
-fn as_it_was_left(job: Job) -> Delivery { Delivery.resume(job, progress.layout_of(job)) }
-
-// The load as it was begun or last saved. Only a move is saved, so that a tab which has just been
-// emptied doesn't save over what another has loaded since.
-var unmoved = @in_hand.layout()
-
-task keep_load {
-  restart on @load
-
-  if @in_hand.layout() == @unmoved { return }
-  @unmoved = @in_hand.layout()
-  progress.keep(@job, Layout { ..@unmoved, round: @round })
-}
-
-pub fn start_over() {
-  progress.begin_next_round(@job)
-  begin_with(Delivery(@job))
-}
-
-task start_over_with_other_tabs {
-  restart on progress.round_of(@job)
-
-  if progress.round_of(@job) > @round { begin_with(Delivery(@job)) }
-
-  // The count goes back to nothing if an older page saves the stars.
-  @round = progress.round_of(@job)
-}
-
-fn begin_with(take fresh: Delivery) {
-  @in_hand = fresh
-  @round = progress.round_of(@job)
-  @unmoved = @in_hand.layout()
-  @loads_begun += 1
+// Only saving.stet calls this, since it has to know whenever the whole load is swapped.
+pub fn begin_with(take fresh: Delivery) {
+  @delivery = fresh
   @controls = Controls()
 }
 

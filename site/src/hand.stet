@@ -6,6 +6,7 @@ import ./rules/placing
 import ./rules/pose { Pose }
 import ./rules/shape { Point }
 import ./rules/tools { Spot, Tool }
+import ./saving
 
 // A press that strays no further than this is a tap.
 const tap_reach = 200
@@ -92,7 +93,7 @@ fn held_by(pointer: Int) -> Hold? {
 // A second finger can press a button while the first is still dragging. A drag is measured from
 // where things stood when it began, so it ends if anything but a lever moves them.
 task drop_when_yard_changes {
-  restart on game.loads_begun, game.is_on_road, game.load.pose.facing, game.load.spots
+  restart on saving.loads_begun, game.is_on_road, game.load.pose.facing, game.load.spots
 
   @held = none
 }

@@ -136,6 +136,9 @@ pub fn star(tab: BrowserTab) -> Text? {
   tab.attribute(css(".job-tag .done"), "aria-label")
 }
 
+// The places whose tabs have a star.
+pub fn done_jobs(tab: BrowserTab) -> List<Text> { tab.texts(css(".done + .place")) }
+
 pub fn start_over(tab: BrowserTab) {
   tab.click("Start over")
   tab.click("Yes, unload it")

@@ -219,7 +219,7 @@ test "starting over stops a lever that's moving in another tab" {
   expect first.value("Drive") == "-460"
 }
 
-test "an older page, which knows nothing of rounds, costs no load and blocks no start over" {
+test "the page without rounds costs no load and blocks no start over" {
   (first, second) = (open_game(), open_game())
   start_over(first)
   resume_in(first, Job.farm.answer().pose)

@@ -3,6 +3,7 @@ import icons { Icon }
 import widgets/dialog
 import ../game
 import ../rules/job { Job, all_jobs, kind_of }
+import ../saving
 import ./job_tag { StarOf }
 
 // The colors are all pale, in dark mode too, so that the words and both stars show on them. Yellow
@@ -42,7 +43,7 @@ pub view Board(on.close) {
           autofocus={job == game.job}
           on.keydown={move_focus(job, event)}
           on.click={
-            game.choose(job)
+            saving.switch_to(job)
             on.close()
           }
         >

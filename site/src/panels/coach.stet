@@ -2,6 +2,7 @@
 import icons { Icon }
 import ../game
 import ../progress
+import ../saving
 import ../show_me
 import ../sound
 import ../unit_choice
@@ -58,7 +59,7 @@ view NextButton() {
   if not game.is_on_road {
     <button on.click={game.show_hint()}><Icon name={icons.lightbulb}/>"Hint"</button>
   } else if @next_job is some(next) {
-    <button class="go" on.click={game.choose(next)}>
+    <button class="go" on.click={saving.switch_to(next)}>
       "Next job"<Icon name={icons.arrow_right}/>
     </button>
   } else {

@@ -5,6 +5,7 @@ import widgets/tabs
 import ../game
 import ../progress
 import ../rules/job { Job, first_jobs }
+import ../saving
 import ../sound
 import ./board { Board }
 import ./help { Help }
@@ -21,7 +22,7 @@ pub view TopBar() {
       aria-label="Jobs"
       items={first_jobs}
       selected={game.job}
-      on.select={game.choose(value)}
+      on.select={saving.switch_to(value)}
     >
       view label(job) { <JobLabel job={job}/> }
     </tabs.Tabs>
@@ -64,6 +65,6 @@ fn ask_to_start_over() {
     accept: "Yes, unload it",
     decline: "No, keep it",
   ) {
-    game.start_over()
+    saving.start_job_over()
   }
 }

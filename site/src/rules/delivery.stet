@@ -29,11 +29,14 @@ pub type Delivery {
 pub fn Delivery.new(job: Job) -> Delivery { Delivery { job, load: Load() } }
 
 // A load as it's saved. Anything may have been saved, so it has none of a load's guarantees.
-// `round` is the one that it belongs to, as Stars counts them. An older page saves none.
+// `round` is the one that it belongs to, as Stars counts them. A load that was saved before there
+// were rounds has none.
 pub data Layout { pose: Pose = parked, spots: Map<Tool, Spot> = Map(), round: Int? = none }
 pub Layout is Json
 
-pub fn Delivery.layout(self) -> Layout { Layout { pose: @load.pose, spots: @load.spots } }
+pub fn Delivery.layout(self, round: Int) -> Layout {
+  Layout { pose: @load.pose, spots: @load.spots, round }
+}
 
 // Builds a saved load again by the rules. A tool that they refuse is left in the yard, and if the
 // digger has no room then everything is.

@@ -43,7 +43,7 @@ test "any load comes back from being saved just as it was" {
   var rng = random.new(7)
   for _ in 0..100 {
     delivery = Delivery { job: :dinosaur, load: random_load(edit rng) }
-    saved = json.decode<Layout>(json.encode(delivery.layout()))
+    saved = json.decode<Layout>(json.encode(delivery.layout(0)))
     expect Delivery.resume(:dinosaur, saved) == delivery
   }
 }
