@@ -2,25 +2,23 @@
 import icons { Icon }
 import widgets/dialog
 import ../game
-import ../rules/job { Job, all_jobs, kind_of }
+import ../rules/job { Job, all_jobs }
 import ../saving
 import ./job_tag { StarOf }
 
 // The colors are all pale, in dark mode too, so that the words and both stars show on them. Yellow
 // is kept for the job that's being played.
 fn look_of(job: Job) -> (Literal, icons.Drawing) {
-  match job {
-    :farm => ("#c3e88d", icons.tractor)
-    :beach => ("#8fe8e0", icons.tree_palm)
-    :school => ("#ffbba8", icons.school)
-    :quarry => ("#e3cdae", icons.pickaxe)
-    :mountain => ("#c5cdff", icons.mountain_snow)
-    :dinosaur => ("#e4bff9", icons.bone)
-    :later(number) => match kind_of(number) {
-      :squeeze => ("#ffcce3", icons.puzzle)
-      :bumps => ("#a9dcff", icons.activity)
-      :balance => ("#b9f0cb", icons.scale)
-    }
+  match (job.kind(), job.place()) {
+    (:starter(_), :farm) => ("#c3e88d", icons.tractor)
+    (:starter(_), :beach) => ("#8fe8e0", icons.tree_palm)
+    (:starter(_), :school) => ("#ffbba8", icons.school)
+    (:starter(_), :quarry) => ("#e3cdae", icons.pickaxe)
+    (:starter(_), :mountain) => ("#c5cdff", icons.mountain_snow)
+    (:starter(_), :dinosaur) => ("#e4bff9", icons.bone)
+    (:squeeze, _) => ("#ffcce3", icons.puzzle)
+    (:bumps, _) => ("#a9dcff", icons.activity)
+    (:balance, _) => ("#b9f0cb", icons.scale)
   }
 }
 

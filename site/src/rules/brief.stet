@@ -1,24 +1,31 @@
-// What sets one of the later jobs apart. Its tools and its hint are read off its answer, so they
-// can't disagree with it.
+// What sets a job apart. Its tools are read off its answer, so they can't disagree with it.
 import ./answer { Answer }
 import ./place { Place }
 import ./rig
 import ./route { Route }
 import ./tools { Tool }
 
-pub table Kind | label: Str {
-  squeeze      | "Squeeze"
-  bumps        | "Bumps"
-  balance      | "Balance"
-}
+// The first six jobs are starters, whose hints are written by hand. After those the other three
+// kinds take turns, and their hints are read off their answers.
+pub type Kind = starter(hint: Text) | squeeze | bumps | balance
 
-pub data Brief { place: Place, story: Text, route: Route, answer: Answer }
+pub data Brief { place: Place, kind: Kind, story: Text, route: Route, answer: Answer }
 
 pub fn Brief.tools(self) -> List<Tool> { Tool.all.filter(tool => @answer.spots.has(tool)) }
 
+pub fn Brief.label(self) -> Text {
+  match @kind {
+    :starter(_) => @place.label
+    :squeeze => "Squeeze"
+    :bumps => "Bumps"
+    :balance => "Balance"
+  }
+}
+
 // A Balance job's arm reaches away from the axle that's in danger.
-pub fn Brief.task(self, kind: Kind) -> Text {
-  warning = match (kind, @answer.pose.facing) {
+pub fn Brief.task(self) -> Text {
+  warning = match (@kind, @answer.pose.facing) {
+    (:starter(_), _) => return @story
     (:squeeze, _) => "Can you squeeze in all {@answer.spots.size} tools?"
     (:bumps, _) => "Mind the hump under the lowest bridge!"
     (:balance, :forward) => "Go easy on the trailer axle!"
@@ -28,8 +35,9 @@ pub fn Brief.task(self, kind: Kind) -> Text {
   "{@story} {warning}"
 }
 
-pub fn Brief.hint(self, kind: Kind) -> Text {
-  match (kind, @answer.pose.facing) {
+pub fn Brief.hint(self) -> Text {
+  match (@kind, @answer.pose.facing) {
+    (:starter(hint), _) => hint
     (:squeeze, _) => "{@parking_tip()} {@tool_tip()}"
     (:bumps, _) => "A hump lifts the load, so keep well under the line. {@parking_tip()}"
     (:balance, :forward) => "Face the truck, and reach out over the step. {@tool_tip()}"

@@ -1,15 +1,95 @@
-// Jobs 7 to 60. A search found their numbers, and catalog.tests holds each to the rules of its
-// kind. Players' stars and loads are saved by a job's number, so don't reorder them.
+// All sixty jobs. The first six are one for each place, from the easiest to the hardest. A search
+// found the figures for the rest, and catalog.tests holds each to the rules of its kind. Players'
+// stars and loads are saved by a job's number, so don't reorder them.
 import ./answer { Answer, lying, upright, usual_fold }
 import ./brief { Brief }
 import ./route { road }
 
+// The number of a job that comes after the first six.
 pub type Number = Int where 7 <= it <= 60
 
-pub fn brief_of(number: Number) -> Brief {
+// They're worked out when the page is built, since it asks for one at every frame.
+pub const briefs = List.filled_by(60, i => brief_of(i + 1))
+
+fn brief_of(number: Int) -> Brief {
   match number {
+    1 => Brief {
+      place: :farm,
+      kind: :starter(
+        hint: "Curl the digger's bucket and the stick in first. Then the boom can come right down."
+      ),
+      story: "The ducks need a new pond. Drive the digger up the ramp.",
+      route: road(9000, 8000, [(28, :weighbridge), (46, :bridge(4200))]),
+      answer: Answer(:forward, 300, usual_fold, [lying(:small_bucket, 8450)]),
+    }
+    2 => Brief {
+      place: :beach,
+      kind: :starter(
+        hint: "Drive the digger a little at a time, and watch the weight move from wheel to wheel."
+      ),
+      story: "It's time to dig the biggest sandcastle ever.",
+      route: road(7400, 7400, [
+        (28, :bridge(4400)), (44, :weighbridge), (60, :hump(250)), (78, :bridge(3800)),
+      ]),
+      answer: Answer(:forward, 350, usual_fold, [
+        upright(:big_bucket, 8300), lying(:small_bucket, 850),
+      ]),
+    }
+    3 => Brief {
+      place: :school,
+      kind: :starter(hint: "A tool that's too long for a gap may fit if you stand it up."),
+      story: "The school is getting a playground, down a very bumpy road.",
+      route: road(7500, 6800, [
+        (28, :weighbridge), (44, :hump(300)), (60, :bridge(3400)), (76, :hump(400)),
+      ]),
+      answer: Answer(:forward, 350, usual_fold, [
+        upright(:big_bucket, 1000), lying(:small_bucket, 5150), upright(:drill, 8750),
+      ]),
+    }
+    4 => Brief {
+      place: :quarry,
+      kind: :starter(
+        hint: "Turn the digger round and back it up to the step. Put the tools on the step."
+      ),
+      story: "There are rocks to break. The trailer has a worn tire, so go easy on it!",
+      route: road(6300, 7900, [
+        (28, :bridge(3700)), (46, :hump(300)), (64, :weighbridge), (80, :bridge(3400)),
+      ]),
+      answer: Answer(:backward, 580, usual_fold, [
+        upright(:big_bucket, 8150), upright(:breaker, 7500),
+      ]),
+    }
+    5 => Brief {
+      place: :mountain,
+      kind: :starter(
+        hint: "A hump lifts whatever is over the wheels. Keep tall things in the middle."
+      ),
+      story: "Snow has blocked the pass. Watch out for the hump under the bridge!",
+      route: road(7800, 7000, [
+        (28, :weighbridge), (44, :bridge(3600)), (68, :hump(400)), (68, :bridge(3500)),
+      ]),
+      answer: Answer(:backward, 520, usual_fold, [
+        lying(:big_bucket, 100), lying(:breaker, 7400), upright(:drill, 6800),
+      ]),
+    }
+    6 => Brief {
+      place: :dinosaur,
+      kind: :starter(
+        hint: "Park at the very back, facing the truck. There are gaps under the curled arm."
+      ),
+      story: "Someone found bones! Bring everything, but mind the truck's tired springs.",
+      route: road(9500, 5800, [
+        (28, :hump(400)), (44, :weighbridge), (60, :bridge(3200)), (84, :hump(300)),
+        (84, :bridge(3500)),
+      ]),
+      answer: Answer(:forward, 155, usual_fold, [
+        upright(:big_bucket, 5700), lying(:small_bucket, 3250), upright(:breaker, 6750),
+        lying(:drill, 7500),
+      ]),
+    }
     7 => Brief {
       place: :farm,
+      kind: :squeeze,
       story: "The pigs want a muddy new puddle.",
       route: road(9100, 5500, [(28, :bridge(3300)), (50, :weighbridge), (72, :hump(200))]),
       answer: Answer(:forward, 160, (9, -150, -120), [
@@ -18,6 +98,7 @@ pub fn brief_of(number: Number) -> Brief {
     }
     8 => Brief {
       place: :beach,
+      kind: :bumps,
       story: "A storm has buried the beach huts.",
       route: road(7700, 6100, [
         (28, :weighbridge), (46, :bridge(4000)), (68, :hump(300)), (68, :bridge(3600)),
@@ -26,12 +107,14 @@ pub fn brief_of(number: Number) -> Brief {
     }
     9 => Brief {
       place: :school,
+      kind: :balance,
       story: "The school is getting a swimming pool.",
       route: road(5200, 7700, [(28, :weighbridge), (46, :hump(200)), (64, :bridge(4200))]),
       answer: Answer(:forward, 520, (25, -150, -120), [lying(:small_bucket, 2500)]),
     }
     10 => Brief {
       place: :quarry,
+      kind: :squeeze,
       story: "A boulder has rolled across the gate.",
       route: road(7900, 6200, [
         (28, :weighbridge), (50, :bridge(3300)), (68, :bridge(3800)), (90, :hump(250)),
@@ -42,6 +125,7 @@ pub fn brief_of(number: Number) -> Brief {
     }
     11 => Brief {
       place: :mountain,
+      kind: :bumps,
       story: "The ski lift needs another tower.",
       route: road(8200, 4900, [
         (28, :hump(300)), (50, :weighbridge), (70, :hump(250)), (70, :bridge(3500)),
@@ -51,12 +135,14 @@ pub fn brief_of(number: Number) -> Brief {
     }
     12 => Brief {
       place: :dinosaur,
+      kind: :balance,
       story: "There's a nest of stone eggs to dig out.",
       route: road(11_500, 2100, [(28, :hump(300)), (46, :weighbridge), (64, :bridge(3500))]),
       answer: Answer(:backward, 155, (10, -50, 10), [upright(:big_bucket, 3100)]),
     }
     13 => Brief {
       place: :beach,
+      kind: :squeeze,
       story: "The lifeguard needs a new tower.",
       route: road(8700, 6000, [
         (28, :weighbridge), (50, :bridge(3500)), (68, :hump(350)), (86, :bridge(3700)),
@@ -68,12 +154,14 @@ pub fn brief_of(number: Number) -> Brief {
     }
     14 => Brief {
       place: :school,
+      kind: :bumps,
       story: "The little ones want a giant sandpit.",
       route: road(7900, 5800, [(28, :weighbridge), (50, :hump(350)), (50, :bridge(3700))]),
       answer: Answer(:backward, 430, (11, -150, -90), [upright(:breaker, 6800)]),
     }
     15 => Brief {
       place: :quarry,
+      kind: :balance,
       story: "The dump trucks are waiting for gravel.",
       route: road(5600, 7400, [
         (28, :hump(250)), (46, :bridge(4200)), (68, :bridge(4500)), (90, :weighbridge),
@@ -83,6 +171,7 @@ pub fn brief_of(number: Number) -> Brief {
     }
     16 => Brief {
       place: :mountain,
+      kind: :squeeze,
       story: "The goats' path has slid away.",
       route: road(6900, 7400, [
         (28, :bridge(3500)), (46, :hump(200)), (66, :weighbridge), (86, :hump(250)),
@@ -93,6 +182,7 @@ pub fn brief_of(number: Number) -> Brief {
     }
     17 => Brief {
       place: :dinosaur,
+      kind: :bumps,
       story: "That tail goes on and on!",
       route: road(7600, 6100, [
         (28, :weighbridge), (48, :hump(300)), (48, :bridge(4100)), (68, :bridge(4400)),
@@ -103,6 +193,7 @@ pub fn brief_of(number: Number) -> Brief {
     }
     18 => Brief {
       place: :farm,
+      kind: :balance,
       story: "A ditch is blocked, and the hens have wet feet.",
       route: road(11_200, 2200, [
         (28, :weighbridge), (50, :bridge(4100)), (68, :bridge(3600)), (88, :hump(250)),
@@ -111,6 +202,7 @@ pub fn brief_of(number: Number) -> Brief {
     }
     19 => Brief {
       place: :school,
+      kind: :squeeze,
       story: "The new slide needs a hill.",
       route: road(7700, 7200, [
         (28, :bridge(3700)), (50, :bridge(3500)), (68, :hump(350)), (86, :weighbridge),
@@ -123,6 +215,7 @@ pub fn brief_of(number: Number) -> Brief {
     }
     20 => Brief {
       place: :quarry,
+      kind: :bumps,
       story: "A sculptor wants a huge block of stone.",
       route: road(6600, 6800, [
         (28, :bridge(4000)), (48, :hump(250)), (70, :weighbridge), (92, :hump(250)),
@@ -134,6 +227,7 @@ pub fn brief_of(number: Number) -> Brief {
     }
     21 => Brief {
       place: :mountain,
+      kind: :balance,
       story: "A cabin is snowed in up to its roof.",
       route: road(5700, 7800, [
         (28, :hump(200)), (46, :weighbridge), (64, :hump(300)), (82, :bridge(4400)),
@@ -143,6 +237,7 @@ pub fn brief_of(number: Number) -> Brief {
     }
     22 => Brief {
       place: :dinosaur,
+      kind: :squeeze,
       story: "Someone tripped over a giant tooth.",
       route: road(9800, 4900, [(28, :bridge(3500)), (48, :weighbridge), (70, :bridge(3900))]),
       answer: Answer(:backward, 280, (14, -145, -110), [
@@ -151,18 +246,21 @@ pub fn brief_of(number: Number) -> Brief {
     }
     23 => Brief {
       place: :farm,
+      kind: :bumps,
       story: "The new barn needs a flat floor.",
       route: road(7000, 6200, [(28, :weighbridge), (50, :hump(200)), (50, :bridge(3500))]),
       answer: Answer(:forward, 370, (10, -150, -90), [upright(:drill, 450)]),
     }
     24 => Brief {
       place: :beach,
+      kind: :balance,
       story: "Someone has found a treasure map!",
       route: road(11_100, 2300, [(28, :hump(250)), (50, :weighbridge), (68, :bridge(3500))]),
       answer: Answer(:backward, 160, (12, -55, -110), [lying(:drill, 4450)]),
     }
     25 => Brief {
       place: :quarry,
+      kind: :squeeze,
       story: "The rain has flooded the pit.",
       route: road(7400, 7200, [
         (28, :bridge(3500)), (50, :bridge(3700)), (68, :hump(200)), (86, :bridge(4100)),
@@ -174,6 +272,7 @@ pub fn brief_of(number: Number) -> Brief {
     }
     26 => Brief {
       place: :mountain,
+      kind: :bumps,
       story: "The sleds need a longer run.",
       route: road(7800, 6200, [
         (28, :hump(300)), (28, :bridge(3600)), (46, :bridge(3800)), (64, :weighbridge),
@@ -184,6 +283,7 @@ pub fn brief_of(number: Number) -> Brief {
     }
     27 => Brief {
       place: :dinosaur,
+      kind: :balance,
       story: "A line of footprints leads under the hill.",
       route: road(5300, 7900, [
         (28, :bridge(4400)), (46, :hump(350)), (64, :weighbridge), (82, :hump(400)),
@@ -193,6 +293,7 @@ pub fn brief_of(number: Number) -> Brief {
     }
     28 => Brief {
       place: :farm,
+      kind: :squeeze,
       story: "It's time to plant a row of apple trees.",
       route: road(7400, 6700, [(28, :bridge(3500)), (48, :bridge(3800)), (66, :weighbridge)]),
       answer: Answer(:forward, 360, (16, -145, -100), [
@@ -201,6 +302,7 @@ pub fn brief_of(number: Number) -> Brief {
     }
     29 => Brief {
       place: :beach,
+      kind: :bumps,
       story: "The crabs want a bigger rock pool.",
       route: road(7400, 6800, [
         (28, :hump(250)), (46, :bridge(3800)), (64, :weighbridge), (86, :hump(250)),
@@ -212,12 +314,14 @@ pub fn brief_of(number: Number) -> Brief {
     }
     30 => Brief {
       place: :school,
+      kind: :balance,
       story: "The class is burying a time capsule.",
       route: road(11_500, 2400, [(28, :hump(300)), (48, :weighbridge), (68, :bridge(4100))]),
       answer: Answer(:backward, 155, (22, -65, -10), [lying(:breaker, 3250)]),
     }
     31 => Brief {
       place: :mountain,
+      kind: :squeeze,
       story: "The little train needs a tunnel.",
       route: road(11_200, 4000, [
         (28, :bridge(3400)), (46, :hump(400)), (66, :weighbridge), (84, :bridge(3500)),
@@ -229,6 +333,7 @@ pub fn brief_of(number: Number) -> Brief {
     }
     32 => Brief {
       place: :dinosaur,
+      kind: :bumps,
       story: "The museum is missing one leg bone.",
       route: road(7000, 6900, [(28, :hump(200)), (28, :bridge(3500)), (48, :weighbridge)]),
       answer: Answer(:forward, 360, (11, -150, -110), [
@@ -237,6 +342,7 @@ pub fn brief_of(number: Number) -> Brief {
     }
     33 => Brief {
       place: :farm,
+      kind: :balance,
       story: "The sheep need a fence, with a lot of posts.",
       route: road(5700, 7900, [
         (28, :hump(400)), (50, :bridge(4500)), (72, :weighbridge), (92, :bridge(4400)),
@@ -247,6 +353,7 @@ pub fn brief_of(number: Number) -> Brief {
     }
     34 => Brief {
       place: :beach,
+      kind: :squeeze,
       story: "The ice cream van has sunk in the sand.",
       route: road(8900, 5600, [(28, :weighbridge), (48, :bridge(3300)), (66, :bridge(3500))]),
       answer: Answer(:forward, 210, (8, -150, -120), [
@@ -255,6 +362,7 @@ pub fn brief_of(number: Number) -> Brief {
     }
     35 => Brief {
       place: :school,
+      kind: :bumps,
       story: "The running track is full of lumps.",
       route: road(10_400, 3900, [
         (28, :hump(400)), (28, :bridge(3800)), (50, :bridge(4300)), (70, :weighbridge),
@@ -265,6 +373,7 @@ pub fn brief_of(number: Number) -> Brief {
     }
     36 => Brief {
       place: :quarry,
+      kind: :balance,
       story: "Something is sparkling in the rocks!",
       route: road(11_500, 2300, [(28, :weighbridge), (50, :bridge(3700)), (72, :hump(200))]),
       answer: Answer(:backward, 155, (16, -50, -100), [
@@ -273,6 +382,7 @@ pub fn brief_of(number: Number) -> Brief {
     }
     37 => Brief {
       place: :dinosaur,
+      kind: :squeeze,
       story: "Three horns are poking out of the ground.",
       route: road(8200, 6400, [
         (28, :bridge(4000)), (46, :weighbridge), (68, :hump(250)), (90, :bridge(3300)),
@@ -283,6 +393,7 @@ pub fn brief_of(number: Number) -> Brief {
     }
     38 => Brief {
       place: :farm,
+      kind: :bumps,
       story: "The tractor is stuck in the mud.",
       route: road(8900, 5000, [
         (28, :hump(350)), (50, :weighbridge), (70, :hump(200)), (70, :bridge(3500)),
@@ -294,6 +405,7 @@ pub fn brief_of(number: Number) -> Brief {
     }
     39 => Brief {
       place: :beach,
+      kind: :balance,
       story: "The sandcastle needs a moat.",
       route: road(5600, 7800, [
         (28, :bridge(4400)), (50, :bridge(4200)), (72, :weighbridge), (92, :hump(300)),
@@ -304,6 +416,7 @@ pub fn brief_of(number: Number) -> Brief {
     }
     40 => Brief {
       place: :school,
+      kind: :squeeze,
       story: "The frogs need a pond by the library.",
       route: road(9000, 6000, [
         (28, :bridge(3900)), (50, :bridge(3500)), (72, :weighbridge), (94, :bridge(3600)),
@@ -316,6 +429,7 @@ pub fn brief_of(number: Number) -> Brief {
     }
     41 => Brief {
       place: :quarry,
+      kind: :bumps,
       story: "The castle needs stone for its walls.",
       route: road(8400, 6200, [(28, :weighbridge), (46, :hump(350)), (46, :bridge(3600))]),
       answer: Answer(:backward, 410, (7, -150, -110), [
@@ -324,6 +438,7 @@ pub fn brief_of(number: Number) -> Brief {
     }
     42 => Brief {
       place: :mountain,
+      kind: :balance,
       story: "It's time to build the biggest snowman ever.",
       route: road(11_600, 2400, [
         (28, :bridge(3400)), (50, :weighbridge), (72, :bridge(3300)), (94, :bridge(3600)),
@@ -335,6 +450,7 @@ pub fn brief_of(number: Number) -> Brief {
     }
     43 => Brief {
       place: :farm,
+      kind: :squeeze,
       story: "The cows are thirsty, so let's dig a well.",
       route: road(8600, 5600, [
         (28, :bridge(4200)), (50, :hump(200)), (70, :weighbridge), (88, :bridge(3500)),
@@ -345,6 +461,7 @@ pub fn brief_of(number: Number) -> Brief {
     }
     44 => Brief {
       place: :beach,
+      kind: :bumps,
       story: "The turtles need a path to the sea.",
       route: road(9900, 3800, [
         (28, :bridge(4000)), (46, :weighbridge), (68, :hump(350)), (68, :bridge(3700)),
@@ -355,6 +472,7 @@ pub fn brief_of(number: Number) -> Brief {
     }
     45 => Brief {
       place: :school,
+      kind: :balance,
       story: "The school garden needs digging over.",
       route: road(5700, 8100, [
         (28, :bridge(4500)), (48, :bridge(4300)), (70, :hump(300)), (88, :weighbridge),
@@ -365,6 +483,7 @@ pub fn brief_of(number: Number) -> Brief {
     }
     46 => Brief {
       place: :quarry,
+      kind: :squeeze,
       story: "The trucks need a new ramp.",
       route: road(9500, 5300, [
         (28, :bridge(3500)), (50, :bridge(4000)), (72, :bridge(3900)), (94, :weighbridge),
@@ -376,6 +495,7 @@ pub fn brief_of(number: Number) -> Brief {
     }
     47 => Brief {
       place: :mountain,
+      kind: :bumps,
       story: "Rocks have fallen into the stream.",
       route: road(9000, 5400, [
         (28, :hump(200)), (28, :bridge(3500)), (50, :bridge(4000)), (72, :weighbridge),
@@ -387,6 +507,7 @@ pub fn brief_of(number: Number) -> Brief {
     }
     48 => Brief {
       place: :dinosaur,
+      kind: :balance,
       story: "The bone hunters need a new camp.",
       route: road(11_700, 2400, [
         (28, :weighbridge), (46, :hump(400)), (64, :bridge(3800)), (86, :bridge(3600)),
@@ -398,6 +519,7 @@ pub fn brief_of(number: Number) -> Brief {
     }
     49 => Brief {
       place: :beach,
+      kind: :squeeze,
       story: "The pier is getting new legs.",
       route: road(9300, 5800, [(28, :bridge(4100)), (46, :bridge(3500)), (68, :weighbridge)]),
       answer: Answer(:forward, 220, (10, -150, -100), [
@@ -407,6 +529,7 @@ pub fn brief_of(number: Number) -> Brief {
     }
     50 => Brief {
       place: :school,
+      kind: :bumps,
       story: "The swings need four deep holes.",
       route: road(10_100, 4000, [(28, :weighbridge), (50, :hump(400)), (50, :bridge(3700))]),
       answer: Answer(:backward, 250, (6, -140, -100), [
@@ -415,6 +538,7 @@ pub fn brief_of(number: Number) -> Brief {
     }
     51 => Brief {
       place: :quarry,
+      kind: :balance,
       story: "A cave has opened up in the cliff.",
       route: road(5400, 8200, [(28, :bridge(4400)), (48, :bridge(4500)), (68, :weighbridge)]),
       answer: Answer(:forward, 580, (30, -150, -100), [
@@ -423,6 +547,7 @@ pub fn brief_of(number: Number) -> Brief {
     }
     52 => Brief {
       place: :mountain,
+      kind: :squeeze,
       story: "The rescue dogs need a new kennel.",
       route: road(7700, 6600, [
         (28, :hump(250)), (46, :weighbridge), (68, :bridge(3500)), (86, :hump(350)),
@@ -434,6 +559,7 @@ pub fn brief_of(number: Number) -> Brief {
     }
     53 => Brief {
       place: :dinosaur,
+      kind: :bumps,
       story: "Could that be a wing in the rock?",
       route: road(8900, 5800, [
         (28, :weighbridge), (46, :hump(250)), (46, :bridge(3900)), (64, :bridge(4000)),
@@ -444,6 +570,7 @@ pub fn brief_of(number: Number) -> Brief {
     }
     54 => Brief {
       place: :farm,
+      kind: :balance,
       story: "A giant pumpkin needs digging up.",
       route: road(11_800, 2500, [
         (28, :bridge(3700)), (50, :bridge(3900)), (72, :bridge(3800)), (90, :hump(300)),
@@ -455,6 +582,7 @@ pub fn brief_of(number: Number) -> Brief {
     }
     55 => Brief {
       place: :school,
+      kind: :squeeze,
       story: "The bike shed has to be moved.",
       route: road(8100, 6900, [(28, :bridge(4100)), (48, :bridge(3400)), (70, :weighbridge)]),
       answer: Answer(:forward, 310, (11, -145, -120), [
@@ -464,6 +592,7 @@ pub fn brief_of(number: Number) -> Brief {
     }
     56 => Brief {
       place: :quarry,
+      kind: :bumps,
       story: "The rock crusher is hungry.",
       route: road(7500, 6500, [
         (28, :hump(350)), (28, :bridge(3600)), (50, :weighbridge), (72, :hump(300)),
@@ -475,6 +604,7 @@ pub fn brief_of(number: Number) -> Brief {
     }
     57 => Brief {
       place: :mountain,
+      kind: :balance,
       story: "The skaters want a rink.",
       route: road(5700, 8400, [(28, :hump(400)), (46, :bridge(4400)), (64, :weighbridge)]),
       answer: Answer(:forward, 520, (29, -145, -90), [
@@ -483,6 +613,7 @@ pub fn brief_of(number: Number) -> Brief {
     }
     58 => Brief {
       place: :dinosaur,
+      kind: :squeeze,
       story: "The biggest skull yet has been found!",
       route: road(7600, 7400, [
         (28, :bridge(3700)), (50, :hump(250)), (68, :bridge(3500)), (90, :weighbridge),
@@ -494,6 +625,7 @@ pub fn brief_of(number: Number) -> Brief {
     }
     59 => Brief {
       place: :farm,
+      kind: :bumps,
       story: "The ponies are getting a new stable.",
       route: road(8300, 5900, [(28, :hump(350)), (28, :bridge(3600)), (48, :weighbridge)]),
       answer: Answer(:forward, 260, (11, -150, -120), [
@@ -502,11 +634,13 @@ pub fn brief_of(number: Number) -> Brief {
     }
     60 => Brief {
       place: :beach,
+      kind: :balance,
       story: "A boat is stuck on the shore.",
       route: road(11_800, 2500, [
         (28, :hump(300)), (46, :bridge(4000)), (66, :weighbridge), (84, :bridge(4300)),
       ]),
       answer: Answer(:backward, 155, (22, -50, 0), [lying(:breaker, 4000), upright(:drill, 3450)]),
     }
+    else => panic("there are sixty jobs")
   }
 }

@@ -1,66 +1,49 @@
-import ./helpers { aboard_at, curl, drive_through, work }
+import ./answer { lying, upright, usual_fold }
+import ./helpers { aboard_at, drive_through, made_with_buttons }
 import ./tools { Spot }
 
-data Plan { drive: Int, is_turned: Bool = false, spots: List<(Tool, Spot)> }
-
-fn on_deck(x: Int, is_upright: Bool = false) -> Spot { Spot { x, y: 900, is_upright } }
-
-fn on_neck(x: Int, is_upright: Bool = false) -> Spot { Spot { x, y: 1500, is_upright } }
-
-// Makes the load by the same moves that a player has, in a keyboard's whole degrees and 5 cm steps.
-fn follow(plan: Plan) -> Load {
-  expect plan.drive % 5 == 0
-  var load = aboard_at(300)
-  if plan.is_turned { expect load.turn() is none }
-  expect work(edit load, :drive, if plan.is_turned { 500 } else { 200 }) is none
-  curl(edit load, 6)
-  expect work(edit load, :drive, plan.drive) is none
-  for (tool, spot) in plan.spots {
-    expect load.free_spots(tool, spot.is_upright).has(spot)
-    expect load.stow(tool, spot) is none
-  }
-
-  load
+// A job's tools are read off its answer, so changing an answer mustn't add or drop one by accident.
+test "each of the first six jobs has its own tools" {
+  expect first_jobs.map(job => job.tools().map(tool => tool.name).join(" ")) == [
+    "small_bucket",
+    "big_bucket small_bucket",
+    "big_bucket small_bucket drill",
+    "big_bucket breaker",
+    "big_bucket breaker drill",
+    "big_bucket small_bucket breaker drill",
+  ]
 }
 
-fn solution(job: Job) -> Plan {
-  match job {
-    :farm => Plan { drive: 300, spots: [(:small_bucket, on_deck(0))] }
-    :beach => Plan {
-      drive: 350,
-      spots: [(:big_bucket, on_neck(8300, true)), (:small_bucket, on_deck(850))],
-    }
-    :school => Plan {
-      drive: 350,
-      spots: [
-        (:big_bucket, on_deck(1000, true)), (:small_bucket, on_deck(5150)),
-        (:drill, on_neck(8750, true)),
-      ],
-    }
-    :quarry => Plan {
-      drive: 590,
-      is_turned: true,
-      spots: [(:big_bucket, on_neck(8150, true)), (:breaker, on_neck(7500, true))],
-    }
-    :mountain => Plan {
-      drive: 510,
-      is_turned: true,
-      spots: [(:big_bucket, on_neck(7800)), (:breaker, on_deck(6600, true)), (:drill, on_deck(0))],
-    }
-    :dinosaur => Plan {
-      drive: 150,
-      spots: [
-        (:big_bucket, on_deck(5650, true)), (:small_bucket, on_deck(3200)),
-        (:breaker, on_deck(6700, true)), (:drill, on_neck(7500)),
-      ],
-    }
-    :later(_) => panic("a later job has only its answer")
-  }
+// answer.tests makes each answer, and drives it.
+test "each of the first six jobs has an answer with the usual fold" {
+  pose = each(first_jobs).answer().pose
+  expect (pose.boom, pose.stick, pose.bucket) == (6 * 4, -150 * 4, -120 * 4)
 }
 
-test "each of the first six jobs can be done with the usual fold" {
-  job = each(first_jobs)
-  load = follow(solution(job))
+test "a load needn't be the one that Show me draws" {
+  (job, other) = each(
+    (Job.farm, Answer(:forward, 300, usual_fold, [lying(:small_bucket, 0)])),
+    (
+      Job.quarry,
+      Answer(:backward, 590, usual_fold, [upright(:big_bucket, 8150), upright(:breaker, 7500)]),
+    ),
+    (
+      Job.mountain,
+      Answer(:backward, 510, usual_fold, [
+        lying(:big_bucket, 7800), upright(:breaker, 6600), lying(:drill, 0),
+      ]),
+    ),
+    (
+      Job.dinosaur,
+      Answer(:forward, 150, usual_fold, [
+        upright(:big_bucket, 5650), lying(:small_bucket, 3200), upright(:breaker, 6700),
+        lying(:drill, 7500),
+      ]),
+    ),
+  )
+
+  load = made_with_buttons(other)
+  expect other != job.answer() and load.pose == other.pose and load.spots == other.spots
   expect job.missing_from(load) is none
   expect drive_through(load, job.route()).mishap == none
 }
@@ -83,6 +66,6 @@ test "the truck waits for the digger, and then for each tool" {
   expect Job.beach.missing_from(aboard_at(149)) == :digger
   var load = aboard_at(150)
   expect Job.beach.missing_from(load) == :tool(:big_bucket)
-  expect load.stow(:big_bucket, on_deck(3000)) is none
+  expect load.stow(:big_bucket, Spot { x: 3000, y: 900 }) is none
   expect Job.beach.missing_from(load) == :tool(:small_bucket)
 }
