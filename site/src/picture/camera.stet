@@ -15,7 +15,7 @@ var usual_width = width_for(Window.size())
 
 pub var top = usual_top
 pub live height = @top - bottom
-pub live width = shot.width_at(@top, @usual_width)
+pub live width = headroom.width_at(@top, @usual_width)
 
 // A phone shows only the truck and its trailer. Anything wider has room for the ramp too. For a
 // narrow window, style.css works out the same shape.
@@ -25,16 +25,16 @@ fn width_for(window: (Int, Int)) -> Int {
   (usual_height * across / max(down - room_for_controls, 260)).clamp(least, 48_000)
 }
 
-// Where the picture's left edge is, from the tail of the trailer.
-var offset = -7100
-
-pub live left = game.distance + @offset
-
 live wanted = if game.is_on_road {
   shot.on_road(game.load, game.has_arrived, @usual_width)
 } else {
   shot.in_yard(game.job, game.load, show_me.answer, @usual_width)
 }
+
+// Where the picture's left edge is, from the tail of the trailer.
+var offset = @wanted.left
+
+pub live left = game.distance + @offset
 
 // Where the pointer is in the yard, for an event on the picture.
 pub fn point_at(event: PointerEvent) -> Point {

@@ -1,4 +1,4 @@
-// How far up the picture has to go.
+// How far up the picture has to go, and how wide that makes it.
 import ../rules/load { Load }
 
 pub const usual_top = 6400
@@ -27,7 +27,10 @@ pub fn raised(top: Int, needed: Int) -> Int {
   top + excess + min(excess, most_sky)
 }
 
-// The picture keeps its shape as it zooms out, so it has to go this high to be this wide.
+// The picture keeps its shape as it zooms out, and so keeps its size on the page.
+pub fn width_at(top: Int, usual_width: Int) -> Int { usual_width * (top - bottom) / usual_height }
+
+// The inverse of `width_at`: the lowest top at which the picture is this wide.
 pub fn top_to_span(across: Int, usual_width: Int) -> Int {
   require usual_width > 0
   claim usual_width * (result + 1900) >= across * 8300

@@ -1,22 +1,30 @@
 // What the picture aims to show.
 import ../rules/answer { Answer }
+import ../rules/digger
 import ../rules/job { Job }
 import ../rules/load { Load }
 import ../rules/placing
+import ../rules/pose { parked }
 import ../rules/rig
 import ../rules/shape { Shape }
-import ./headroom { bottom, usual_height }
+import ./headroom
 
 const margin = 600
 
 // The margins shrink to this before the picture zooms out for a tool.
 const least_margin = 300
 
+// A length of the road, measured from the tail of the trailer.
+data Stretch { left: Int, right: Int }
+
+// This goes from 40 cm behind the parked digger to the truck's nose.
+const whole_yard = Stretch { left: parked.x() - digger.half_length - 400, right: rig.front_x }
+
+// Looking 6.5 m past the nose shows an obstacle coming, and at the end takes in the destination.
+const rig_and_road_ahead = Stretch { left: rig.deck.left, right: rig.front_x + 6500 }
+
 // The picture's top left corner. `left` is measured from the tail of the trailer.
 pub data Shot { left: Int, top: Int }
-
-// The picture zooms out as its top goes up, and so keeps its size on the page.
-pub fn width_at(top: Int, usual_width: Int) -> Int { usual_width * (top - bottom) / usual_height }
 
 // There's room at each side for a knob, which reaches 243 from its middle.
 spec fn spans(shot: Shot, usual_width: Int, shape: Shape) -> Bool {
@@ -38,39 +46,65 @@ pub fn in_yard(job: Job, load: Load, answer: Answer?, usual_width: Int) -> Shot 
   }
 
   cargo = load.cargo().map(solid => solid.shape)
-  (first, last) =
-    ends_of(cargo + job.tools().flat_map(tool => tool.shapes(placing.spot_of(load, tool))))
+  subject = stretch_of(cargo + outline_of(answer))
+  draggable = stretch_of(cargo + tools_of(job, load))
 
-  // An outline's tools are all on the trailer.
-  outline = if answer is some(it) { it.digger_shapes() + rig.trailer_shapes } else { [] }
-  (from, to) = ends_of(cargo + outline)
+  // The picture zooms out for a tall arm, then for an outline, and last for a tool that won't fit.
   var top = headroom.top_for(load)
-  if answer is not none {
-    top = max(top, headroom.top_to_span(to - from + 2 * margin, usual_width))
+  if answer is not none { top = max(top, subject.top_to_fit(margin, usual_width)) }
+  top = headroom.raised(top, draggable.top_to_fit(least_margin, usual_width))
+
+  // It starts on the whole yard, and each move from there overrules the one before.
+  width = headroom.width_at(top, usual_width)
+  var left = whole_yard.centered(width)
+  left = subject.brought_into_view(left, width, margin)
+  left = draggable.brought_into_view(left, width, least_margin)
+  Shot { left, top }
+}
+
+// An outline's tools are all on the trailer, which stands in for them.
+fn outline_of(answer: Answer?) -> List<Shape> {
+  if answer is some(it) { it.digger_shapes() + rig.trailer_shapes } else { [] }
+}
+
+// All of the job's tools, aboard or not.
+fn tools_of(job: Job, load: Load) -> List<Shape> {
+  claim every tool in job.tools() {
+    every shape in tool.shapes(placing.spot_of(load, tool)) { result.has(shape) }
   }
 
-  // A tool only moves the picture, or zooms it out, if it would otherwise be at the edge or beyond.
-  top = headroom.raised(top, headroom.top_to_span(last - first + 2 * least_margin, usual_width))
-  width = width_at(top, usual_width)
-  roomy = min(max(framing(-6500, rig.front_x, width), to + margin - width), from - margin)
-  Shot { left: roomy.clamp(last + least_margin - width, first - least_margin), top }
+  job.tools().flat_map(tool => tool.shapes(placing.spot_of(load, tool)))
 }
 
-// On the road, what's ahead stays in view.
+// On the road, what's ahead stays in view, unless that would cut off the tail before it arrives.
 pub fn on_road(load: Load, has_arrived: Bool, usual_width: Int) -> Shot {
   top = headroom.top_for(load)
-  ahead = framing(0, rig.front_x + 6500, width_at(top, usual_width))
-  (from, _) = ends_of(load.cargo().map(solid => solid.shape))
-  Shot { left: if has_arrived { ahead } else { min(ahead, min(from, 0) - margin) }, top }
+  ahead = rig_and_road_ahead.centered(headroom.width_at(top, usual_width))
+  tail = min(stretch_of(load.cargo().map(solid => solid.shape)).left, rig.deck.left)
+  Shot { left: if has_arrived { ahead } else { min(ahead, tail - margin) }, top }
 }
 
-fn ends_of(shapes: [Shape]) -> (Int, Int) {
-  claim every shape in shapes { result.0 <= shape.left and shape.right <= result.1 }
+fn stretch_of(shapes: [Shape]) -> Stretch {
+  claim every shape in shapes { result.left <= shape.left and shape.right <= result.right }
 
-  (shapes.map(shape => shape.left).min() else 0, shapes.map(shape => shape.right).max() else 0)
+  Stretch {
+    left: shapes.map(shape => shape.left).min() else 0,
+    right: shapes.map(shape => shape.right).max() else 0,
+  }
 }
 
-// Centers a stretch, or shows its far end if it doesn't all fit.
-fn framing(from: Int, to: Int, width: Int) -> Int {
-  max((from + to - width) / 2, to + margin - width)
+// The top at which the picture is wide enough for this stretch, with some room at each side.
+fn Stretch.top_to_fit(self, room: Int, usual_width: Int) -> Int {
+  headroom.top_to_span(@right - @left + 2 * room, usual_width)
+}
+
+// The left edge of a picture that's centered on this stretch, or shows its front if it won't fit.
+fn Stretch.centered(self, width: Int) -> Int {
+  max((@left + @right - width) / 2, @right + margin - width)
+}
+
+// Moves a picture's left edge as little as it can to show this stretch, with some room at each
+// side. If the stretch won't fit, this shows its left end.
+fn Stretch.brought_into_view(self, edge: Int, width: Int, room: Int) -> Int {
+  min(max(edge, @right + room - width), @left - room)
 }
