@@ -53,15 +53,12 @@ pub fn halt(lever: Lever) { @controls.halt(lever) }
 task run_hydraulics {
   run while @is_working
 
-  var last_frame = await Window.next_frame()
-  loop {
-    (now, seconds) = await frames.next(last_frame)
-    last_frame = now
+  await frames.run(seconds => {
     for lever in @controls.goals.keys() {
       notches = (seconds * notches_per_second(lever)).ceil().to_int_clamped(1, 100)
       @controls.work(edit @delivery, lever, notches)
     }
-  }
+  })
 }
 
 pub fn turn() {
@@ -96,15 +93,12 @@ pub fn return_to_yard() {
 task drive {
   run while @is_driving
 
-  var last_frame = await Window.next_frame()
   var odometer = 0.0
-  loop {
-    (now, seconds) = await frames.next(last_frame)
-    last_frame = now
+  await frames.run(seconds => {
     odometer += seconds * speed_at(@distance)
     @delivery.drive_until(odometer)
     if @has_arrived { saving.record_arrival() }
-  }
+  })
 }
 
 // The truck pulls away and draws up gently. Its speed is in millimeters a second.

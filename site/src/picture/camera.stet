@@ -55,13 +55,10 @@ task follow_window {
 task glide {
   run while (@offset != @wanted.left or @top != @wanted.top) and not hand.is_holding
 
-  var last_frame = await Window.next_frame()
-  loop {
-    (now, seconds) = await frames.next(last_frame)
-    last_frame = now
+  await frames.run(seconds => {
     @top = eased(@top, @wanted.top, seconds)
     @offset = eased(@offset, @wanted.left, seconds)
-  }
+  })
 }
 
 fn eased(from: Int, to: Int, seconds: F64) -> Int {
