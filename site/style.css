@@ -52,14 +52,21 @@
 
 .tagged { position: relative; }
 
-/* In a narrow window the picture and the axles stay in view while the controls scroll under them,
-   and panels/coach.css keeps the message just below. The picture's height is the one that
-   picture/camera.stet gives it. */
+/* In a narrow window (narrow.stet) the picture and the axles stay in view while the controls scroll
+   under them, and panels/coach.css keeps the message just below. */
 @media (max-width: 699px) and (min-height: 600px) {
   .stage { position: sticky; top: 0; z-index: 1; }
 
   :root {
-    --picture-height: min(100vw * 8300 / 14200, 100dvh - 335px);
+    /* These are the constants of the same names in picture/camera.stet and picture/headroom.stet. */
+    --usual-height: 8300;
+    --least-width-if-narrow: 14200;
+    --room-for-controls: 335px;
+
+    --picture-height: min(
+      100vw * var(--usual-height) / var(--least-width-if-narrow),
+      100dvh - var(--room-for-controls)
+    );
     --stage-height: calc(var(--tag-height) + var(--picture-height) + var(--strip-height));
     scroll-padding-top: calc(var(--stage-height) + 6.5rem);
   }

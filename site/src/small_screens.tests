@@ -59,6 +59,19 @@ test "the picture, the weights and the board all change from narrow to wide at 7
   expect tab.bounding_box(css("#job-{to}")).x == tab.bounding_box(css("#job-{from}")).x
 }
 
+test "the job's tag, the buttons and what stays in view change at 700 pixels too" {
+  (across, is_narrow) = each((699, true), (700, false))
+  tab = open_game()
+  tab.resize(across, 800)
+  (tag, scene) = (tab.bounding_box(css(".job-tag")), tab.bounding_box(css("#scene")))
+  expect (foot_of(tag) <= scene.y + slack) == is_narrow
+  expect (tab.bounding_box(css(".buttons")).width > 600.0) == is_narrow
+  scroll_down(tab, 2000.0)
+  (stage, message) = (tab.bounding_box(css(".stage")), tab.bounding_box(css(".coach p")))
+  expect (stage.y == 0.0) == is_narrow
+  expect ((message.y - foot_of(stage)).abs() <= slack) == is_narrow
+}
+
 fn press(tab: BrowserTab, button: Str, has_touch: Bool) {
   if has_touch { tab.tap(button) } else { tab.click(button) }
 }

@@ -17,6 +17,7 @@ h2 { margin: 0; }
 /* With three or six to a row, each kind has its own columns. board.stet's arrow keys follow this. */
 .tiles { display: grid; grid-template-columns: repeat(6, minmax(0, 1fr)); gap: 0.4rem; margin-top: 0.5rem; }
 
+/* A narrow window (narrow.stet) has room for three. */
 @media (max-width: 699px) {
   .tiles { grid-template-columns: repeat(3, minmax(0, 1fr)); }
 }

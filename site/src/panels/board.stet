@@ -2,6 +2,7 @@
 import icons { Icon }
 import widgets/dialog
 import ../game
+import ../narrow { is_narrow }
 import ../rules/job { Job, all_jobs }
 import ../saving
 import ./job_tag { StarOf }
@@ -57,7 +58,7 @@ pub view Board(on.close) {
 
 // Up and Down move by a row, which is as long as board.css makes it.
 fn move_focus(job: Job, event: KeyEvent) {
-  row = if Window.size().0 < 700 { 3 } else { 6 }
+  row = if is_narrow(Window.size().0) { 3 } else { 6 }
   number = match event.key {
     "ArrowLeft" => job.number() - 1
     "ArrowRight" => job.number() + 1

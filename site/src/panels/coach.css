@@ -53,7 +53,8 @@ button[aria-pressed="true"] { background: var(--foreground); color: var(--backgr
   p { flex-basis: 100%; }
 }
 
-/* The message has room for three lines, so that the controls below it stay still. */
+/* In a narrow window (narrow.stet) the message has room for three lines, so that the controls below
+   it stay still. */
 @media (max-width: 699px) {
   p { min-height: 4rem; padding-inline: 0.7rem; font-size: 0.92rem; }
   .buttons { flex-basis: 100%; grid-template-columns: 1.15fr 1fr 1fr; }
@@ -61,7 +62,7 @@ button[aria-pressed="true"] { background: var(--foreground); color: var(--backgr
   button:last-child { font-size: min(1.25rem, 5.2vw); }
 }
 
-/* Wherever style.css keeps the picture in view, the message stays just below it. */
+/* Where style.css keeps a narrow window's picture in view, the message stays just below it. */
 @media (max-width: 699px) and (min-height: 600px) {
   .coach { display: contents; }
   .coach > :global(.route) { margin-inline: 1.75rem; }

@@ -39,7 +39,7 @@
 .in-panel { display: contents; }
 .strip { display: none; }
 
-/* A phone may be held either way up. */
+/* The strip is for a narrow window (narrow.stet), or a phone on its side. */
 @media (max-width: 699px), (max-height: 499px) {
   .in-panel { display: none; }
 

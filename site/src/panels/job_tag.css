@@ -19,7 +19,8 @@
 
 .job-tag .done { width: 1.3rem; height: 1.3rem; font-size: 0.95rem; }
 
-/* A phone's picture has no corner to spare, so the tag goes above it. */
+/* The picture in a narrow window (narrow.stet) has no corner to spare, so the tag goes above it,
+   unless that's a phone on its side. */
 @media (max-width: 639px), (max-width: 699px) and (min-height: 500px) {
   .job-tag {
     position: static;

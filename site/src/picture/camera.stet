@@ -2,14 +2,23 @@
 import ../frames
 import ../game
 import ../hand
+import ../narrow { is_narrow }
 import ../rules/frame { nearest }
 import ../rules/shape { Point }
 import ../show_me
 import ./headroom { bottom, usual_height, usual_top }
 import ./shot
 
-// The pixels of the window's height that the header and the controls need.
+// The pixels of the window's height that the header and the controls need, and the least that's
+// left for the picture.
 const room_for_controls = 335
+const least_room_for_picture = 260
+
+// How many millimeters of the yard the picture shows before it zooms out. A narrow window has just
+// the truck and its trailer, and anything wider has room for the ramp too.
+const least_width_if_narrow = 14_200
+const least_width = 20_000
+const most_width = 48_000
 
 var usual_width = width_for(Window.size())
 
@@ -17,12 +26,13 @@ pub var top = usual_top
 pub live height = @top - bottom
 pub live width = headroom.width_at(@top, @usual_width)
 
-// A phone shows only the truck and its trailer. Anything wider has room for the ramp too. For a
-// narrow window, style.css works out the same shape.
+// The width at which the picture fills the room that it has. For a narrow window, style.css works
+// out the same shape, from its own copies of these constants.
 fn width_for(window: (Int, Int)) -> Int {
   (across, down) = window
-  least = if across < 700 { 14_200 } else { 20_000 }
-  (usual_height * across / max(down - room_for_controls, 260)).clamp(least, 48_000)
+  room = max(down - room_for_controls, least_room_for_picture)
+  least = if is_narrow(across) { least_width_if_narrow } else { least_width }
+  (usual_height * across / room).clamp(least, most_width)
 }
 
 live wanted = if game.is_on_road {
