@@ -119,7 +119,7 @@ test "whatever is refused, and however the digger was moving, it stops and the r
   expect tab.attribute("Boom", "aria-valuetext") == "59 degrees" and tab.value("Stick") == stick
 }
 
-test "a hint is for the job in hand, and stays until the next move" {
+test "a hint is for the current job, and stays until the next move" {
   tab = open_game()
   choose_job(tab, "Quarry")
   expect advice(tab).starts_with("There are rocks to break.")

@@ -2,7 +2,7 @@
 import json
 import test_tabs { BrowserTab, css, open_blank_tab, wait }
 import ./rules/answer { Answer }
-import ./rules/helpers { copying_order }
+import ./rules/helpers { shortcut_from_deck }
 import ./rules/pose { Pose }
 import ./rules/tools { Tool }
 
@@ -130,7 +130,7 @@ pub fn choose_from_board(tab: BrowserTab, number: Int) {
 
 pub fn job_tag(tab: BrowserTab) -> Text { tab.texts(css(".job-tag")).join("") }
 
-// The star of the job in hand.
+// The star of the current job.
 pub fn star(tab: BrowserTab) -> Text? {
   if tab.count(css(".job-tag .done")) == 0 { return none }
   tab.attribute(css(".job-tag .done"), "aria-label")
@@ -165,7 +165,7 @@ pub fn put_tool(tab: BrowserTab, tool: Tool, x: Int, is_upright: Bool = false) {
 pub fn copy_answer(tab: BrowserTab, answer: Answer) {
   drive_to(tab, 300)
   if answer.pose.facing == :backward { tab.click("Turn round") }
-  for lever in copying_order {
+  for lever in shortcut_from_deck {
     setting = "{answer.pose.setting(lever)}"
     if tab.value(lever.label) == setting { continue }
     tab.type(lever.label, setting)

@@ -62,7 +62,7 @@ pub fn explain_no_room(tool: Tool, load: Load) -> Text {
 }
 
 // The next thing to see to. It knows nothing about humps, which only the trip can judge.
-pub fn next_step(job: Job, load: Load) -> Text {
+pub fn what_to_do_next(job: Job, load: Load) -> Text {
   route = job.route()
   match job.missing_from(load) {
     some(:digger) if load.pose == parked => return job.task()

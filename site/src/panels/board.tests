@@ -85,7 +85,7 @@ fn press_all(tab: BrowserTab, keys: [Str]) {
   for key in keys { tab.press(key) }
 }
 
-test "the board works by keyboard, and opens at the job in hand" {
+test "the board works by keyboard, and opens at the current job" {
   tab = open_game()
   tab.press_in("More jobs", "enter")
   press_all(tab, ["left", "up", "tab", "right", "down", "down", "left", "up", "enter"])

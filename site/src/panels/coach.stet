@@ -75,7 +75,7 @@ fn advice() -> Text {
   }
 
   if game.trip is some(trip) { return words.report(game.job, trip, unit_choice.unit) }
-  notice = game.notice else return words.next_step(game.job, game.load)
+  notice = game.notice else return words.what_to_do_next(game.job, game.load)
   match notice {
     :refused(refusal) => words.explain(refusal)
     :cannot_swing(refusal) => words.explain_swing(refusal)

@@ -6,9 +6,9 @@ import ../rules/answer { Answer }
 import ../rules/pose { Lever, Pose }
 import ../show_me
 
-// This is the order in which to copy an answer, since the boom can't come down until the arm is
-// curled.
-const top_to_bottom: List<Lever> = [:drive, :bucket, :stick, :boom]
+// A player who's copying an answer can go from the top down, since the boom comes last. It can't
+// come down until the arm is curled.
+const slider_order: List<Lever> = [:drive, :bucket, :stick, :boom]
 
 pub view Levers() {
   <section class="panel" aria-label="Digger">
@@ -18,7 +18,7 @@ pub view Levers() {
         <Icon name={icons.refresh_ccw}/>"Turn round"
       </button>
     </header>
-    for lever in top_to_bottom { <LeverRow lever={lever}/> }
+    for lever in slider_order { <LeverRow lever={lever}/> }
   </section>
 }
 
@@ -87,7 +87,7 @@ view Slider(lever: Lever) {
     aria-valuetext={spoken(game.load.pose, lever)}
     min={lever.least}
     max={lever.most}
-    step={lever.step()}
+    step={lever.slider_step()}
     value={game.aim_of(lever)}
     on.mount={@input = element}
     on.keydown={check_key(event)}
@@ -100,7 +100,9 @@ view HoldButton(lever: Lever, is_up: Bool) {
   var is_held = false
   live sign = if is_up { 1 } else { -1 }
 
-  fn tap() { game.aim(lever, game.aim_of(lever) + @sign * lever.step()) }
+  fn tap() {
+    game.aim(lever, game.aim_of(lever) + @sign * lever.slider_step())
+  }
 
   action hold() {
     restart if running

@@ -57,7 +57,7 @@ header :global([role="tab"][aria-selected="true"]) { background: var(--ink); col
 .extras button { padding-inline: 0.55rem; background: none; color: var(--ink); font-weight: 700; }
 .extras button:hover { background: #fff6; }
 
-/* When room is short, only the job in hand shows its name. */
+/* When room is short, only the current job shows its name. */
 @media (max-width: 1259px) {
   .extras span, header :global([aria-selected="false"]) .place {
     position: absolute;

@@ -36,7 +36,7 @@ pub fn upright(tool: Tool, x: Int) -> (Tool, Spot) {
 }
 
 fn shelf_height(x: Int) -> Int {
-  if x < rig.neck.left { rig.deck.height } else { rig.neck.height }
+  if x < rig.step.left { rig.deck.height } else { rig.step.height }
 }
 
 pub fn Answer.digger_shapes(self) -> List<Shape> { digger.solids(@pose).map(solid => solid.shape) }
@@ -48,7 +48,7 @@ pub fn Answer.is_on_mark(self, pose: Pose, lever: Lever) -> Bool {
   spec miss = pose.setting(lever) - @pose.setting(lever)
   claim result == if lever == :drive { -2 <= miss <= 2 } else { -2 <= miss <= 1 }
 
-  -lever.step() <= 2 * (pose.setting(lever) - @pose.setting(lever)) < lever.step()
+  -lever.slider_step() <= 2 * (pose.setting(lever) - @pose.setting(lever)) < lever.slider_step()
 }
 
 pub fn Answer.has_digger_at(self, pose: Pose) -> Bool {

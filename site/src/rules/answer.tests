@@ -48,9 +48,9 @@ test "every copy of an answer is all green in the yard, and one that's picked at
 test "wherever a lever has stopped, whole steps take it to just one setting that's on the mark" {
   lever = each(Lever.all)
   answer = Answer(:forward, 300, (20, -100, -50), [])
-  for start in lever.least..lever.least + lever.step() {
+  for start in lever.least..lever.least + lever.slider_step() {
     var hits = 0
-    for setting in start..=lever.most by lever.step() {
+    for setting in start..=lever.most by lever.slider_step() {
       pose = answer.pose.moved(lever, setting) else panic("it's in range")
       if answer.has_digger_at(pose) { hits += 1 }
     }

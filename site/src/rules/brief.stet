@@ -60,7 +60,7 @@ table stretch_of_deck(drive: Int) -> Str {
 fn Brief.tool_tip(self) -> Text {
   tool = @tools().max_by(tool => tool.kg) else panic("every job has a tool")
   spot = @answer.spots.get(tool) else panic("the tools are the answer's")
-  whereabouts = if spot.y == rig.neck.height {
+  whereabouts = if spot.y == rig.step.height {
     "on the step"
   } else if (spot.x > @answer.pose.x()) == (@answer.pose.facing == :forward) {
     "in front of the tracks"

@@ -39,9 +39,10 @@ pub fn drive_through(load: Load, route: Route) -> Trip {
   trip
 }
 
-// The order in which to send the levers to an answer's marks, from 300 on the deck. One that bumps
-// into something gets there the second time round.
-pub const copying_order: List<Lever> = [
+// The tests' quick way to an answer's marks, for a digger that's already at 300 on the deck and
+// facing the right way. A lever that bumps into something gets there the second time round. A
+// player goes by the order of the sliders instead, which show_me.tests tries.
+pub const shortcut_from_deck: List<Lever> = [
   :bucket, :stick, :boom, :drive, :bucket, :stick, :boom, :drive,
 ]
 
@@ -49,8 +50,8 @@ pub const copying_order: List<Lever> = [
 pub fn made_with_buttons(answer: Answer) -> Load {
   var load = aboard_at(300)
   if answer.pose.facing == :backward { expect load.turn() is none }
-  for lever in copying_order {
-    expect (answer.pose.setting(lever) - lever.least) % lever.step() == 0
+  for lever in shortcut_from_deck {
+    expect (answer.pose.setting(lever) - lever.least) % lever.slider_step() == 0
     _ = work(edit load, lever, answer.pose.setting(lever))
   }
 

@@ -15,7 +15,7 @@ pub table Lever | label: Str | least: Int                | most: Int {
 pub fn Lever.allows(self, setting: Int) -> Bool { @least <= setting <= @most }
 
 // What one press of a button or an arrow key moves: five centimeters, or one degree.
-pub table Lever.step(self) -> Int {
+pub table Lever.slider_step(self) -> Int {
   :drive => 5
   else   => notches_per_degree
 }

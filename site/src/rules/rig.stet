@@ -11,8 +11,11 @@ pub const trailer_mass = Mass { kg: 3000, x: 4340 }
 pub data Shelf { left: Int, right: Int, height: Int }
 
 pub const deck = Shelf { left: 0, right: 7400, height: 900 }
-pub const neck = Shelf { left: 7400, right: 9400, height: 1500 }
-pub const shelves = [deck, neck]
+
+// The raised front of the trailer, over the coupling.
+pub const step = Shelf { left: 7400, right: 9400, height: 1500 }
+
+pub const shelves = [deck, step]
 
 pub const ramp_length = 3000
 pub const front_x = 12100
@@ -26,8 +29,8 @@ pub table wheel_radius(axle: Axle) -> Int {
 pub const trailer_shapes: List<Shape> = [
   box(deck.left, 740, deck.right, deck.height),
   polygon([(2200, 500), (7400, 500), (7400, 740), (1900, 740)]),
-  polygon([(7400, 500), (7600, 500), (7900, 1270), (7900, neck.height), (neck.left, neck.height)]),
-  box(7900, 1270, neck.right, neck.height),
+  polygon([(7400, 500), (7600, 500), (7900, 1270), (7900, step.height), (step.left, step.height)]),
+  box(7900, 1270, step.right, step.height),
 ]
 
 pub const chassis_shape = box(8150, 560, 10000, 920)

@@ -1,4 +1,4 @@
-// Drives a load along a route a step at a time, until it arrives or something stops it.
+// Drives a load along a route a stride at a time, until it arrives or something stops it.
 import ./load { Load }
 import ./rig
 import ./route { Obstacle, Ride, Route, hump_half_width }
@@ -7,7 +7,7 @@ import ./shape { Point, Shape, are_apart, meeting_point }
 import ./solid { Part, Solid }
 
 // The truck moves this many millimeters at a time.
-pub const step_length = 20
+pub const stride_length = 20
 
 // A hump can tip the truck so far that its cab leans into the load.
 pub type Cause = too_heavy(Axle) | struck(Part, at: Point) | bumped_cab(Part, at: Point)
@@ -17,20 +17,20 @@ pub data Mishap { obstacle: Obstacle, cause: Cause }
 pub type Trip {
   pub readonly load: Load,
   pub readonly route: Route,
-  pub readonly steps: Size = 0,
+  pub readonly strides: Size = 0,
   pub readonly mishap: Mishap? = none,
 }
-  // Nothing went wrong at any step so far, so no obstacle has been missed.
-  claim every step in 1..=@steps { mishap_at(@load, @route, step * step_length) is none }
+  // Nothing went wrong at any stride so far, so no obstacle has been missed.
+  claim every stride in 1..=@strides { mishap_at(@load, @route, stride * stride_length) is none }
 
-  // A hump lifts and drops the load, so there nothing went wrong between the steps either.
-  claim every distance in 1..=@steps * step_length {
+  // A hump lifts and drops the load, so there nothing went wrong between the strides either.
+  claim every distance in 1..=@strides * stride_length {
     if is_on_hump(@route, distance) { mishap_at(@load, @route, distance) is none }
   }
 
-  // A trip only stops for what would go wrong during its very next step.
+  // A trip only stops for what would go wrong during its very next stride.
   claim if @mishap is not none {
-    any distance in @steps * step_length + 1..=(@steps + 1) * step_length {
+    any distance in @strides * stride_length + 1..=(@strides + 1) * stride_length {
       @mishap == mishap_at(@load, @route, distance)
     }
   }
@@ -38,32 +38,32 @@ pub type Trip {
   // An overloaded truck never gets its nose past a weighbridge's barrier.
   claim every obstacle in @route.obstacles {
     if obstacle.hazard == :weighbridge
-        and 0 < @steps
-        and obstacle.x <= rig.front_x + @steps * step_length {
+        and 0 < @strides
+        and obstacle.x <= rig.front_x + @strides * stride_length {
       @load.axle_weights().overloaded(@route.limits) is none
     }
   }
 
   // A trip that was stopped never counts as having arrived.
-  claim @mishap is none or @steps * step_length < @route.length
+  claim @mishap is none or @strides * stride_length < @route.length
 
 pub fn Trip.new(take load: Load, take route: Route) -> Trip {
   claim identical(result.load, old load) and identical(result.route, old route)
-  claim result.steps == 0 and result.mishap is none
+  claim result.strides == 0 and result.mishap is none
 
   Trip { load, route }
 }
 
-pub fn Trip.distance(self) -> Int { @steps * step_length }
+pub fn Trip.distance(self) -> Int { @strides * stride_length }
 
 pub fn Trip.has_arrived(self) -> Bool {
-  claim result == (@steps * 20 >= @route.length and @mishap is none)
+  claim result == (@strides * 20 >= @route.length and @mishap is none)
 
   @distance() >= @route.length
 }
 
 pub fn Trip.is_over(self) -> Bool {
-  claim result == (@steps * 20 >= @route.length or @mishap is not none)
+  claim result == (@strides * 20 >= @route.length or @mishap is not none)
 
   @has_arrived() or @mishap is not none
 }
@@ -84,27 +84,27 @@ pub fn Trip.advance(edit self) {
   claim identical(@load, old @load) and identical(@route, old @route)
   claim if (old self).is_over() { identical(self, old self) }
   claim if not (old self).is_over() {
-    @steps == old @steps + if @mishap is none { 1 } else { 0 }
+    @strides == old @strides + if @mishap is none { 1 } else { 0 }
   }
 
   if @is_over() { return }
-  mishap = mishap_in_step(@load, @route, @distance())
-  if mishap is none { @steps += 1 } else { @mishap = mishap }
+  mishap = mishap_in_stride(@load, @route, @distance())
+  if mishap is none { @strides += 1 } else { @mishap = mishap }
 }
 
-// On the level, whatever meets a bridge or a hump stays in it for far longer than a step, so it's
+// On the level, whatever meets a bridge or a hump stays in it for far longer than a stride, so it's
 // enough to look at the end. On a hump, a corner can dip in and out again within a few millimeters.
-fn mishap_in_step(load: Load, route: Route, from: Int) -> Mishap? {
+fn mishap_in_stride(load: Load, route: Route, from: Int) -> Mishap? {
   claim if result is none {
-    mishap_at(load, route, from + step_length) is none
-      and every distance in from + 1..from + step_length {
+    mishap_at(load, route, from + stride_length) is none
+      and every distance in from + 1..from + stride_length {
         if is_on_hump(route, distance) { mishap_at(load, route, distance) is none }
       }
   } else {
-    any distance in from + 1..=from + step_length { result == mishap_at(load, route, distance) }
+    any distance in from + 1..=from + stride_length { result == mishap_at(load, route, distance) }
   }
 
-  end = from + step_length
+  end = from + stride_length
   for distance in from + 1..end {
     invariant every earlier in from + 1..distance {
       if is_on_hump(route, earlier) { mishap_at(load, route, earlier) is none }

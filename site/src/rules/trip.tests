@@ -10,7 +10,8 @@ import ./tools { Spot, Tool }
 
 const no_limits = AxleWeights { trailer: 99_000, drive: 99_000, front: 99_000 }
 
-fn road(hazards: [(Int, Hazard)]) -> Route {
+// Unlike a job's road, this has no weight limits, and is always 50 m long.
+fn test_track(hazards: [(Int, Hazard)]) -> Route {
   obstacles = hazards.map(((meters, hazard)) => Obstacle { x: meters * 1000, hazard })
   Route { obstacles, limits: no_limits, length: 50_000 }
 }
@@ -37,12 +38,12 @@ fn dangling(boom: Int) -> Load {
 
 test "a load passes a bridge of its own height, and not one that's a millimeter lower" {
   load = each(aboard_at(200), curled(300), dangling(10))
-  expect drive_through(load, road([(20, :bridge(load.height()))])).has_arrived()
-  expect not drive_through(load, road([(20, :bridge(load.height() - 1))])).has_arrived()
+  expect drive_through(load, test_track([(20, :bridge(load.height()))])).has_arrived()
+  expect not drive_through(load, test_track([(20, :bridge(load.height() - 1))])).has_arrived()
 }
 
 test "the trip stops at the first bridge that's too low, however they're listed" {
-  route = road([(40, :bridge(3000)), (30, :bridge(3145)), (20, :bridge(3200))])
+  route = test_track([(40, :bridge(3000)), (30, :bridge(3145)), (20, :bridge(3200))])
   trip = drive_through(curled(300), route)
 
   // The cab's roof slopes from 3150 at x = 3440 to 3050 at x = 3560, so it's 3145 high at 3446. The
@@ -65,14 +66,14 @@ fn reach_above(shape: Shape, height: Int) -> F64? {
   reaches.max()
 }
 
-test "a bridge stops any load within one step of the first piece that's too tall for it" {
+test "a bridge stops any load within one stride of the first piece that's too tall for it" {
   set_time_limit(120s)
   var rng = random.new(2)
   var caught = Set<Part>()
   for _ in 0..60 {
     load = random_load(edit rng)
     clearance = rng.between(2950, load.height() - 1)
-    trip = drive_through(load, road([(16, :bridge(clearance))]))
+    trip = drive_through(load, test_track([(16, :bridge(clearance))]))
     nose = load.cargo().filter_map(solid => reach_above(solid.shape, clearance)).max()
       else panic("the load is taller than the bridge")
 
@@ -93,13 +94,13 @@ test "a bridge catches each tool that stands on the step, and the truck itself" 
   // The truck's cab is taller than the buckets, so this bridge begins behind it.
   top = 1500 + tool.height(true)
   behind_cab = Obstacle { x: 8000, hazard: :bridge(top - 1) }
-  expect mishap_on(load, Route { ..road([]), obstacles: [behind_cab] }).cause
+  expect mishap_on(load, Route { ..test_track([]), obstacles: [behind_cab] }).cause
     is :struck(:tool(_), _)
-  expect mishap_on(load, road([(20, :bridge(2949))])).cause is :struck(:truck, _)
+  expect mishap_on(load, test_track([(20, :bridge(2949))])).cause is :struck(:truck, _)
 }
 
 test "a hump that's too tall for the trailer catches its underside" {
-  mishap = mishap_on(curled(300), road([(20, :hump(750))]))
+  mishap = mishap_on(curled(300), test_track([(20, :hump(750))]))
   expect mishap.cause is :struck(:trailer, _)
 }
 
@@ -115,8 +116,8 @@ test "a hump is solid just where it raises the road" {
 }
 
 test "a hump lifts the load into a bridge that it would clear on the flat" {
-  route = road([(20, :bridge(3300)), (20, :hump(400))])
-  expect drive_through(curled(150), road([(20, :bridge(3300))])).has_arrived()
+  route = test_track([(20, :bridge(3300)), (20, :hump(400))])
+  expect drive_through(curled(150), test_track([(20, :bridge(3300))])).has_arrived()
   expect mishap_on(curled(150), route).obstacle.hazard == :bridge(3300)
 }
 
@@ -163,7 +164,7 @@ test "near a hump, the lowest bridge that a load passes is the lowest that it ne
 }
 
 test "a bucket that hangs low behind the trailer scrapes on a hump" {
-  route = road([(20, :hump(400))])
+  route = test_track([(20, :hump(400))])
   mishap = mishap_on(dangling(each(2, 6)), route)
   expect mishap.obstacle.hazard == :hump(400) and mishap.cause is :struck(:bucket | :stick, _)
   expect drive_through(dangling(20), route).has_arrived()
@@ -171,7 +172,7 @@ test "a bucket that hangs low behind the trailer scrapes on a hump" {
 
 test "a very low bucket is tipped into the road, long before it comes to the hump" {
   :struck(part, at) =
-    mishap_on(dangling(2), road([(20, :hump(400))])).cause else panic("it wasn't struck")
+    mishap_on(dangling(2), test_track([(20, :hump(400))])).cause else panic("it wasn't struck")
   expect part is :bucket | :stick
   expect at.y <= 0 and at.x < 10_000
 }
@@ -182,7 +183,7 @@ test "a bucket that's stretched out at road level scrapes as soon as the truck b
   expect bend(edit load, :stick, -50) is none
   expect bend(edit load, :bucket, 10) is none
   expect bend(edit load, :boom, -10) is not none
-  trip = drive_through(load, road([(28, :hump(400))]))
+  trip = drive_through(load, test_track([(28, :hump(400))]))
   expect trip.mishap?.cause is some(:struck(:bucket, _))
 
   // The front wheels meet the hump after 14.8 m, and are at its top 1.5 m later.
@@ -207,15 +208,15 @@ test "a bucket that only grazes the beach's hump is stopped by it" {
 test "a hump tips the cab into a bucket that's too close to it" {
   var load = aboard_at(300)
   expect work(edit load, :drive, 590) is not none
-  expect drive_through(load, road([])).has_arrived()
-  expect mishap_on(load, road([(20, :hump(300))])).cause is :bumped_cab(:bucket, _)
+  expect drive_through(load, test_track([])).has_arrived()
+  expect mishap_on(load, test_track([(20, :hump(300))])).cause is :bumped_cab(:bucket, _)
 }
 
 test "no load is ever carried through the road, or through the truck" {
   set_time_limit(120s)
   var rng = random.new(4)
   var arrivals = 0, stops = 0
-  route = Route { ..road([(28, :hump(400))]), length: 38_000 }
+  route = Route { ..test_track([(28, :hump(400))]), length: 38_000 }
   for load in List.filled_by(40, _ => random_load(edit rng)) + [dangling(2), dangling(6)] {
     trip = drive_through(load, route)
     if trip.has_arrived() { arrivals += 1 } else { stops += 1 }
@@ -237,7 +238,7 @@ test "no load is ever carried through the road, or through the truck" {
 
 test "a weighbridge stops an overloaded axle short of its barrier" {
   load = curled(300)
-  exact = Route { ..road([(30, :weighbridge)]), limits: load.axle_weights() }
+  exact = Route { ..test_track([(30, :weighbridge)]), limits: load.axle_weights() }
   expect drive_through(load, exact).has_arrived()
 
   strict = Route { ..exact, limits: AxleWeights { ..exact.limits, drive: exact.limits.drive - 1 } }
@@ -247,7 +248,7 @@ test "a weighbridge stops an overloaded axle short of its barrier" {
 }
 
 test "the wheels stay on the road over a hump, and the trailer stays hitched" {
-  route = road([(20, :hump(400))])
+  route = test_track([(20, :hump(400))])
   for distance in 0..25_000 by 100 {
     ride = route.ride(distance)
     for axle in Axle.all {
