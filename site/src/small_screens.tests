@@ -56,7 +56,8 @@ test "the picture, the weights and the board all change from narrow to wide at 7
   tab.click("More jobs")
   tab.press_in(css("#job-{from}"), "down")
   expect tab.is_focused(css("#job-{to}"))
-  expect tab.bounding_box(css("#job-{to}")).x == tab.bounding_box(css("#job-{from}")).x
+  (above, below) = (tab.bounding_box(css("#job-{from}")), tab.bounding_box(css("#job-{to}")))
+  expect below.x == above.x and below.y - foot_of(above) < above.height
 }
 
 test "the job's tag, the buttons and what stays in view change at 700 pixels too" {
@@ -65,7 +66,7 @@ test "the job's tag, the buttons and what stays in view change at 700 pixels too
   tab.resize(across, 800)
   (tag, scene) = (tab.bounding_box(css(".job-tag")), tab.bounding_box(css("#scene")))
   expect (foot_of(tag) <= scene.y + slack) == is_narrow
-  expect (tab.bounding_box(css(".buttons")).width > 600.0) == is_narrow
+  expect (tab.bounding_box("Hint").width > 200.0) == is_narrow
   scroll_down(tab, 2000.0)
   (stage, message) = (tab.bounding_box(css(".stage")), tab.bounding_box(css(".coach p")))
   expect (stage.y == 0.0) == is_narrow
